@@ -1,0 +1,125 @@
+// The axiomatic system, and the checker that every proof passes before it's used or printed.
+import ./formula { Formula, Variable }
+
+pub table Axiom  | label: Str {
+  simplification | "A1"
+  distribution   | "A2"
+  transposition  | "A3"
+}
+
+// The two numbers are positions in the proof: A -> B is at `major`, and A is at `minor`.
+pub type Reason = axiom(Axiom) | modus_ponens(major: Size, minor: Size)
+
+pub data Line { formula: Formula, reason: Reason }
+
+pub fn Axiom.has_instance(self, formula: Formula) -> Bool {
+  :implication(left, right) = formula else return false
+  match self {
+    // p -> q -> p
+    :simplification => right is :implication(_, p) and p == left
+    // (p -> q -> r) -> (p -> q) -> p -> r
+    :distribution => left is :implication(p, :implication(q, r))
+      and right is :implication(:implication(p2, q2), :implication(p3, r2))
+      and p2 == p
+      and p3 == p
+      and q2 == q
+      and r2 == r
+    // (~p -> ~q) -> q -> p
+    :transposition => left is :implication(:negation(p), :negation(q))
+      and right is :implication(q2, p2)
+      and p2 == p
+      and q2 == q
+  }
+}
+
+// Whether `major` is `minor` -> `conclusion`.
+pub fn follows(conclusion: Formula, major: Formula, minor: Formula) -> Bool {
+  major is :implication(antecedent, consequent)
+    and antecedent.value == minor
+    and consequent.value == conclusion
+}
+
+// The line is an axiom instance, or follows from two earlier lines.
+pub spec fn is_justified(lines: [Line], at: Int) -> Bool {
+  0 <= at < lines.size and match lines[at].reason {
+    :axiom(axiom) => axiom.has_instance(lines[at].formula)
+    :modus_ponens(major, minor) => major < at
+      and minor < at
+      and follows(lines[at].formula, lines[major].formula, lines[minor].formula)
+  }
+}
+
+pub spec fn proves(lines: [Line], conclusion: Formula) -> Bool {
+  lines.size > 0
+    and lines[lines.size - 1].formula == conclusion
+    and every at in 0..lines.size { is_justified(lines, at) }
+}
+
+pub type Proof { pub readonly lines: List<Line>, pub readonly conclusion: Formula }
+  // Every line is an axiom instance or follows from two earlier ones, and the last is the
+  // conclusion.
+  claim proves(@lines, @conclusion)
+
+pub fn Proof.check(lines: [Line], conclusion: Formula) -> Proof? {
+  // It accepts every proof of the conclusion, as it is, and nothing else.
+  claim (result is not none) == proves(lines, conclusion)
+  claim if result is some(checked) { checked.lines == lines and checked.conclusion == conclusion }
+
+  for at, line in lines {
+    invariant every earlier in 0..at { is_justified(lines, earlier) }
+
+    is_right = match line.reason {
+      :axiom(axiom) => axiom.has_instance(line.formula)
+      :modus_ponens(major, minor) => major < at
+        and minor < at
+        and follows(line.formula, lines[major].formula, lines[minor].formula)
+    }
+
+    prove is_right == is_justified(lines, at)
+    if not is_right { return none }
+  }
+
+  last = try lines.last()
+  if last.formula != conclusion { return none }
+  Proof { lines, conclusion }
+}
+
+// A formula's truth value, when just the variables in `truths` are true.
+pub spec fn is_true(formula: Formula, truths: [Variable]) -> Bool {
+  match formula {
+    :variable(name) => truths.has(name)
+    :negation(inner) => not is_true(inner, truths)
+    :implication(left, right) => not is_true(left, truths) or is_true(right, truths)
+  }
+}
+
+// No line of a proof is ever false, whatever its variables stand for.
+pub proof fn every_line_is_a_tautology(checked: Proof, truths: [Variable]) {
+  claim every line in checked.lines { is_true(line.formula, truths) }
+  claim is_true(checked.conclusion, truths)
+
+  prove every at in 0..checked.lines.size { is_true(checked.lines[at].formula, truths) } by {
+    line_is_true(checked.lines, at, truths)
+  }
+}
+
+proof fn line_is_true(lines: [Line], at: Int, truths: [Variable]) {
+  require 0 <= at < lines.size, every other in 0..lines.size { is_justified(lines, other) }
+  claim is_true(lines[at].formula, truths)
+  decreases at
+
+  prove is_justified(lines, at)
+
+  match lines[at].reason {
+    :axiom(axiom) => axiom_is_true(axiom, lines[at].formula, truths)
+    :modus_ponens(major, minor) => {
+      line_is_true(lines, major, truths)
+      line_is_true(lines, minor, truths)
+    }
+  }
+}
+
+proof fn axiom_is_true(axiom: Axiom, formula: Formula, truths: [Variable]) {
+  require axiom.has_instance(formula)
+  claim is_true(formula, truths) by { unfold is_true(formula, truths) 5 }
+}
