@@ -1,0 +1,188 @@
+// A proof in the making: a growing list of formulas, of which some depend on assumptions.
+import ./formula { Formula }
+import ./hilbert { Axiom, Line, Proof, Reason, follows, is_justified, proves }
+
+pub data Entry {
+  formula: Formula,
+  reason: Reason?,  // An assumption has none.
+  // The position of the latest assumption that it depends on. Assumptions are discharged from the
+  // innermost out, so the others don't matter yet.
+  depends_on: Size?,
+}
+
+// Entries are only ever added. `proved` finds those that depend on no assumption, to share them.
+pub type Derivation { pub readonly entries: List<Entry> = [], proved: Map<Formula, Size> = Map() }
+  claim every at in 0..@entries.size { is_sound(@entries, at) }
+  claim every at, entry in @entries {
+    if entry.depends_on is none { @proved.get(entry.formula) == at }
+  }
+  claim every formula, at in @proved {
+    at < @entries.size and @entries[at].formula == formula and @entries[at].depends_on is none
+  }
+
+pub fn Derivation.new() -> Derivation { Derivation {} }
+
+fn later(a: Size?, b: Size?) -> Size? {
+  first = a else return b
+  second = b else return a
+  max(first, second)
+}
+
+// The entry's reason is right, and it depends on just what its premises do.
+spec fn is_sound(entries: [Entry], at: Int) -> Bool {
+  if not 0 <= at < entries.size { return false }
+  entry = entries[at]
+  reason = entry.reason else return entry.depends_on is some(own) and own == at
+  match reason {
+    :axiom(axiom) => axiom.has_instance(entry.formula) and entry.depends_on is none
+    :modus_ponens(major, minor) => major < at
+      and minor < at
+      and follows(entry.formula, entries[major].formula, entries[minor].formula)
+      and entry.depends_on == later(entries[major].depends_on, entries[minor].depends_on)
+  }
+}
+
+pub spec fn Derivation.has(self, at: Int, formula: Formula) -> Bool {
+  0 <= at < @entries.size and @entries[at].formula == formula
+}
+
+pub fn Derivation.assume(edit self, formula: Formula) -> Size {
+  claim result == old @entries.size
+  claim @entries == old @entries + [Entry { formula, reason: none, depends_on: result }]
+
+  at = @entries.size
+  @entries.push(Entry { formula, reason: none, depends_on: at })
+  at
+}
+
+pub fn Derivation.add_axiom(edit self, axiom: Axiom, formula: Formula) -> Size {
+  require axiom.has_instance(formula)
+  claim (old @entries).is_prefix_of(@entries)
+  claim @has(result, formula) and @entries[result].depends_on is none
+
+  @add(Entry { formula, reason: :axiom(axiom), depends_on: none })
+}
+
+// Derives B, from A -> B at `major` and A at `minor`.
+pub fn Derivation.detach(edit self, major: Size, minor: Size) -> Size {
+  require major < @entries.size and minor < @entries.size
+  require @entries[major].formula is :implication(left, _) and left.value == @entries[minor].formula
+  claim (old @entries).is_prefix_of(@entries) and result < @entries.size
+  claim follows(@entries[result].formula, @entries[major].formula, @entries[minor].formula)
+  claim @entries[result].depends_on is none
+    or @entries[result].depends_on == later(@entries[major].depends_on, @entries[minor].depends_on)
+
+  :implication(_, consequent) = @entries[major].formula else never
+  depends_on = later(@entries[major].depends_on, @entries[minor].depends_on)
+  @add(Entry { formula: consequent.value, reason: :modus_ponens(major, minor), depends_on })
+}
+
+// An entry that depends on an assumption is never shared. Another derivation of its formula may
+// need fewer assumptions, and would lose its independence of the others.
+fn Derivation.add(edit self, take entry: Entry) -> Size {
+  proved require is_sound(@entries + [entry], @entries.size)
+  claim @entries == old @entries or @entries == old @entries + [old entry]
+  claim @has(result, old entry.formula)
+  claim @entries[result].depends_on is none or @entries[result].depends_on == old entry.depends_on
+
+  if @proved.get(entry.formula) is some(earlier) { return earlier }
+  at = @entries.size
+  if entry.depends_on is none { @proved[entry.formula] = at }
+  @entries.push(entry)
+  at
+}
+
+// Says, of each entry up to `last`, whether that one is derived from it.
+pub fn Derivation.needed_for(self, last: Size) -> List<Bool> {
+  require last < @entries.size and @entries[last].depends_on is none
+  claim result.size == last + 1 and result[last]
+  claim every at in 0..=last {
+    if result[at] { @entries[at].depends_on is none }
+  }
+
+  claim every at in 0..=last {
+    if result[at] { has_premises(@entries[at], result) }
+  }
+
+  var needed = List.filled(last + 1, false)
+  needed[last] = true
+  for at in reverse 0..last + 1 {
+    invariant needed.size == last + 1 and needed[last]
+    invariant every any_at in 0..=last {
+      if needed[any_at] { @entries[any_at].depends_on is none }
+    }
+
+    invariant every done in at..=last {
+      if needed[done] { has_premises(@entries[done], needed) }
+    }
+
+    prove is_sound(@entries, at)
+    if needed[at] and @entries[at].reason is some(:modus_ponens(major, minor)) {
+      needed[major] = true
+      needed[minor] = true
+    }
+  }
+
+  needed
+}
+
+spec fn has_premises(entry: Entry, kept: [Bool]) -> Bool {
+  if entry.reason is some(:modus_ponens(major, minor)) {
+    major < kept.size and minor < kept.size and kept[major] and kept[minor]
+  } else {
+    true
+  }
+}
+
+// The entries that `last` is derived from, numbered afresh.
+fn Derivation.lines_for(self, last: Size) -> List<Line> {
+  require last < @entries.size and @entries[last].depends_on is none
+  claim proves(result, @entries[last].formula)
+  claim has_no_repeats(result)
+
+  needed = @needed_for(last)
+  var lines = List<Line>(), moved_to = List<Size>.filled(last + 1, 0)
+  for at in 0..last + 1 {
+    invariant moved_to.size == last + 1 and lines.size <= at
+    invariant every done in 0..at {
+      if needed[done] {
+        moved_to[done] < lines.size and lines[moved_to[done]].formula == @entries[done].formula
+      }
+    }
+
+    invariant if at > 0 and needed[at - 1] { moved_to[at - 1] == lines.size - 1 }
+    invariant every done in 0..lines.size { is_justified(lines, done) }
+    invariant every line in lines { @proved.get(line.formula) is some(from) and from < at }
+    invariant has_no_repeats(lines)
+
+    if not needed[at] { continue }
+    prove is_sound(@entries, at) and has_premises(@entries[at], needed)
+    reason: Reason = match @entries[at].reason else never {
+      :axiom(axiom) => :axiom(axiom)
+      :modus_ponens(major, minor) => :modus_ponens(moved_to[major], moved_to[minor])
+    }
+
+    moved_to[at] = lines.size
+    lines.push(Line { formula: @entries[at].formula, reason })
+  }
+
+  lines
+}
+
+pub spec fn has_no_repeats(lines: [Line]) -> Bool {
+  every second in 0..lines.size {
+    every first in 0..second { lines[first].formula != lines[second].formula }
+  }
+}
+
+pub fn Derivation.proof_of(self, last: Size) -> Proof {
+  require last < @entries.size and @entries[last].depends_on is none
+  claim result.conclusion == @entries[last].formula
+
+  // No formula is in the proof twice.
+  claim has_no_repeats(result.lines)
+
+  checked = Proof.check(@lines_for(last), @entries[last].formula)
+  prove checked is not none  // The checker never refuses it.
+  checked else never
+}
