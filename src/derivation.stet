@@ -14,6 +14,9 @@ pub data Entry {
 pub type Derivation { pub readonly entries: List<Entry> = [], proved: Map<Formula, Size> = Map() }
   claim every at in 0..@entries.size { is_sound(@entries, at) }
   claim every at, entry in @entries {
+    if entry.depends_on is some(latest) { latest <= at }
+  }
+  claim every at, entry in @entries {
     if entry.depends_on is none { @proved.get(entry.formula) == at }
   }
   claim every formula, at in @proved {
@@ -81,6 +84,7 @@ pub fn Derivation.detach(edit self, major: Size, minor: Size) -> Size {
 // need fewer assumptions, and would lose its independence of the others.
 fn Derivation.add(edit self, take entry: Entry) -> Size {
   proved require is_sound(@entries + [entry], @entries.size)
+  proved require if entry.depends_on is some(latest) { latest <= @entries.size }
   claim @entries == old @entries or @entries == old @entries + [old entry]
   claim @has(result, old entry.formula)
   claim @entries[result].depends_on is none or @entries[result].depends_on == old entry.depends_on

@@ -1,0 +1,134 @@
+// The deduction theorem: a derivation of B that assumes A becomes one of A -> B that doesn't.
+import ./derivation { Derivation, Entry }
+import ./formula { Formula, implies }
+
+// Returns the position of A -> B, where A is assumed at `assumption` and B is at `last`.
+pub fn discharge(edit work: Derivation, assumption: Size, last: Size) -> Size {
+  require assumption < work.entries.size and work.entries[assumption].reason is none
+  require last < work.entries.size
+  require if work.entries[last].depends_on is some(latest) { latest <= assumption }
+
+  // The result is A -> B, and depends neither on this assumption nor on a later one.
+  claim is_free(work.entries, result, assumption)
+  claim work.has(result, implies(work.entries[assumption].formula, work.entries[last].formula))
+
+  // No entry is changed.
+  claim (old work.entries).is_prefix_of(work.entries)
+
+  // If B doesn't depend on A, its derivation is left as it is, and at most two entries are added.
+  claim if (old work.entries)[last].depends_on != assumption {
+    work.entries.size <= old work.entries.size + 2
+  }
+
+  supposed = copy work.entries[assumption].formula
+  if work.entries[last].depends_on != assumption { return weaken(edit work, supposed, last) }
+
+  // For each entry X that's derived from the assumption, the position of A -> X.
+  var lifted = Map<Size, Size>()
+  for at in assumption + 1..last + 1 {
+    invariant (old work.entries).is_prefix_of(work.entries)
+    invariant are_lifted(work.entries, assumption, lifted, at)
+
+    if work.entries[at].depends_on == assumption {
+      lifted[at] = lift(edit work, assumption, lifted, at)
+    }
+  }
+
+  under(edit work, assumption, lifted, last)
+}
+
+// The entry depends only on assumptions that come before this one.
+spec fn is_free(entries: [Entry], at: Int, assumption: Int) -> Bool {
+  0 <= at < entries.size and if entries[at].depends_on is some(latest) { latest < assumption }
+}
+
+// A -> X is at `to`, where X is at `from`, and it doesn't depend on A.
+spec fn is_lift(entries: [Entry], assumption: Int, from: Int, to: Int) -> Bool {
+  0 <= assumption < entries.size
+    and 0 <= from < entries.size
+    and is_free(entries, to, assumption)
+    and entries[to].formula == implies(entries[assumption].formula, entries[from].formula)
+}
+
+spec fn are_lifted(entries: [Entry], assumption: Int, lifted: Map<Size, Size>, end: Int) -> Bool {
+  0 <= assumption and end <= entries.size and every at in assumption + 1..end {
+    if entries[at].depends_on == assumption {
+      lifted.get(at) is some(to) and is_lift(entries, assumption, at, to)
+    }
+  }
+}
+
+// Derives A -> Y, where the entry at `at` derives Y from X -> Y and X.
+fn lift(edit work: Derivation, assumption: Size, lifted: Map<Size, Size>, at: Size) -> Size {
+  proved require assumption < at < work.entries.size and work.entries[at].depends_on == assumption
+  proved require are_lifted(work.entries, assumption, lifted, at)
+  claim (old work.entries).is_prefix_of(work.entries)
+  claim is_lift(work.entries, assumption, at, result)
+
+  some(:modus_ponens(major, minor)) = copy work.entries[at].reason else never
+
+  // When X is A itself, X -> Y is already the formula that's wanted.
+  if minor == assumption and work.entries[major].depends_on != assumption { return major }
+
+  lifted_major = under(edit work, assumption, lifted, major)
+  lifted_minor = under(edit work, assumption, lifted, minor)
+  distribute(edit work, lifted_major, lifted_minor)
+}
+
+// Returns the position of A -> X, for an entry X that's needed under the assumption A.
+fn under(edit work: Derivation, assumption: Size, lifted: Map<Size, Size>, at: Size) -> Size {
+  proved require assumption < work.entries.size and is_free(work.entries, at, assumption + 1)
+  proved require are_lifted(work.entries, assumption, lifted, at + 1)
+  claim (old work.entries).is_prefix_of(work.entries)
+  claim is_lift(work.entries, assumption, at, result)
+
+  supposed = copy work.entries[assumption].formula
+  if at == assumption { return identity(edit work, supposed) }
+  if work.entries[at].depends_on != assumption { return weaken(edit work, supposed, at) }
+  lifted.get(at) else never
+}
+
+// Derives A -> X from X, by A1.
+fn weaken(edit work: Derivation, supposed: Formula, at: Size) -> Size {
+  proved require at < work.entries.size
+  claim (old work.entries).is_prefix_of(work.entries)
+  claim work.entries.size <= old work.entries.size + 2
+  claim work.has(result, implies(supposed, work.entries[at].formula))
+  claim work.entries[result].depends_on is none
+    or work.entries[result].depends_on == work.entries[at].depends_on
+
+  axiom = add_simplification(edit work, work.entries[at].formula, supposed)
+  work.detach(axiom, at)
+}
+
+// Derives A -> Y from A -> X -> Y and A -> X, by A2.
+fn distribute(edit work: Derivation, major: Size, minor: Size) -> Size {
+  proved require major < work.entries.size and minor < work.entries.size
+  proved require work.entries[major].formula is :implication(a, :implication(x, _))
+    and work.entries[minor].formula == Formula.implication(a, x)
+  claim (old work.entries).is_prefix_of(work.entries)
+  claim work.entries[major].formula is :implication(a, :implication(_, y))
+    and work.has(result, Formula.implication(a, y))
+  claim work.entries[result].depends_on is none
+    or work.entries[result].depends_on == work.entries[major].depends_on
+    or work.entries[result].depends_on == work.entries[minor].depends_on
+
+  premise = copy work.entries[major].formula
+  :implication(a, :implication(x, y)) = premise else never
+  axiom = work.add_axiom(:distribution, implies(premise, implies(implies(a, x), implies(a, y))))
+  work.detach(work.detach(axiom, major), minor)
+}
+
+// Derives A -> A, from A -> (A -> A) -> A and A -> A -> A.
+fn identity(edit work: Derivation, supposed: Formula) -> Size {
+  claim (old work.entries).is_prefix_of(work.entries)
+  claim work.has(result, implies(supposed, supposed)) and work.entries[result].depends_on is none
+
+  major = add_simplification(edit work, supposed, implies(supposed, supposed))
+  minor = add_simplification(edit work, supposed, supposed)
+  distribute(edit work, major, minor)
+}
+
+fn add_simplification(edit work: Derivation, p: Formula, q: Formula) -> Size {
+  work.add_axiom(:simplification, implies(p, implies(q, p)))
+}
