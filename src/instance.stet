@@ -1,0 +1,73 @@
+// Reuses a finished proof, with formulas in place of its variables.
+import ./derivation { Derivation }
+import ./formula { Formula, Variable, implies, negate }
+import ./hilbert { Axiom, Proof, is_justified }
+
+type Bindings = Map<Variable, Formula>
+
+// Adds a proof of `wanted`, if that's an instance of the lemma, and returns its position.
+pub fn add_instance(edit work: Derivation, lemma: Proof, wanted: Formula) -> Size? {
+  claim (old work.entries).is_prefix_of(work.entries)
+  claim if result is some(at) { work.has(at, wanted) and work.entries[at].depends_on is none }
+
+  var bindings = Bindings()
+  bind(edit bindings, lemma.conclusion, wanted)
+  if substitute(lemma.conclusion, bindings) != wanted { return none }
+  replay(edit work, lemma, bindings)
+}
+
+// Binds each variable to a part of `formula` that's in its place. The caller tests that all agree.
+fn bind(edit bindings: Bindings, pattern: Formula, formula: Formula) {
+  match pattern {
+    :variable(name) => bindings[name] = formula
+    :negation(inner) => if formula is :negation(part) { bind(edit bindings, inner, part) }
+    :implication(left, right) => if formula is :implication(left_part, right_part) {
+      bind(edit bindings, left, left_part)
+      bind(edit bindings, right, right_part)
+    }
+  }
+}
+
+// A variable that isn't bound, since only the lemma's steps mention it, stays as it is.
+spec fn substituted(pattern: Formula, bindings: Bindings) -> Formula {
+  match pattern {
+    :variable(name) => bindings.get(name) else pattern
+    :negation(inner) => negate(substituted(inner, bindings))
+    :implication(left, right) => implies(substituted(left, bindings), substituted(right, bindings))
+  }
+}
+
+fn substitute(pattern: Formula, bindings: Bindings) -> Formula {
+  claim result == substituted(pattern, bindings)
+
+  match pattern {
+    :variable(name) => bindings.get(name) else pattern
+    :negation(inner) => negate(substitute(inner, bindings))
+    :implication(left, right) => implies(substitute(left, bindings), substitute(right, bindings))
+  }
+}
+
+fn replay(edit work: Derivation, lemma: Proof, bindings: Bindings) -> Size {
+  claim (old work.entries).is_prefix_of(work.entries)
+  claim work.has(result, substituted(lemma.conclusion, bindings))
+  claim work.entries[result].depends_on is none
+
+  var positions = List<Size>()
+  for number, line in lemma.lines {
+    invariant (old work.entries).is_prefix_of(work.entries) and positions.size == number
+    invariant every done, at in positions {
+      work.has(at, substituted(lemma.lines[done].formula, bindings))
+        and work.entries[at].depends_on is none
+    }
+
+    prove is_justified(lemma.lines, number)
+    position = match line.reason {
+      :axiom(axiom) => work.add_axiom(axiom, substitute(line.formula, bindings))
+      :modus_ponens(major, minor) => work.detach(positions[major], positions[minor])
+    }
+
+    positions.push(position)
+  }
+
+  positions[positions.size - 1]
+}
