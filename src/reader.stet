@@ -1,11 +1,101 @@
 // Reads the text that lecturers write.
 import scan { Scanner }
+import unicode
+import ./argument { Argument, Label, Mistake, Rule, Step }
 import ./formula { Formula, Variable, implies, negate }
 
 // Far more than anyone can write by hand, and far less than would overflow the stack.
 const max_nesting = 1000
 
 const digits = ascii_set("0123456789")
+
+// A line is blank, a heading such as `lemma identity: p -> p`, or a step of the heading above it.
+pub fn read_arguments(text: Str) -> List<Argument> {
+  var arguments = List<Argument>()
+  for index, line in text.trim_prefix("\u{feff}").lines() {
+    line_number = index + 1
+    (content, _comment) = line.cut('#')
+    if content.is_blank() { continue }
+
+    var input = scan.new(content)
+    read_line(edit input, edit arguments, line_number) catch e {
+      fail Mistake { line_number, message: "column {e.column}: {e.message}" }
+    }
+  }
+
+  arguments
+}
+
+fn read_line(edit input: Scanner, edit arguments: List<Argument>, line_number: Int) {
+  word = read_word(edit input, "a step's label, `lemma` or `theorem`")
+  if word == "lemma" or word == "theorem" {
+    name = read_word(edit input, "a name")
+    if Keyword.from_name(name.lower_ascii()) is not none {
+      fail input.error("{name} is the name of a rule")
+    }
+
+    input.expect_token(":")
+    statement = read_implication(edit input, 0)
+    arguments.push(Argument { name, statement, steps: [], line_number })
+  } else {
+    edit current = arguments.last() else fail input.error_at(0, "expected `lemma` or `theorem`")
+    input.expect_token(".")
+    current.steps.push(read_step(edit input, word, line_number))
+  }
+
+  input.expect_end()
+}
+
+fn read_step(edit input: Scanner, label: Label, line_number: Int) -> Step {
+  if eat_keyword(edit input, "assume") {
+    return Step { label, formula: read_implication(edit input, 0), rule: :assumption, line_number }
+  }
+
+  formula = read_implication(edit input, 0)
+  if not eat_keyword(edit input, "by") { fail input.error("expected `->`, or `by` and a reason") }
+  Step { label, formula, rule: read_rule(edit input), line_number }
+}
+
+table Keyword | cites: Str {
+  repeat      | "one step"
+  mp          | "two steps: an implication and its antecedent"
+  discharge   | "two steps: an assumption and what follows from it"
+}
+
+fn read_rule(edit input: Scanner) -> Rule {
+  _ = input.skip_to_token()
+  start = input.offset()
+  name = read_word(edit input, "a rule, an axiom or a lemma")
+  var labels = List<Label>()
+  while input.skip_to_token() is not none {
+    if not labels.is_empty() { input.expect_token(",") }
+    labels.push(read_word(edit input, "a step's label"))
+  }
+
+  keyword = Keyword.from_name(name.lower_ascii()) else return :lemma(name, labels)
+  match (keyword, labels) {
+    (:repeat, [step]) => :repeat(step)
+    (:mp, [first, second]) => :modus_ponens(first, second)
+    (:discharge, [assumption, last]) => :discharge(assumption, last)
+    else => fail input.error_at(start, "{name} cites {keyword.cites}")
+  }
+}
+
+// Names and labels can have the letters of any language.
+fn is_word_char(c: Char) -> Bool { unicode.is_letter(c) or c.is_digit() or c == '_' }
+
+fn read_word(edit input: Scanner, expected: Str) -> Text {
+  _ = input.skip_to_token()
+  word = input.eat_chars_while(is_word_char)
+  if word.is_empty() { fail input.error("expected {expected}") }
+  word
+}
+
+fn eat_keyword(edit input: Scanner, keyword: Str) -> Bool {
+  _ = input.skip_to_token()
+  var ahead = copy input
+  ahead.eat_chars_while(is_word_char) == keyword and input.eat(keyword)
+}
 
 // Reads a formula in infix or Polish notation. The arrow groups to the right.
 fn read_implication(edit input: Scanner, depth: Int) -> Formula {

@@ -23,3 +23,43 @@ test "nesting is limited" {
     ..,
   }
 }
+
+test "a file has headings, steps, comments and blank lines" {
+  text = """
+    # Wykład 3
+    lemma tożsamość: p -> p
+      h. assume p  # for now
+      2. Cpp by discharge h, h
+
+    theorem t : q
+      1.q by tożsamość
+      2. q by A3 1,h
+      3. b by MP 1, 2
+      4. a by repeat 3
+    """
+  [first, second] =
+    read_arguments(each(text, "\u{feff}" + text.replace("\n", "\r\n"))) else panic("there are two")
+  expect first.name == "tożsamość" and first.statement.polish() == "Cpp" and first.line_number == 2
+  expect first.steps == [
+    Step { label: "h", formula: read_formula("p"), rule: :assumption, line_number: 3 },
+    Step { label: "2", formula: read_formula("Cpp"), rule: :discharge("h", "h"), line_number: 4 },
+  ]
+  expect second.steps.map(step => step.rule)
+    == [:lemma("tożsamość", []), :lemma("A3", ["1", "h"]), :modus_ponens("1", "2"), :repeat("3")]
+}
+
+fn complaint(text: Str) -> Text {
+  _ = read_arguments(text) catch e { return "{e.line_number}: {e.message}" }
+  "none"
+}
+
+test "a line that can't be read is reported with its place" {
+  expect complaint("\n1. assume p") == "2: column 1: expected `lemma` or `theorem`"
+  expect complaint("lemma: p") == "1: column 6: expected a name"
+  expect complaint("lemma mp: p") == "1: column 9: mp is the name of a rule"
+  expect complaint("lemma a: p\n1. ¬p & q") == "2: column 7: expected `->`, or `by` and a reason"
+  expect complaint("lemma a: p\n1. p by") == "2: column 8: expected a rule, an axiom or a lemma"
+  expect complaint("lemma a: p\n1. p by mp 1,") == "2: column 14: expected a step's label"
+  expect complaint("lemma a: p\n1. p by repeat 1, 2") == "2: column 9: repeat cites one step"
+  expect complaint("lemma a: p\n1. assume p by A1").starts_with("2: column 13: ")
+}
