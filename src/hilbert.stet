@@ -1,10 +1,10 @@
 // The axiomatic system, and the checker that every proof passes before it's used or printed.
 import ./formula { Formula, Variable }
 
-pub table Axiom  | label: Str {
-  simplification | "A1"
-  distribution   | "A2"
-  transposition  | "A3"
+pub table Axiom  | label: Str | schema: Str {
+  simplification | "A1"       | "CpCqp"
+  distribution   | "A2"       | "CCpCqrCCpqCpr"
+  transposition  | "A3"       | "CCNpNqCqp"
 }
 
 // The two numbers are positions in the proof: A -> B is at `major`, and A is at `minor`.

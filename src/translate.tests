@@ -1,0 +1,103 @@
+import ./reader { read_arguments }
+
+// The formulas of the last argument's proof, or else the first mistake.
+fn outcome(text: Str) -> Text {
+  var library = Library.new(), spelled = ""
+  for argument in read_arguments(text) {
+    checked = library.add(argument) catch e { return "{e.line_number}: {e.message}" }
+    spelled = checked.lines.map(line => line.formula.polish()).join(" ")
+  }
+
+  spelled
+}
+
+test "nested assumptions are removed" {
+  text = """
+    theorem prefixing: (q -> r) -> (p -> q) -> p -> r
+    1. assume q -> r
+    2.   assume p -> q
+    3.     assume p
+    4.       q by mp 2, 3
+    5.       r by mp 4, 1
+    6.     p -> r by discharge 3, 5
+    7.   (p -> q) -> p -> r by discharge 2, 6
+    8. (q -> r) -> (p -> q) -> p -> r by discharge 1, 7
+    """
+  expect outcome(text)
+    == "CCqrCpCqr CCpCqrCCpqCpr CCCpCqrCCpqCprCCqrCCpCqrCCpqCpr CCqrCCpCqrCCpqCpr "
+      + "CCCqrCCpCqrCCpqCprCCCqrCpCqrCCqrCCpqCpr CCCqrCpCqrCCqrCCpqCpr CCqrCCpqCpr"
+}
+
+test "the conclusion is last even if it was proved early" {
+  text = """
+    theorem t: p -> q -> p
+    1. p -> q -> p by A1
+    2. q -> q -> q by A1
+    3. p -> q -> p by repeat 1
+    """
+  expect outcome(text) == "CpCqp"
+}
+
+test "a lemma or an axiom can be applied to steps" {
+  text = """
+    lemma identity: p -> p
+    1. assume p
+    2. p -> p by discharge 1, 1
+    theorem t: s -> ~r -> ~r
+    1. ~r -> ~r by identity
+    2. ~r -> ~r by identity 1
+    3. s -> ~r -> ~r by A1 2
+    """
+  expect outcome(text)
+    == "CNrCCNrNrNr CNrCNrNr CCNrCCNrNrNrCCNrCNrNrCNrNr CCNrCNrNrCNrNr CNrNr CCNrNrCsCNrNr CsCNrNr"
+}
+
+// The mistake in a proof of p -> p, whose steps are separated by semicolons and start on line 2.
+fn mistake_in(steps: Str) -> Text { outcome("lemma t: p -> p\n{steps.replace(";", "\n")}") }
+
+test "a step has to follow from what it cites" {
+  expect mistake_in("1. assume p; 2. q by repeat 1") == "3: step 2: this gives `p`, not `q`"
+  expect mistake_in("1. assume Cpq; 2. assume q; 3. p by mp 1, 2")
+    == "4: step 3: mp needs A -> B and A, but has `p -> q` and `q`"
+  expect mistake_in("1. assume Cpq; 2. assume p; 3. r by mp 1, 2")
+    == "4: step 3: this gives `q`, not `r`"
+  expect mistake_in("1. assume q; 2. Cpp by discharge 1, 1")
+    == "3: step 2: this gives `q -> q`, not `p -> p`"
+  expect mistake_in("1. assume p; 2. Cqq by A1 1")
+    == "3: step 2: `p -> q -> q` isn't an instance of A1, `p -> q -> p`"
+}
+
+test "nothing can cite itself, or what comes later" {
+  expect mistake_in("1. Cpp by repeat 1") == "2: step 1: there's no step 1 above this one"
+  expect mistake_in("1. Cpp by t") == "2: step 1: t isn't a rule, an axiom or an earlier lemma"
+}
+
+test "a step can't be used outside its assumption" {
+  expect mistake_in("1. assume p; 2. Cpp by discharge 1, 1; 3. p by repeat 1")
+    == "4: step 3: step 1 can't be used once assumption 1 is discharged"
+  expect mistake_in("1. assume p; 2. CpCpp by A1; 3. Cpp by discharge 1, 1; 4. CpCpp by repeat 2")
+    == "5: step 4: step 2 can't be used once assumption 1 is discharged"
+}
+
+test "each assumption is discharged once, from the innermost out" {
+  expect mistake_in("1. assume p; 2. assume q; 3. Cpq by discharge 1, 2")
+    == "4: step 3: assumption 2 has to be discharged before 1"
+  expect mistake_in("1. assume p; 2. p by repeat 1; 3. Cpp by discharge 2, 1")
+    == "4: step 3: step 2 isn't an assumption"
+  expect mistake_in("1. assume p; 2. Cpp by discharge 1, 1; 3. CpCpp by discharge 1, 2")
+    == "4: step 3: step 1 can't be used once assumption 1 is discharged"
+  expect mistake_in("1. assume q; 2. assume p; 3. Cpp by discharge 2, 2")
+    == "2: step 1: the assumption is never discharged"
+}
+
+test "an argument has to end with its statement" {
+  expect mistake_in("") == "1: t has no steps"
+  expect mistake_in("1. assume q; 2. Cqq by discharge 1, 1")
+    == "3: t states `p -> p`, but ends with `q -> q`"
+}
+
+test "names and labels can't be used twice" {
+  expect mistake_in("1. assume p; 1. assume p") == "3: step 1: an earlier step has the same label"
+  expect mistake_in("1. assume p; 2. Cpp by discharge 1, 1; lemma t: p") == "4: the name t is taken"
+  expect outcome("lemma A2: p") == "1: the name A2 is taken"
+}
