@@ -12,6 +12,7 @@ pub type Rule =
   | repeat(Label)
   | modus_ponens(Label, Label)
   | discharge(assumption: Label, last: Label)
+  | contradiction(assumption: Label, first: Label, second: Label)
   | lemma(name: Text, premises: List<Label>)  // An axiom is cited as a lemma is.
 
 pub data Mistake { line_number: Int, message: Text }

@@ -56,10 +56,11 @@ fn read_step(edit input: Scanner, label: Label, line_number: Int) -> Step {
   Step { label, formula, rule: read_rule(edit input), line_number }
 }
 
-table Keyword | cites: Str {
-  repeat      | "one step"
-  mp          | "two steps: an implication and its antecedent"
-  discharge   | "two steps: an assumption and what follows from it"
+table Keyword   | cites: Str {
+  repeat        | "one step"
+  mp            | "two steps: an implication and its antecedent"
+  discharge     | "two steps: an assumption and what follows from it"
+  contradiction | "three steps: an assumption, a formula and its negation"
 }
 
 fn read_rule(edit input: Scanner) -> Rule {
@@ -77,6 +78,7 @@ fn read_rule(edit input: Scanner) -> Rule {
     (:repeat, [step]) => :repeat(step)
     (:mp, [first, second]) => :modus_ponens(first, second)
     (:discharge, [assumption, last]) => :discharge(assumption, last)
+    (:contradiction, [assumption, first, second]) => :contradiction(assumption, first, second)
     else => fail input.error_at(start, "{name} cites {keyword.cites}")
   }
 }

@@ -2,16 +2,30 @@
 import ./argument { Argument, Label, Mistake, Step }
 import ./deduction
 import ./derivation { Derivation, has_no_repeats }
-import ./formula { Formula, implies }
-import ./hilbert { Axiom, Proof, follows }
+import ./formula { Formula, implies, negate }
+import ./hilbert { Axiom, Proof }
 import ./instance { add_instance }
-import ./reader { read_formula }
+import ./reader { read_arguments, read_formula }
 
-// What a step can cite by name: the axioms, and the arguments that came before its own.
-pub type Library { proofs: Map<Text, Proof> }
+const laws_source: [u8] = embed "laws.proof"
+
+pub type Library {
+  // What a step can cite by name: the axioms, and the arguments that came before its own.
+  proofs: Map<Text, Proof>,
+  // These are kept apart, so that a lecturer can prove the same laws under the same names.
+  laws: Map<Text, Proof>,
+}
 
 pub fn Library.new() -> Library {
-  Library { proofs: Map.of(Axiom.all, axiom => (Text(axiom.label), axiom_proof(axiom))) }
+  axioms = Map.of(Axiom.all, axiom => (Text(axiom.label), axiom_proof(axiom)))
+  var basis = Library { proofs: axioms, laws: Map() }
+  {
+    for law in read_arguments(laws_source.utf8_lossy()) { _ = basis.add(law) }
+  } catch e {
+    panic("line {e.line_number} of laws.proof is wrong")
+  }
+
+  Library { proofs: axioms, laws: basis.proofs }
 }
 
 fn axiom_proof(axiom: Axiom) -> Proof {
@@ -73,6 +87,8 @@ fn Translator.take_step(edit self, step: Step, library: Library) {
     :repeat(label) => @cite(label)
     :modus_ponens(first, second) => @modus_ponens(@cite(first), @cite(second))
     :discharge(assumption, last) => @discharge(assumption, @cite(last))
+    :contradiction(assumption, first, second) =>
+      @contradiction(assumption, @cite(first), @cite(second), step.formula, library)
     :lemma(name, premises) => {
       lemma = library.proofs.get(name)
         else fail WrongStep { reason: "{name} isn't a rule, an axiom or an earlier lemma" }
@@ -113,7 +129,8 @@ fn Translator.modus_ponens(edit self, first: Size, second: Size) -> Size {
   fail WrongStep { reason: "mp needs A -> B and A, but has {both}" }
 }
 
-fn Translator.discharge(edit self, assumption: Label, last: Size) -> Size {
+// Ends the assumption's scope, and returns its position.
+fn Translator.close(edit self, assumption: Label) -> Size {
   position = @cite(assumption)
   if not @open.has(assumption) {
     fail WrongStep { reason: "step {assumption} isn't an assumption" }
@@ -125,7 +142,46 @@ fn Translator.discharge(edit self, assumption: Label, last: Size) -> Size {
 
   _ = @open.pop()
   @discharged.add(assumption)
+  position
+}
+
+fn Translator.discharge(edit self, assumption: Label, last: Size) -> Size {
+  position = @close(assumption)
   deduction.discharge(edit @work, position, last)
+}
+
+// Anything follows from a contradiction, so the assumption implies the goal, which is its opposite.
+// And what its own opposite implies is true.
+fn Translator.contradiction(
+  edit self,
+  assumption: Label,
+  first: Size,
+  second: Size,
+  goal: Formula,
+  library: Library,
+) -> Size {
+  position = @close(assumption)
+  supposed = @formula_at(position)
+  law = if goal == negate(supposed) {
+    "self_refutation"
+  } else if supposed == negate(goal) {
+    "clavius"
+  } else {
+    fail WrongStep { reason: "`{goal.infix()}` isn't the opposite of `{supposed.infix()}`" }
+  }
+
+  clash = if @formula_at(first) == negate(@formula_at(second)) {
+    [first, second]
+  } else if @formula_at(second) == negate(@formula_at(first)) {
+    [second, first]
+  } else {
+    both = "`{@formula_at(first).infix()}` and `{@formula_at(second).infix()}`"
+    fail WrongStep { reason: "contradiction needs A and ~A, but has {both}" }
+  }
+
+  inside = @apply("explosion", library.laws["explosion"], clash, goal)
+  outside = deduction.discharge(edit @work, position, inside)
+  @apply(law, library.laws[law], [outside], goal)
 }
 
 // Derives the goal from premises A and B by the lemma's instance A -> B -> goal.

@@ -101,3 +101,37 @@ test "names and labels can't be used twice" {
   expect mistake_in("1. assume p; 2. Cpp by discharge 1, 1; lemma t: p") == "4: the name t is taken"
   expect outcome("lemma A2: p") == "1: the name A2 is taken"
 }
+
+test "a contradiction refutes its assumption" {
+  text = """
+    theorem modus_tollens: (p -> q) -> ~q -> ~p
+    1. assume p -> q
+    2.   assume ~q
+    3.     assume p
+    4.       q by mp 1, 3
+    5.     ~p by contradiction 3, {each("4, 2", "2, 4")}
+    6.   ~q -> ~p by discharge 2, 5
+    7. (p -> q) -> ~q -> ~p by discharge 1, 6
+    """
+  expect outcome(text).ends_with(" CCpqCNqNp")
+}
+
+test "a contradiction proves what its assumption denies" {
+  text = """
+    theorem double_negation: ~~p -> p
+    1. assume ~~p
+    2.   assume ~p
+    3.   p by contradiction 2, 1, 2
+    4. ~~p -> p by discharge 1, 3
+    """
+  expect outcome(text).ends_with(" CNNpp")
+}
+
+test "a contradiction has to be one, and only gives its assumption's opposite" {
+  expect mistake_in("1. assume p; 2. assume ~q; 3. q by contradiction 2, 1, 2")
+    == "4: step 3: contradiction needs A and ~A, but has `p` and `~q`"
+  expect mistake_in("1. assume p; 2. assume ~p; 3. q by contradiction 2, 1, 2")
+    == "4: step 3: `q` isn't the opposite of `~p`"
+  expect mistake_in("1. assume p; 2. assume ~p; 3. ~p by contradiction 1, 1, 2")
+    == "4: step 3: assumption 2 has to be discharged before 1"
+}
