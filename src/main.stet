@@ -6,18 +6,20 @@ import cli
 import io
 import system
 import ./argument { Mistake }
-import ./hilbert { Proof }
 import ./listing
 import ./reader { read_arguments }
-import ./translate { Library }
+import ./translate { Library, Translation }
 
 // Turns a proof with assumptions into one from axioms alone, in Polish notation.
 data Options {
   files: List<cli.FileOrDash>,  // read in order, so lemmas come first; standard input by default
   show: Text?,                  // the lemma or theorem to print, in place of the last one
+  explain: Bool,                // say which step each line comes from
 }
 
-Options is cli.Cli { files as "FILE", show as "-s --show NAME" }
+Options is cli.Cli {
+  files as "FILE", show as "-s --show NAME", explain as "-e --explain"
+}
 
 data Failure { exit_code: u8, message: Text }
 
@@ -35,13 +37,13 @@ fn read_source(file: cli.File?) -> Source {
 }
 
 // Checks every argument, and returns the proof of the one that's asked for, or else of the last.
-fn choose_proof(sources: [Source], wanted: Text?) -> Proof {
-  var library = Library.new(), chosen: Proof? = none
+fn choose_proof(sources: [Source], wanted: Text?) -> Translation {
+  var library = Library.new(), chosen: Translation? = none
   for source in sources {
     {
       for argument in read_arguments(source.text) {
-        checked = library.add(argument)
-        if wanted is none or wanted == argument.name { chosen = checked }
+        translation = library.add(argument)
+        if wanted is none or wanted == argument.name { chosen = translation }
       }
     } catch Mistake(e) {
       fail Failure { exit_code: 1, message: "{source.name}:{e.line_number}: {e.message}" }
@@ -59,7 +61,8 @@ fn choose_proof(sources: [Source], wanted: Text?) -> Proof {
 fn run(options: Options) {
   var sources = options.files.map(file => read_source(file.file()))
   if sources.is_empty() { sources.push(read_source(none)) }
-  rows = listing.rows(choose_proof(sources, options.show))
+  chosen = choose_proof(sources, options.show)
+  rows = listing.rows(chosen.checked, if options.explain { chosen.notes } else { none })
   io.with_stdout(add => for row in rows { add("{row}\n") }) catch e {
     fail Failure { exit_code: 3, message: "the output is incomplete: {e.text()}" }
   }

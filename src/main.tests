@@ -57,6 +57,31 @@ test "--show chooses the proof, and the others are still checked" with scenarios
   })
 }
 
+test "--explain says which step each line comes from" with scenarios {
+  input = """
+    theorem t: r -> q -> p -> p
+    h. assume r
+    a.   p -> p by identity
+    b.   q -> p -> p by A1 a
+    c. r -> q -> p -> p by discharge h, b
+    """
+  stdout = """
+    1. CpCCppp            A1       # for step a, from identity
+    2. CpCpp              A1       # for step a, from identity
+    3. CCpCCpppCCpCppCpp  A2       # for step a, from identity
+    4. CCpCppCpp          MP 3, 1  # for step a, from identity
+    5. Cpp                MP 4, 2  # step a
+    6. CCppCqCpp          A1       # for step b, from A1
+    7. CqCpp              MP 6, 5  # step b
+    8. CCqCppCrCqCpp      A1       # for step c, to remove assumption h
+    9. CrCqCpp            MP 8, 7  # step c
+
+    """
+  with_tool(() => {
+    expect run_command("--explain lemmas -", input) == CommandResult { stdout }
+  })
+}
+
 test "input that's missing, empty or unreadable is refused" with scenarios {
   with_tool(() => {
     write_file("latin2", [u8(0xb1)])

@@ -35,11 +35,16 @@ fn axiom_proof(axiom: Axiom) -> Proof {
   work.proof_of(last)
 }
 
+pub data Translation {
+  checked: Proof,
+  notes: List<Text>,  // For each line of the proof, the step of the argument that it comes from.
+}
+
 // Translates the argument, and keeps it for later ones to cite.
-pub fn Library.add(edit self, argument: Argument) -> Proof {
+pub fn Library.add(edit self, argument: Argument) -> Translation {
   // The proof is of exactly what the heading states, and has no formula twice.
   claim if succeeds {
-    result.conclusion == argument.statement and has_no_repeats(result.lines)
+    result.checked.conclusion == argument.statement and has_no_repeats(result.checked.lines)
   }
 
   if @proofs.has(argument.name) {
@@ -56,12 +61,13 @@ pub fn Library.add(edit self, argument: Argument) -> Proof {
   last = translator.conclusion(argument)
   checked = translator.work.proof_of(last)
   @proofs[argument.name] = checked
-  checked
+  Translation { checked, notes: translator.notes(argument.steps, last) }
 }
 
 // A step that has been checked.
 data Taken {
   position: Size,  // Where its formula is in the derivation.
+  end: Size,       // The size of the derivation after this step.
   inside: Label?,  // The innermost assumption that was open, which may be the step itself.
 }
 
@@ -101,7 +107,7 @@ fn Translator.take_step(edit self, step: Step, library: Library) {
     fail WrongStep { reason: "this gives `{derived.infix()}`, not `{step.formula.infix()}`" }
   }
 
-  @taken[step.label] = Taken { position, inside: @open.last() }
+  @taken[step.label] = Taken { position, end: @work.entries.size, inside: @open.last() }
 }
 
 fn Translator.formula_at(self, position: Size) -> Formula { @work.entries[position].formula }
@@ -217,4 +223,31 @@ fn Translator.conclusion(self, argument: Argument) -> Size {
   }
 
   position
+}
+
+// A line is either a step's own formula, or was added on the way to one.
+fn Translator.notes(self, steps: [Step], last: Size) -> List<Text> {
+  var labels = Map<Size, Label>()
+  for label, taken in @taken { _ = labels.get_or_insert(taken.position, label) }
+
+  var notes = List<Text>(), current = 0
+  for position, is_needed in @work.needed_for(last) {
+    if not is_needed { continue }
+    while @taken[steps[current].label].end <= position { current += 1 }
+    notes.push(
+      if labels.get(position) is some(label) { "step {label}" } else { purpose(steps[current]) }
+    )
+  }
+
+  notes
+}
+
+fn purpose(step: Step) -> Text {
+  match step.rule {
+    :discharge(assumption, _) => "for step {step.label}, to remove assumption {assumption}"
+    :contradiction(assumption, _, _) => "for step {step.label}, to refute assumption {assumption}"
+    :lemma(name, _) => "for step {step.label}, from {name}"
+    :assumption | :repeat(_) | :modus_ponens(_, _) =>
+      panic("this rule adds only the step's own line")
+  }
 }

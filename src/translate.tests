@@ -4,8 +4,8 @@ import ./reader { read_arguments }
 fn outcome(text: Str) -> Text {
   var library = Library.new(), spelled = ""
   for argument in read_arguments(text) {
-    checked = library.add(argument) catch e { return "{e.line_number}: {e.message}" }
-    spelled = checked.lines.map(line => line.formula.polish()).join(" ")
+    translation = library.add(argument) catch e { return "{e.line_number}: {e.message}" }
+    spelled = translation.checked.lines.map(line => line.formula.polish()).join(" ")
   }
 
   spelled
