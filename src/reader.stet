@@ -134,6 +134,8 @@ fn read_operand(edit input: Scanner, depth: Int) -> Formula {
   start = input.offset()
   _ = input.next()
   input.skip_while(digits)
+
+  // allow(slow-guard): it only reads the name once more.
   :variable(Variable(input.text_since(start)))
 }
 

@@ -1,4 +1,5 @@
 import ./reader { read_arguments }
+import ./samples { Move, Sample }
 
 // The formulas of the last argument's proof, or else the first mistake.
 fn outcome(text: Str) -> Text {
@@ -134,4 +135,56 @@ test "a contradiction has to be one, and only gives its assumption's opposite" {
     == "4: step 3: `q` isn't the opposite of `~p`"
   expect mistake_in("1. assume p; 2. assume ~p; 3. ~p by contradiction 1, 1, 2")
     == "4: step 3: assumption 2 has to be discharged before 1"
+}
+
+test "any correct argument is translated" (first: List<Move>, second: List<Move>) {
+  set_time_limit(120s)
+  previous = Sample.of(first)
+  sample = Sample.of(second, previous.statement())
+  formulas = outcome(previous.text("previous") + sample.text("sample"))
+  expect formulas.split(' ').last() == sample.statement().polish()
+}
+
+test "any step that's turned into its negation is refused" (moves: List<Move>, choice: u8) {
+  var sample = Sample.of(moves)
+  label = choice % sample.steps.size
+  if sample.steps[label].reason is none { return }  // Anything may be assumed.
+  sample.steps[label].formula = negate(sample.steps[label].formula)
+  expect outcome(sample.text("sample")).starts_with("{label + 2}: step {label}: ")
+}
+
+// The positions of the assumptions that each entry is derived from.
+fn assumptions_used(work: Derivation) -> List<Set<Int>> {
+  var used = List<Set<Int>>()
+  for at, entry in work.entries {
+    used.push(match entry.reason {
+      none => Set.of([at])
+      some(:axiom(_)) => Set<Int>()
+      some(:modus_ponens(major, minor)) => used[major].union(used[minor])
+    })
+  }
+
+  used
+}
+
+test "each step is carried over unchanged, under no assumption but its own" (moves: List<Move>) {
+  sample = Sample.of(moves)
+  library = Library.new()
+  var translator = Translator {}
+  for step in read_arguments(sample.text("sample"))[0].steps { translator.take_step(step, library) }
+
+  used = assumptions_used(translator.work)
+  for label, step in sample.steps {
+    position = translator.taken["{label}"].position
+    expect translator.formula_at(position) == step.formula
+    allowed = Set.of(step.needs.map(assumption => Int(translator.taken["{assumption}"].position)))
+    expect allowed.has_all(used[position])
+  }
+}
+
+test "damaged input is translated or refused" (position: u16, new_byte: u8?) {
+  var bytes = copy laws_source
+  at = position % bytes.size
+  if new_byte is some(byte) { bytes[at] = byte } else { bytes.truncate(at) }
+  _ = outcome(bytes.utf8_lossy()) catch Mistake(_) { "" }
 }
