@@ -19,3 +19,13 @@
 6. My students are never shown a proof of something false.
 7. A correct argument is translated. A wrong one is refused, with the line that's at fault, and no
    proof is printed.
+
+## Other rules
+- When a formula is proved twice, the first derivation is kept, even if the second is shorter.
+- Only the first mistake is reported. In each file, a line that can't be read comes before any
+  wrong step.
+- A name can be used once in all the files, and a label once in each proof. Both have letters of any
+  language, digits and `_`. A rule's or an axiom's name can't be a lemma's.
+- Capitals matter in names and labels, but not in rules, so `MP` is `mp`.
+- Input is UTF-8. A byte-order mark and CR LF are accepted, and `-` names standard input.
+- A formula that's typed nested more than 1,000 deep is refused, so that it can't overflow the stack.

@@ -1,0 +1,148 @@
+#!/usr/bin/env python3
+"""Checks what the built program prints, as text, with a checker that shares none of its code."""
+import os
+import re
+import subprocess
+from pathlib import Path
+
+EXAMPLES = Path(__file__).resolve().parent.parent / "examples"
+AXIOMS = {"A1": "CpCqp", "A2": "CCpCqrCCpqCpr", "A3": "CCNpNqCqp"}
+ROW = re.compile(r" *(\d+)\. ((?:[CN]|[a-z]\d*)+) +(?:(A[123])|MP (\d+), (\d+))(?: +# .+)?")
+OPERAND = re.compile(r"([CN]*)[a-z]\d*")
+
+
+def formula_end(text, at):
+    owed = 1
+    while owed:
+        operand = OPERAND.match(text, at)
+        owed += operand[1].count("C") - 1
+        at = operand.end()
+    return at
+
+
+def is_instance(schema, formula):
+    values, at = {}, 0
+    for symbol in schema:
+        is_operator = symbol in "CN"
+        end = at + 1 if is_operator else formula_end(formula, at)
+        part = formula[at:end]
+        if part != (symbol if is_operator else values.setdefault(symbol, part)):
+            return False
+        at = end
+    return at == len(formula)
+
+
+def check(conclusion, arguments=(), source=""):
+    """Runs the program, checks its proof, and returns that proof's formulas."""
+    command = [os.environ["PROGRAM"], *arguments]
+    run = subprocess.run(command, input=source, capture_output=True, text=True, timeout=120)
+    assert run.returncode == 0 and run.stderr == "", run.stderr
+    formulas, unused = [], set()
+    for number, row in enumerate(run.stdout.splitlines(), 1):
+        printed_number, formula, axiom, major, minor = ROW.fullmatch(row).groups()
+        assert int(printed_number) == number, row
+        if axiom:
+            assert is_instance(AXIOMS[axiom], formula), row
+        else:
+            major, minor = int(major), int(minor)
+            assert 0 < major < number and 0 < minor < number, row
+            assert formulas[major - 1] == "C" + formulas[minor - 1] + formula, row
+            unused -= {major, minor}
+        formulas.append(formula)
+        unused.add(number)
+    assert formulas[-1] == conclusion
+    assert len(set(formulas)) == len(formulas), "a formula is repeated"
+    assert unused == {len(formulas)}, "a line isn't needed"
+    return formulas
+
+
+def discharge_all(assumptions, last, formula):
+    """Finishes a theorem whose assumptions are labeled h0, h1 and so on."""
+    steps = []
+    for at in reversed(range(len(assumptions))):
+        formula = "C" + assumptions[at] + formula
+        steps.append(f"d{at}. {formula} by discharge h{at}, {last}")
+        last = f"d{at}"
+    return formula, steps
+
+
+def check_theorem(assumptions, steps, last, formula, lemmas=""):
+    statement, ending = discharge_all(assumptions, last, formula)
+    opening = [f"h{at}. assume {assumed}" for at, assumed in enumerate(assumptions)]
+    lines = [lemmas, f"theorem t: {statement}", *opening, *steps, *ending]
+    return check(statement, source="\n".join(lines))
+
+
+def examples():
+    lemmas = EXAMPLES / "lemmas.proof"
+    check("Cpp", [lemmas, "--show", "identity"])
+    check("CCpqCCqrCpr", [lemmas, "--show", "syllogism"])
+    check("CpCNpq", [lemmas, "--show", "duns_scotus"])
+    check("CCpqCNqNp", [lemmas])
+    check("CrCqCpp", [EXAMPLES / "carried.proof"])
+    peirce = [lemmas, EXAMPLES / "peirce.proof"]
+    assert check("CCCpqpp", peirce) == check("CCCpqpp", [*peirce, "--explain"])
+
+
+def deep_nesting(depth):
+    """Tripling the proof for each assumption, as the textbook construction does, would never end."""
+    assumptions = ["p0"] + [f"Cp{at}p{at + 1}" for at in range(depth)]
+    steps = ["s0. p0 by repeat h0"]
+    steps += [f"s{at}. p{at} by mp h{at}, s{at - 1}" for at in range(1, depth + 1)]
+    assert len(check_theorem(assumptions, steps, f"s{depth}", f"p{depth}")) < 5 * depth**2
+
+
+def independent_steps(count, depth):
+    """Steps that use no assumption are printed as they are, and each assumption adds two lines."""
+    formulas = ["CpCqp"]
+    steps = ["s0. CpCqp by A1"]
+    for at in range(1, count + 1):
+        derived = f"Cq{at}{formulas[-1]}"
+        formulas += ["C" + formulas[-1] + derived, derived]
+        steps += [f"a{at}. {formulas[-2]} by A1", f"s{at}. {derived} by mp a{at}, s{at - 1}"]
+    printed = check_theorem([f"r{at}" for at in range(depth)], steps, f"s{count}", formulas[-1])
+    assert printed[: len(formulas)] == formulas and len(printed) == len(formulas) + 2 * depth
+
+
+def long_chain(count):
+    """Each step depends on the one before it, and all of them on the assumption."""
+    lemmas = """
+        lemma advance: q -> (q -> p) -> r -> p
+        1. assume q
+        2.   assume q -> p
+        3.     p by mp 2, 1
+        4.     r -> p by A1 3
+        5.   (q -> p) -> r -> p by discharge 2, 4
+        6. q -> (q -> p) -> r -> p by discharge 1, 5
+    """
+    steps = ["s0. CCq0Cpq0p by repeat h0"]
+    for at in range(1, count + 1):
+        steps += [
+            f"a{at}. Cq{at - 1}Cpq{at - 1} by A1",
+            f"s{at}. CCq{at}Cpq{at}p by advance a{at}, s{at - 1}",
+        ]
+    printed = check_theorem(["CCq0Cpq0p"], steps, f"s{count}", f"CCq{count}Cpq{count}p", lemmas)
+    assert len(printed) > count
+
+
+def lemma_tower(height):
+    """Each lemma uses the one before it twice, so without sharing the proof would double."""
+    lemmas, formula = ["lemma l0: CpCqp", "1. CpCqp by A1"], "CpCqp"
+    for at in range(1, height + 1):
+        taller = f"Cq{at}{formula}"
+        lemmas += [
+            f"lemma l{at}: {taller}",
+            f"1. {formula} by l{at - 1}",
+            f"2. {formula} by l{at - 1}",
+            f"3. {formula} by A1 1, 2",
+            f"4. {taller} by A1 3",
+        ]
+        formula = taller
+    assert len(check(formula, source="\n".join(lemmas))) == 2 * height + 1
+
+
+examples()
+deep_nesting(60)
+independent_steps(200, 50)
+long_chain(5_000)
+lemma_tower(100)
