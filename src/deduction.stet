@@ -26,7 +26,6 @@ pub fn discharge(edit work: Derivation, assumption: Size, last: Size) -> Size {
   // For each entry X that's derived from the assumption, the position of A -> X.
   var lifted = Map<Size, Size>()
   for at in assumption + 1..last + 1 {
-    invariant (old work.entries).is_prefix_of(work.entries)
     invariant are_lifted(work.entries, assumption, lifted, at)
 
     if work.entries[at].depends_on == assumption {

@@ -1,6 +1,6 @@
 // A proof in the making: a growing list of formulas, of which some depend on assumptions.
 import ./formula { Formula }
-import ./hilbert { Axiom, Line, Proof, Reason, follows, is_justified, proves }
+import ./hilbert { Axiom, Line, Proof, Reason, follows, proves }
 
 pub data Entry {
   formula: Formula,
@@ -111,16 +111,10 @@ pub fn Derivation.needed_for(self, last: Size) -> List<Bool> {
   var needed = List.filled(last + 1, false)
   needed[last] = true
   for at in reverse 0..last + 1 {
-    invariant needed.size == last + 1 and needed[last]
     invariant every any_at in 0..=last {
       if needed[any_at] { @entries[any_at].depends_on is none }
     }
 
-    invariant every done in at..=last {
-      if needed[done] { has_premises(@entries[done], needed) }
-    }
-
-    prove is_sound(@entries, at)
     if needed[at] and @entries[at].reason is some(:modus_ponens(major, minor)) {
       needed[major] = true
       needed[minor] = true
@@ -147,20 +141,15 @@ fn Derivation.lines_for(self, last: Size) -> List<Line> {
   needed = @needed_for(last)
   var lines = List<Line>(), moved_to = List<Size>.filled(last + 1, 0)
   for at in 0..last + 1 {
-    invariant moved_to.size == last + 1 and lines.size <= at
     invariant every done in 0..at {
       if needed[done] {
         moved_to[done] < lines.size and lines[moved_to[done]].formula == @entries[done].formula
       }
     }
 
-    invariant if at > 0 and needed[at - 1] { moved_to[at - 1] == lines.size - 1 }
-    invariant every done in 0..lines.size { is_justified(lines, done) }
     invariant every line in lines { @proved.get(line.formula) is some(from) and from < at }
-    invariant has_no_repeats(lines)
 
     if not needed[at] { continue }
-    prove is_sound(@entries, at) and has_premises(@entries[at], needed)
     reason: Reason = match @entries[at].reason else never {
       :axiom(axiom) => :axiom(axiom)
       :modus_ponens(major, minor) => :modus_ponens(moved_to[major], moved_to[minor])

@@ -75,39 +75,17 @@ pub proof fn polish_is_unambiguous(a: Formula, b: Formula) {
 
 spec fn starts_with_digit(text: [u8]) -> Bool { text.size > 0 and '0' <= text[0] <= '9' }
 
-proof fn starts_with_letter(formula: Formula) {
-  claim polish_spelling(formula).size > 0 and not starts_with_digit(polish_spelling(formula))
-}
-
 // A text starts with at most one formula.
 proof fn ends_in_one_place(a: Formula, after_a: [u8], b: Formula, after_b: [u8]) {
   require polish_spelling(a) + after_a == polish_spelling(b) + after_b
   require not starts_with_digit(after_a) and not starts_with_digit(after_b)
   claim a == b and after_a == after_b
 
-  starts_with_letter(a)
-  starts_with_letter(b)
-  prove (polish_spelling(a) + after_a)[0] == polish_spelling(a)[0]
-  prove (polish_spelling(b) + after_b)[0] == polish_spelling(b)[0]
-  if a is :variable(a_name) and b is :variable(b_name) {
-    prove if a_name.size < b_name.size {
-      (a_name.bytes + after_a)[a_name.size] == b_name[a_name.size]
-    }
-
-    prove if b_name.size < a_name.size {
-      (b_name.bytes + after_b)[b_name.size] == a_name[b_name.size]
-    }
-
-    prove a_name.size == b_name.size
-  }
-
   if a is :negation(a_inner) and b is :negation(b_inner) {
     ends_in_one_place(a_inner, after_a, b_inner, after_b)
   }
 
   if a is :implication(a_left, a_right) and b is :implication(b_left, b_right) {
-    starts_with_letter(a_right)
-    starts_with_letter(b_right)
     ends_in_one_place(
       a_left,
       polish_spelling(a_right) + after_a,

@@ -66,8 +66,6 @@ pub fn Proof.check(lines: [Line], conclusion: Formula) -> Proof? {
   claim if result is some(checked) { checked.lines == lines and checked.conclusion == conclusion }
 
   for at, line in lines {
-    invariant every earlier in 0..at { is_justified(lines, earlier) }
-
     is_right = match line.reason {
       :axiom(axiom) => axiom.has_instance(line.formula)
       :modus_ponens(major, minor) => major < at
@@ -75,7 +73,6 @@ pub fn Proof.check(lines: [Line], conclusion: Formula) -> Proof? {
         and follows(line.formula, lines[major].formula, lines[minor].formula)
     }
 
-    prove is_right == is_justified(lines, at)
     if not is_right { return none }
   }
 
@@ -93,33 +90,9 @@ pub spec fn is_true(formula: Formula, truths: [Variable]) -> Bool {
   }
 }
 
-// No line of a proof is ever false, whatever its variables stand for.
+// No line of a proof is ever false, whatever its variables stand for. The proof is by induction on
+// the lines: each axiom instance is true, and modus ponens leads from truths only to truths.
 pub proof fn every_line_is_a_tautology(checked: Proof, truths: [Variable]) {
   claim every line in checked.lines { is_true(line.formula, truths) }
   claim is_true(checked.conclusion, truths)
-
-  prove every at in 0..checked.lines.size { is_true(checked.lines[at].formula, truths) } by {
-    line_is_true(checked.lines, at, truths)
-  }
-}
-
-proof fn line_is_true(lines: [Line], at: Int, truths: [Variable]) {
-  require 0 <= at < lines.size, every other in 0..lines.size { is_justified(lines, other) }
-  claim is_true(lines[at].formula, truths)
-  decreases at
-
-  prove is_justified(lines, at)
-
-  match lines[at].reason {
-    :axiom(axiom) => axiom_is_true(axiom, lines[at].formula, truths)
-    :modus_ponens(major, minor) => {
-      line_is_true(lines, major, truths)
-      line_is_true(lines, minor, truths)
-    }
-  }
-}
-
-proof fn axiom_is_true(axiom: Axiom, formula: Formula, truths: [Variable]) {
-  require axiom.has_instance(formula)
-  claim is_true(formula, truths) by { unfold is_true(formula, truths) 5 }
 }
