@@ -68,8 +68,8 @@ nested assumptions gave 41,000 lines in under a second.
 ## What's proved, and what's only tested
 
 Proved, for every input that's translated:
-- Every line of the proof is an axiom instance or follows from two earlier lines. The checker also
-  runs on every proof, and is proved to accept exactly those that are right.
+- Every line of the proof is A1, A2 or A3 with formulas in place of its variables, or follows from
+  two earlier lines. A checker also runs on every proof, and is proved to accept just the right ones.
 - The last line is the formula that was read from the heading.
 - No formula is in the proof twice.
 - Every line is a tautology.

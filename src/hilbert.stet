@@ -1,5 +1,5 @@
 // The axiomatic system, and the checker that every proof passes before it's used or printed.
-import ./formula { Formula, Variable }
+import ./formula { Formula, Variable, implies, negate }
 
 pub table Axiom  | label: Str | schema: Str {
   simplification | "A1"       | "CpCqp"
@@ -29,6 +29,32 @@ pub fn Axiom.has_instance(self, formula: Formula) -> Bool {
       and right is :implication(q2, p2)
       and p2 == p
       and q2 == q
+  }
+}
+
+spec fn schema_with(axiom: Axiom, p: Formula, q: Formula, r: Formula) -> Formula {
+  match axiom {
+    :simplification => implies(p, implies(q, p))
+    :distribution => implies(implies(p, implies(q, r)), implies(implies(p, q), implies(p, r)))
+    :transposition => implies(implies(negate(p), negate(q)), implies(q, p))
+  }
+}
+
+// The instances of an axiom are just what comes of putting formulas in place of its variables.
+pub proof fn instances_fit_the_schema(axiom: Axiom, formula: Formula) {
+  claim axiom.has_instance(formula) == any p: Formula {
+    any q: Formula {
+      any r: Formula { formula == schema_with(axiom, p, q, r) }
+    }
+  }
+
+  if axiom.has_instance(formula) {
+    match (axiom, formula) {
+      (:simplification, :implication(a, :implication(b, _))) => prove formula == schema_with(axiom, a, b, b)
+      (:distribution, :implication(:implication(a, :implication(b, c)), _)) => prove formula == schema_with(axiom, a, b, c)
+      (:transposition, :implication(_, :implication(b, a))) => prove formula == schema_with(axiom, a, b, b)
+      else => {}
+    }
   }
 }
 
