@@ -50,9 +50,12 @@ pub proof fn instances_fit_the_schema(axiom: Axiom, formula: Formula) {
 
   if axiom.has_instance(formula) {
     match (axiom, formula) {
-      (:simplification, :implication(a, :implication(b, _))) => prove formula == schema_with(axiom, a, b, b)
-      (:distribution, :implication(:implication(a, :implication(b, c)), _)) => prove formula == schema_with(axiom, a, b, c)
-      (:transposition, :implication(_, :implication(b, a))) => prove formula == schema_with(axiom, a, b, b)
+      (:simplification, :implication(a, :implication(b, _))) =>
+        prove formula == schema_with(axiom, a, b, b)
+      (:distribution, :implication(:implication(a, :implication(b, c)), _)) =>
+        prove formula == schema_with(axiom, a, b, c)
+      (:transposition, :implication(_, :implication(b, a))) =>
+        prove formula == schema_with(axiom, a, b, b)
       else => {}
     }
   }

@@ -218,7 +218,8 @@ fn Translator.conclusion(self, argument: Argument) -> Size {
 
   position = @taken[last.label].position
   if @formula_at(position) != argument.statement {
-    message = "{argument.name} states `{argument.statement.infix()}`, but ends with `{last.formula.infix()}`"
+    stated = argument.statement.infix()
+    message = "{argument.name} states `{stated}`, but ends with `{last.formula.infix()}`"
     fail Mistake { line_number: last.line_number, message }
   }
 

@@ -85,7 +85,7 @@ def examples():
 
 
 def deep_nesting(depth):
-    """Tripling the proof for each assumption, as the textbook construction does, would never end."""
+    """The textbook construction triples the proof for each assumption, which is far too slow."""
     assumptions = ["p0"] + [f"Cp{at}p{at + 1}" for at in range(depth)]
     steps = ["s0. p0 by repeat h0"]
     steps += [f"s{at}. p{at} by mp h{at}, s{at - 1}" for at in range(1, depth + 1)]
