@@ -30,9 +30,7 @@ fn read_line(edit input: Scanner, edit arguments: List<Argument>, line_number: I
   word = read_word(edit input, "a step's label, `lemma` or `theorem`")
   if word == "lemma" or word == "theorem" {
     name = read_word(edit input, "a name")
-    if Keyword.from_name(name.lower_ascii()) is not none {
-      fail input.error("{name} is the name of a rule")
-    }
+    if Keyword.named(name) is not none { fail input.error("{name} is the name of a rule") }
 
     input.expect_token(":")
     statement = read_implication(edit input, 0)
@@ -47,21 +45,27 @@ fn read_line(edit input: Scanner, edit arguments: List<Argument>, line_number: I
 }
 
 fn read_step(edit input: Scanner, label: Label, line_number: Int) -> Step {
-  if eat_keyword(edit input, "assume") {
+  if Keyword.named(next_word(input)) is some(:assume) {
+    _ = read_word(edit input, "`assume`")
     return Step { label, formula: read_implication(edit input, 0), rule: :assumption, line_number }
   }
 
   formula = read_implication(edit input, 0)
-  if not eat_keyword(edit input, "by") { fail input.error("expected `->`, or `by` and a reason") }
+  if next_word(input) != "by" { fail input.error("expected `->`, or `by` and a reason") }
+  input.expect_token("by")
   Step { label, formula, rule: read_rule(edit input), line_number }
 }
 
 table Keyword   | cites: Str {
+  assume        | "no step, and goes before its formula"
   repeat        | "one step"
   mp            | "two steps: an implication and its antecedent"
   discharge     | "two steps: an assumption and what follows from it"
   contradiction | "three steps: an assumption, a formula and its negation"
 }
+
+// Capitals don't matter in a rule's name.
+fn Keyword.named(word: Str) -> Keyword? { Keyword.from_name(word.lower_ascii()) }
 
 fn read_rule(edit input: Scanner) -> Rule {
   _ = input.skip_to_token()
@@ -73,7 +77,7 @@ fn read_rule(edit input: Scanner) -> Rule {
     labels.push(read_word(edit input, "a step's label"))
   }
 
-  keyword = Keyword.from_name(name.lower_ascii()) else return :lemma(name, labels)
+  keyword = Keyword.named(name) else return :lemma(name, labels)
   match (keyword, labels) {
     (:repeat, [step]) => :repeat(step)
     (:mp, [first, second]) => :modus_ponens(first, second)
@@ -93,10 +97,10 @@ fn read_word(edit input: Scanner, expected: Str) -> Text {
   word
 }
 
-fn eat_keyword(edit input: Scanner, keyword: Str) -> Bool {
-  _ = input.skip_to_token()
+fn next_word(input: Scanner) -> Text {
   var ahead = copy input
-  ahead.eat_chars_while(is_word_char) == keyword and input.eat(keyword)
+  _ = ahead.skip_to_token()
+  ahead.eat_chars_while(is_word_char)
 }
 
 // Reads a formula in infix or Polish notation. The arrow groups to the right.

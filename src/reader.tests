@@ -63,3 +63,26 @@ test "a line that can't be read is reported with its place" {
   expect complaint("lemma a: p\n1. p by repeat 1, 2") == "2: column 9: repeat cites one step"
   expect complaint("lemma a: p\n1. assume p by A1").starts_with("2: column 13: ")
 }
+
+test "capitals don't matter in any rule" {
+  (step, capitalized) = each(
+    ("assume p", "Assume p"),
+    ("assume p", "ASSUME p"),
+    ("p by repeat 1", "p by Repeat 1"),
+    ("p by mp 1, 2", "p by MP 1, 2"),
+    ("p by discharge 1, 2", "p by Discharge 1, 2"),
+    ("p by contradiction 1, 2, 3", "p by CONTRADICTION 1, 2, 3"),
+  )
+  expect read_arguments("lemma a: p\n1. {capitalized}") == read_arguments("lemma a: p\n1. {step}")
+}
+
+test "no rule's name can be a lemma's" {
+  name = each("assume", "Assume", "repeat", "MP", "discharge", "contradiction")
+  expect complaint("lemma {name}: p") == "1: column {7 + name.size}: {name} is the name of a rule"
+}
+
+test "`assume` is a word of its own, and isn't a reason" {
+  expect complaint("lemma a: p\n1. assumep") == "2: column 5: expected `->`, or `by` and a reason"
+  expect complaint("lemma a: p\n1. p by assume")
+    == "2: column 9: assume cites no step, and goes before its formula"
+}
