@@ -87,8 +87,13 @@ fn read_rule(edit input: Scanner) -> Rule {
   }
 }
 
-// Names and labels can have the letters of any language.
-fn is_word_char(c: Char) -> Bool { unicode.is_letter(c) or c.is_digit() or c == '_' }
+// Names and labels can have the letters of any language. Some write vowels or accents as marks.
+fn is_word_char(c: Char) -> Bool {
+  unicode.is_letter(c)
+    or c.is_digit()
+    or c == '_'
+    or unicode.category(c) is :nonspacing_mark | :spacing_mark
+}
 
 fn read_word(edit input: Scanner, expected: Str) -> Text {
   _ = input.skip_to_token()

@@ -86,3 +86,11 @@ test "`assume` is a word of its own, and isn't a reason" {
   expect complaint("lemma a: p\n1. p by assume")
     == "2: column 9: assume cites no step, and goes before its formula"
 }
+
+test "a name or a label can be in any language" {
+  word = each("tożsamość", "toz\u{307}", "सत्यापित", "名前", "step_2")
+  [argument] =
+    read_arguments("lemma {word}: p\n{word}. p by {word} {word}") else panic("there's one")
+  expect argument.name == word and argument.steps[0].label == word
+  expect argument.steps[0].rule == :lemma(word, [word])
+}
