@@ -57,6 +57,23 @@ test "--show chooses the proof, and the others are still checked" with scenarios
   })
 }
 
+test "a name can be used once in all the files" with scenarios {
+  with_tool(() => {
+    expect run_command("lemmas -", input: identity)
+      == refusal(1, "<stdin>:1: the name identity is taken")
+  })
+}
+
+test "only the first mistake is reported, and in a file an unreadable line is first"
+    with scenarios {
+  with_tool(() => {
+    write_file("wrong", "lemma a: p\nlemma b: q")
+    expect run_command("wrong -", input: "?") == refusal(1, "wrong:1: a has no steps")
+    expect run_command("", input: "lemma a: p\nlemma b: (q\n?")
+      == refusal(1, "<stdin>:2: column 12: expected `)`")
+  })
+}
+
 test "--explain says which step each line comes from" with scenarios {
   input = """
     theorem t: r -> q -> p -> p

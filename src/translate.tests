@@ -39,6 +39,21 @@ test "the conclusion is last even if it was proved early" {
   expect outcome(text) == "CpCqp"
 }
 
+test "the first derivation of a formula is kept, even if the second is shorter" {
+  text = """
+    theorem t: (q -> p) -> p -> q -> p
+    1. p -> q -> p by A1
+    2. (q -> p) -> p -> q -> p by A1 1
+    3. (q -> p) -> p -> q -> p by A1
+    """
+  expect outcome(text) == "CpCqp CCpCqpCCqpCpCqp CCqpCpCqp"
+}
+
+test "a step that's never needed is still checked" {
+  expect outcome("lemma t: CpCqp\n1. p by A1\n2. CpCqp by A1")
+    == "2: step 1: `p` isn't an instance of A1, `p -> q -> p`"
+}
+
 test "a lemma or an axiom can be applied to steps" {
   text = """
     lemma identity: p -> p
@@ -103,6 +118,13 @@ test "names and labels can't be used twice" {
   expect outcome("lemma A2: p") == "1: the name A2 is taken"
 }
 
+test "capitals matter in names and labels" {
+  expect mistake_in("1. CpCqp by a1") == "2: step 1: a1 isn't a rule, an axiom or an earlier lemma"
+  expect mistake_in("h. assume p; H. assume q; 1. Cqp by discharge H, h; 2. q by repeat H")
+    == "5: step 2: step H can't be used once assumption H is discharged"
+  expect outcome("lemma t: CpCqp\n1. CpCqp by A1\nlemma T: CqCpq\n1. CqCpq by t") == "CqCpq"
+}
+
 test "a contradiction refutes its assumption" {
   text = """
     theorem modus_tollens: (p -> q) -> ~q -> ~p
@@ -146,6 +168,7 @@ test "any correct argument is translated" (first: List<Move>, second: List<Move>
 }
 
 test "any step that's turned into its negation is refused" (moves: List<Move>, choice: u8) {
+  set_time_limit(120s)
   var sample = Sample.of(moves)
   label = choice % sample.steps.size
   if sample.steps[label].reason is none { return }  // Anything may be assumed.
@@ -168,6 +191,7 @@ fn assumptions_used(work: Derivation) -> List<Set<Int>> {
 }
 
 test "each step is carried over unchanged, under no assumption but its own" (moves: List<Move>) {
+  set_time_limit(120s)
   sample = Sample.of(moves)
   library = Library.new()
   var translator = Translator {}
