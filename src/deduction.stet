@@ -23,17 +23,56 @@ pub fn discharge(edit work: Derivation, assumption: Size, last: Size) -> Size {
   supposed = copy work.entries[assumption].formula
   if work.entries[last].depends_on != assumption { return weaken(edit work, supposed, last) }
 
-  // For each entry X that's derived from the assumption, the position of A -> X.
+  // For each needed entry X that's derived from the assumption, the position of A -> X.
   var lifted = Map<Size, Size>()
+  needed = needed_under(work, assumption, last)
   for at in assumption + 1..last + 1 {
-    invariant are_lifted(work.entries, assumption, lifted, at)
+    invariant (old work.entries).is_prefix_of(work.entries)
+    invariant are_lifted(work.entries, assumption, lifted)
+    invariant every done in assumption + 1..at {
+      if needed.has(done) { is_ready(work.entries, assumption, lifted, done) }
+    }
 
-    if work.entries[at].depends_on == assumption {
+    if needed.has(at) and work.entries[at].depends_on == assumption {
       lifted[at] = lift(edit work, assumption, lifted, at)
     }
   }
 
   under(edit work, assumption, lifted, last)
+}
+
+// The entries that are needed under the assumption: `last`, and the premises of each needed entry
+// that depends on it.
+fn needed_under(work: Derivation, assumption: Size, last: Size) -> Set<Size> {
+  proved require last < work.entries.size
+  claim result.has(last)
+  claim every at in assumption + 1..=last {
+    if result.has(at) { are_premises_in(work.entries[at], assumption, result) }
+  }
+
+  var needed = Set.of([last])
+  for at in reverse assumption + 1..last + 1 {
+    invariant needed.has(last)
+    invariant every done in at..=last {
+      if needed.has(done) { are_premises_in(work.entries[done], assumption, needed) }
+    }
+
+    if not needed.has(at) or work.entries[at].depends_on != assumption { continue }
+    if work.entries[at].reason is some(:modus_ponens(major, minor)) {
+      needed.add(major)
+      needed.add(minor)
+    }
+  }
+
+  needed
+}
+
+spec fn are_premises_in(entry: Entry, assumption: Int, needed: Set<Size>) -> Bool {
+  if entry.depends_on == assumption and entry.reason is some(:modus_ponens(major, minor)) {
+    needed.has(major) and needed.has(minor)
+  } else {
+    true
+  }
 }
 
 // The entry depends only on assumptions that come before this one.
@@ -49,18 +88,24 @@ spec fn is_lift(entries: [Entry], assumption: Int, from: Int, to: Int) -> Bool {
     and entries[to].formula == implies(entries[assumption].formula, entries[from].formula)
 }
 
-spec fn are_lifted(entries: [Entry], assumption: Int, lifted: Map<Size, Size>, end: Int) -> Bool {
-  0 <= assumption and end <= entries.size and every at in assumption + 1..end {
-    if entries[at].depends_on == assumption {
-      lifted.get(at) is some(to) and is_lift(entries, assumption, at, to)
-    }
-  }
+spec fn are_lifted(entries: [Entry], assumption: Int, lifted: Map<Size, Size>) -> Bool {
+  every from, to in lifted { is_lift(entries, assumption, from, to) }
+}
+
+// If the entry is derived from the assumption, it has been lifted already.
+spec fn is_ready(entries: [Entry], assumption: Int, lifted: Map<Size, Size>, at: Size) -> Bool {
+  at < entries.size and (at == assumption or entries[at].depends_on != assumption or lifted.has(at))
 }
 
 // Derives A -> Y, where the entry at `at` derives Y from X -> Y and X.
 fn lift(edit work: Derivation, assumption: Size, lifted: Map<Size, Size>, at: Size) -> Size {
   proved require assumption < at < work.entries.size and work.entries[at].depends_on == assumption
-  proved require are_lifted(work.entries, assumption, lifted, at)
+  proved require are_lifted(work.entries, assumption, lifted)
+  proved require if work.entries[at].reason is some(:modus_ponens(major, minor)) {
+    is_ready(work.entries, assumption, lifted, major)
+      and is_ready(work.entries, assumption, lifted, minor)
+  }
+
   claim (old work.entries).is_prefix_of(work.entries)
   claim is_lift(work.entries, assumption, at, result)
 
@@ -77,7 +122,8 @@ fn lift(edit work: Derivation, assumption: Size, lifted: Map<Size, Size>, at: Si
 // Returns the position of A -> X, for an entry X that's needed under the assumption A.
 fn under(edit work: Derivation, assumption: Size, lifted: Map<Size, Size>, at: Size) -> Size {
   proved require assumption < work.entries.size and is_free(work.entries, at, assumption + 1)
-  proved require are_lifted(work.entries, assumption, lifted, at + 1)
+  proved require are_lifted(work.entries, assumption, lifted)
+  proved require is_ready(work.entries, assumption, lifted, at)
   claim (old work.entries).is_prefix_of(work.entries)
   claim is_lift(work.entries, assumption, at, result)
 

@@ -49,6 +49,21 @@ test "the first derivation of a formula is kept, even if the second is shorter" 
   expect outcome(text) == "CpCqp CCpCqpCCqpCpCqp CCqpCpCqp"
 }
 
+// Step 3 would put step 2 under the assumption, on the way to the same formula as step 7.
+test "a step that's never needed doesn't put another under its assumption" {
+  text = """
+    theorem t: ((q -> r -> q) -> s -> t -> s) -> s -> t -> s
+    1. assume (q -> r -> q) -> s -> t -> s
+    2.   q -> r -> q by A1
+    3.   s -> t -> s by mp 1, 2
+    4.   u -> (q -> r -> q) -> s -> t -> s by A1 1
+    5. ((q -> r -> q) -> s -> t -> s) -> u -> (q -> r -> q) -> s -> t -> s by discharge 1, 4
+    6. s -> t -> s by A1
+    7. ((q -> r -> q) -> s -> t -> s) -> s -> t -> s by A1 6
+    """
+  expect outcome(text) == "CsCts CCsCtsCCCqCrqCsCtsCsCts CCCqCrqCsCtsCsCts"
+}
+
 test "a step that's never needed is still checked" {
   expect outcome("lemma t: CpCqp\n1. p by A1\n2. CpCqp by A1")
     == "2: step 1: `p` isn't an instance of A1, `p -> q -> p`"
