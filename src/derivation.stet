@@ -108,11 +108,22 @@ pub fn Derivation.needed_for(self, last: Size) -> List<Bool> {
     if result[at] { has_premises(@entries[at], result) }
   }
 
+  // Nothing else is kept.
+  claim every at in 0..last {
+    if result[at] { is_kept_premise(@entries, result, at) }
+  }
+
   var needed = List.filled(last + 1, false)
   needed[last] = true
   for at in reverse 0..last + 1 {
     invariant every any_at in 0..=last {
       if needed[any_at] { @entries[any_at].depends_on is none }
+    }
+
+    invariant every premise in 0..last {
+      if needed[premise] {
+        any user in at..=last { needed[user] and cites(@entries[user].reason, premise) }
+      }
     }
 
     if needed[at] and @entries[at].reason is some(:modus_ponens(major, minor)) {
@@ -132,11 +143,19 @@ spec fn has_premises(entry: Entry, kept: [Bool]) -> Bool {
   }
 }
 
+pub spec fn cites(reason: Reason?, premise: Int) -> Bool {
+  reason is some(:modus_ponens(major, minor)) and (major == premise or minor == premise)
+}
+
+spec fn is_kept_premise(entries: [Entry], kept: [Bool], at: Int) -> Bool {
+  any user in 0..min(kept.size, entries.size) { kept[user] and cites(entries[user].reason, at) }
+}
+
 // The entries that `last` is derived from, numbered afresh.
 fn Derivation.lines_for(self, last: Size) -> List<Line> {
   require last < @entries.size and @entries[last].depends_on is none
   claim proves(result, @entries[last].formula)
-  claim has_no_repeats(result)
+  claim has_no_repeats(result) and has_no_spare_lines(result)
 
   needed = @needed_for(last)
   var lines = List<Line>(), moved_to = List<Size>.filled(last + 1, 0)
@@ -148,6 +167,18 @@ fn Derivation.lines_for(self, last: Size) -> List<Line> {
     }
 
     invariant every line in lines { @proved.get(line.formula) is some(from) and from < at }
+
+    // Each line so far is cited already, or will be by an entry that's still to come.
+    invariant every number in 0..lines.size {
+      (at == last + 1 and number == lines.size - 1)
+        or is_cited(lines, number)
+        or any user in at..=last {
+          needed[user]
+            and @entries[user].reason is some(:modus_ponens(major, minor))
+            and ((major < at and moved_to[major] == number)
+              or (minor < at and moved_to[minor] == number))
+        }
+    }
 
     if not needed[at] { continue }
     reason: Reason = match @entries[at].reason else never {
@@ -168,12 +199,21 @@ pub spec fn has_no_repeats(lines: [Line]) -> Bool {
   }
 }
 
+spec fn is_cited(lines: [Line], at: Int) -> Bool {
+  any line in lines { cites(line.reason, at) }
+}
+
+// A line is only cited by later ones, so this means that they all lead to the last.
+pub spec fn has_no_spare_lines(lines: [Line]) -> Bool {
+  every at in 0..lines.size - 1 { is_cited(lines, at) }
+}
+
 pub fn Derivation.proof_of(self, last: Size) -> Proof {
   require last < @entries.size and @entries[last].depends_on is none
   claim result.conclusion == @entries[last].formula
 
-  // No formula is in the proof twice.
-  claim has_no_repeats(result.lines)
+  // No formula is in the proof twice, and every line but the last is used.
+  claim has_no_repeats(result.lines) and has_no_spare_lines(result.lines)
 
   checked = Proof.check(@lines_for(last), @entries[last].formula)
   prove checked is not none  // The checker never refuses it.

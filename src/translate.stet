@@ -1,7 +1,7 @@
 // Checks a natural argument one step at a time, and builds its axiomatic proof on the way.
 import ./argument { Argument, Label, Mistake, Step }
 import ./deduction
-import ./derivation { Derivation, has_no_repeats }
+import ./derivation { Derivation, has_no_repeats, has_no_spare_lines }
 import ./formula { Formula, implies, negate }
 import ./hilbert { Axiom, Proof }
 import ./instance { add_instance }
@@ -42,9 +42,11 @@ pub data Translation {
 
 // Translates the argument, and keeps it for later ones to cite.
 pub fn Library.add(edit self, argument: Argument) -> Translation {
-  // The proof is of exactly what the heading states, and has no formula twice.
+  // The proof is of exactly what the heading states, has no formula twice, and uses every line.
   claim if succeeds {
-    result.checked.conclusion == argument.statement and has_no_repeats(result.checked.lines)
+    result.checked.conclusion == argument.statement
+      and has_no_repeats(result.checked.lines)
+      and has_no_spare_lines(result.checked.lines)
   }
 
   if @proofs.has(argument.name) {
