@@ -12,6 +12,9 @@ pub fn discharge(edit work: Derivation, assumption: Size, last: Size) -> Size {
   claim is_free(work.entries, result, assumption)
   claim work.has(result, implies(work.entries[assumption].formula, work.entries[last].formula))
 
+  // It depends on no assumption that B doesn't.
+  claim work.is_within(result, work.assumptions(last))
+
   // No entry is changed.
   claim (old work.entries).is_prefix_of(work.entries)
 
@@ -80,12 +83,13 @@ spec fn is_free(entries: [Entry], at: Int, assumption: Int) -> Bool {
   0 <= at < entries.size and if entries[at].depends_on is some(latest) { latest < assumption }
 }
 
-// A -> X is at `to`, where X is at `from`, and it doesn't depend on A.
+// A -> X is at `to`, where X is at `from`, and it depends only on X's other assumptions.
 spec fn is_lift(entries: [Entry], assumption: Int, from: Int, to: Int) -> Bool {
   0 <= assumption < entries.size
     and 0 <= from < entries.size
     and is_free(entries, to, assumption)
     and entries[to].formula == implies(entries[assumption].formula, entries[from].formula)
+    and every used in entries[to].rests_on { entries[from].rests_on.has(used) }
 }
 
 spec fn are_lifted(entries: [Entry], assumption: Int, lifted: Map<Size, Size>) -> Bool {
@@ -141,6 +145,7 @@ fn weaken(edit work: Derivation, supposed: Formula, at: Size) -> Size {
   claim work.has(result, implies(supposed, work.entries[at].formula))
   claim work.entries[result].depends_on is none
     or work.entries[result].depends_on == work.entries[at].depends_on
+  claim work.is_within(result, work.assumptions(at))
 
   axiom = add_simplification(edit work, work.entries[at].formula, supposed)
   work.detach(axiom, at)
@@ -157,6 +162,7 @@ fn distribute(edit work: Derivation, major: Size, minor: Size) -> Size {
   claim work.entries[result].depends_on is none
     or work.entries[result].depends_on == work.entries[major].depends_on
     or work.entries[result].depends_on == work.entries[minor].depends_on
+  claim work.is_within(result, work.assumptions(major) + work.assumptions(minor))
 
   premise = copy work.entries[major].formula
   :implication(a, :implication(x, y)) = premise else never

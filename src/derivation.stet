@@ -8,6 +8,8 @@ pub data Entry {
   // The position of the latest assumption that it depends on. Assumptions are discharged from the
   // innermost out, so the others don't matter yet.
   depends_on: Size?,
+  // The positions of all the assumptions that it depends on.
+  rests_on: ProofOnly<List<Size>>,
 }
 
 // Entries are only ever added. `proved` finds those that depend on no assumption, to share them.
@@ -16,6 +18,7 @@ pub type Derivation { pub readonly entries: List<Entry> = [], proved: Map<Formul
   claim every at, entry in @entries {
     if entry.depends_on is some(latest) { latest <= at }
   }
+  claim every entry in @entries { names_the_latest(entry) }
   claim every at, entry in @entries {
     if entry.depends_on is none { @proved.get(entry.formula) == at }
   }
@@ -35,14 +38,30 @@ fn later(a: Size?, b: Size?) -> Size? {
 spec fn is_sound(entries: [Entry], at: Int) -> Bool {
   if not 0 <= at < entries.size { return false }
   entry = entries[at]
-  reason = entry.reason else return entry.depends_on is some(own) and own == at
+  reason =
+    entry.reason else return entry.depends_on is some(own) and own == at and entry.rests_on == [own]
   match reason {
     :axiom(axiom) => axiom.has_instance(entry.formula) and entry.depends_on is none
     :modus_ponens(major, minor) => major < at
       and minor < at
       and follows(entry.formula, entries[major].formula, entries[minor].formula)
       and entry.depends_on == later(entries[major].depends_on, entries[minor].depends_on)
+      and entry.rests_on == entries[major].rests_on + entries[minor].rests_on
   }
+}
+
+spec fn names_the_latest(entry: Entry) -> Bool {
+  latest = entry.depends_on else return entry.rests_on.size == 0
+  entry.rests_on.has(latest) and every assumption in entry.rests_on { assumption <= latest }
+}
+
+// The entry at `at` depends on no assumption but these.
+pub spec fn Derivation.is_within(self, at: Int, assumptions: [Size]) -> Bool {
+  0 <= at < @entries.size and every used in @entries[at].rests_on { assumptions.has(used) }
+}
+
+pub spec fn Derivation.assumptions(self, at: Int) -> [Size] {
+  if 0 <= at < @entries.size { @entries[at].rests_on } else { [] }
 }
 
 pub spec fn Derivation.has(self, at: Int, formula: Formula) -> Bool {
@@ -50,11 +69,12 @@ pub spec fn Derivation.has(self, at: Int, formula: Formula) -> Bool {
 }
 
 pub fn Derivation.assume(edit self, formula: Formula) -> Size {
-  claim result == old @entries.size
-  claim @entries == old @entries + [Entry { formula, reason: none, depends_on: result }]
+  claim result == old @entries.size and @entries.size == result + 1
+  claim (old @entries).is_prefix_of(@entries)
+  claim @has(result, formula) and @entries[result].reason is none
 
   at = @entries.size
-  @entries.push(Entry { formula, reason: none, depends_on: at })
+  @entries.push(Entry { formula, reason: none, depends_on: at, rests_on: proof_only([at]) })
   at
 }
 
@@ -63,7 +83,7 @@ pub fn Derivation.add_axiom(edit self, axiom: Axiom, formula: Formula) -> Size {
   claim (old @entries).is_prefix_of(@entries)
   claim @has(result, formula) and @entries[result].depends_on is none
 
-  @add(Entry { formula, reason: :axiom(axiom), depends_on: none })
+  @add(Entry { formula, reason: :axiom(axiom), depends_on: none, rests_on: proof_only([]) })
 }
 
 // Derives B, from A -> B at `major` and A at `minor`.
@@ -74,10 +94,17 @@ pub fn Derivation.detach(edit self, major: Size, minor: Size) -> Size {
   claim follows(@entries[result].formula, @entries[major].formula, @entries[minor].formula)
   claim @entries[result].depends_on is none
     or @entries[result].depends_on == later(@entries[major].depends_on, @entries[minor].depends_on)
+  claim @is_within(result, @assumptions(major) + @assumptions(minor))
 
   :implication(_, consequent) = @entries[major].formula else never
   depends_on = later(@entries[major].depends_on, @entries[minor].depends_on)
-  @add(Entry { formula: consequent.value, reason: :modus_ponens(major, minor), depends_on })
+  spec both = @entries[major].rests_on + @entries[minor].rests_on
+  @add(Entry {
+    formula: consequent.value,
+    reason: :modus_ponens(major, minor),
+    depends_on,
+    rests_on: proof_only(both),
+  })
 }
 
 // An entry that depends on an assumption is never shared. Another derivation of its formula may
@@ -85,9 +112,10 @@ pub fn Derivation.detach(edit self, major: Size, minor: Size) -> Size {
 fn Derivation.add(edit self, take entry: Entry) -> Size {
   proved require is_sound(@entries + [entry], @entries.size)
   proved require if entry.depends_on is some(latest) { latest <= @entries.size }
+  proved require names_the_latest(entry)
   claim @entries == old @entries or @entries == old @entries + [old entry]
   claim @has(result, old entry.formula)
-  claim @entries[result].depends_on is none or @entries[result].depends_on == old entry.depends_on
+  claim @entries[result].depends_on is none or @entries[result] == old entry
 
   if @proved.get(entry.formula) is some(earlier) { return earlier }
   at = @entries.size
