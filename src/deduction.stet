@@ -1,5 +1,5 @@
 // The deduction theorem: a derivation of B that assumes A becomes one of A -> B that doesn't.
-import ./derivation { Derivation, Entry }
+import ./derivation { Derivation, Entry, cites }
 import ./formula { Formula, implies }
 
 // Returns the position of A -> B, where A is assumed at `assumption` and B is at `last`.
@@ -18,6 +18,11 @@ pub fn discharge(edit work: Derivation, assumption: Size, last: Size) -> Size {
   // No entry is changed.
   claim (old work.entries).is_prefix_of(work.entries)
 
+  // An entry is put under A only if it's needed there.
+  claim every added in old work.entries.size..work.entries.size {
+    is_called_for(old work.entries, assumption, last, work.entries[added].formula)
+  }
+
   // If B doesn't depend on A, its derivation is left as it is, and at most two entries are added.
   claim if (old work.entries)[last].depends_on != assumption {
     work.entries.size <= old work.entries.size + 2
@@ -32,11 +37,28 @@ pub fn discharge(edit work: Derivation, assumption: Size, last: Size) -> Size {
   for at in assumption + 1..last + 1 {
     invariant (old work.entries).is_prefix_of(work.entries)
     invariant are_lifted(work.entries, assumption, lifted)
+    invariant every added in old work.entries.size..work.entries.size {
+      is_called_for(old work.entries, assumption, last, work.entries[added].formula)
+    }
+
     invariant every done in assumption + 1..at {
       if needed.has(done) { is_ready(work.entries, assumption, lifted, done) }
     }
 
     if needed.has(at) and work.entries[at].depends_on == assumption {
+      prove every from in needed {
+        every formula in lifting(old work.entries, assumption, from) {
+          is_called_for(old work.entries, assumption, last, formula)
+        }
+      }
+
+      prove every from in needed {
+        lifting(work.entries, assumption, from) == lifting(old work.entries, assumption, from)
+      }
+
+      prove work.entries[at].reason is some(:modus_ponens(major, minor))
+        and needed.has(major)
+        and needed.has(minor)
       lifted[at] = lift(edit work, assumption, lifted, at)
     }
   }
@@ -44,11 +66,62 @@ pub fn discharge(edit work: Derivation, assumption: Size, last: Size) -> Size {
   under(edit work, assumption, lifted, last)
 }
 
-// The entries that are needed under the assumption: `last`, and the premises of each needed entry
-// that depends on it.
+// What's needed under an assumption is `last`, and the premises of each needed entry that depends
+// on the assumption.
+spec fn is_needed_under(entries: [Entry], assumption: Int, last: Int, at: Int) -> Bool {
+  decreases last - at
+
+  at == last
+    or 0 <= at < last < entries.size and any user in at + 1..=last {
+      entries[user].depends_on == assumption
+        and cites(entries[user].reason, at)
+        and is_needed_under(entries, assumption, last, user)
+    }
+}
+
+spec fn is_called_for(entries: [Entry], assumption: Int, last: Int, formula: Formula) -> Bool {
+  any at in 0..=last {
+    is_needed_under(entries, assumption, last, at) and lifting(entries, assumption, at).has(formula)
+  }
+}
+
+// The formulas by which the deduction theorem gets from the entry X to A -> X.
+spec fn lifting(entries: [Entry], assumption: Int, at: Int) -> [Formula] {
+  if not (0 <= assumption < entries.size and 0 <= at < entries.size) { return [] }
+  a = entries[assumption].formula
+  x = entries[at].formula
+  if at == assumption { return identity_lines(a) }
+  if entries[at].depends_on != assumption { return weakening_lines(a, x) }
+  some(:modus_ponens(_, minor)) = entries[at].reason else return []
+  if minor < at { distribution_lines(a, entries[minor].formula, x) } else { [] }
+}
+
+spec fn weakening_lines(a: Formula, x: Formula) -> [Formula] {
+  [implies(x, implies(a, x)), implies(a, x)]
+}
+
+spec fn distribution_lines(a: Formula, x: Formula, y: Formula) -> [Formula] {
+  halfway = implies(implies(a, x), implies(a, y))
+  [implies(implies(a, implies(x, y)), halfway), halfway, implies(a, y)]
+}
+
+spec fn identity_lines(a: Formula) -> [Formula] {
+  same = implies(a, a)
+  [implies(a, implies(same, a)), implies(a, same)] + distribution_lines(a, same, a)
+}
+
+spec fn adds_only(before: [Entry], after: [Entry], formulas: [Formula]) -> Bool {
+  before.is_prefix_of(after)
+    and every at in before.size..after.size { formulas.has(after[at].formula) }
+}
+
 fn needed_under(work: Derivation, assumption: Size, last: Size) -> Set<Size> {
   proved require last < work.entries.size
   claim result.has(last)
+  claim every at in result {
+    at <= last and is_needed_under(work.entries, assumption, last, at)
+  }
+
   claim every at in assumption + 1..=last {
     if result.has(at) { are_premises_in(work.entries[at], assumption, result) }
   }
@@ -56,6 +129,10 @@ fn needed_under(work: Derivation, assumption: Size, last: Size) -> Set<Size> {
   var needed = Set.of([last])
   for at in reverse assumption + 1..last + 1 {
     invariant needed.has(last)
+    invariant every found in needed {
+      found <= last and is_needed_under(work.entries, assumption, last, found)
+    }
+
     invariant every done in at..=last {
       if needed.has(done) { are_premises_in(work.entries[done], assumption, needed) }
     }
@@ -110,7 +187,14 @@ fn lift(edit work: Derivation, assumption: Size, lifted: Map<Size, Size>, at: Si
       and is_ready(work.entries, assumption, lifted, minor)
   }
 
-  claim (old work.entries).is_prefix_of(work.entries)
+  claim work.entries[at].reason is some(:modus_ponens(major, minor))
+    and adds_only(
+      old work.entries,
+      work.entries,
+      lifting(old work.entries, assumption, major)
+        + lifting(old work.entries, assumption, minor)
+        + lifting(old work.entries, assumption, at),
+    )
   claim is_lift(work.entries, assumption, at, result)
 
   some(:modus_ponens(major, minor)) = copy work.entries[at].reason else never
@@ -128,7 +212,7 @@ fn under(edit work: Derivation, assumption: Size, lifted: Map<Size, Size>, at: S
   proved require assumption < work.entries.size and is_free(work.entries, at, assumption + 1)
   proved require are_lifted(work.entries, assumption, lifted)
   proved require is_ready(work.entries, assumption, lifted, at)
-  claim (old work.entries).is_prefix_of(work.entries)
+  claim adds_only(old work.entries, work.entries, lifting(old work.entries, assumption, at))
   claim is_lift(work.entries, assumption, at, result)
 
   supposed = copy work.entries[assumption].formula
@@ -140,7 +224,11 @@ fn under(edit work: Derivation, assumption: Size, lifted: Map<Size, Size>, at: S
 // Derives A -> X from X, by A1.
 fn weaken(edit work: Derivation, supposed: Formula, at: Size) -> Size {
   proved require at < work.entries.size
-  claim (old work.entries).is_prefix_of(work.entries)
+  claim adds_only(
+    old work.entries,
+    work.entries,
+    weakening_lines(supposed, work.entries[at].formula),
+  )
   claim work.entries.size <= old work.entries.size + 2
   claim work.has(result, implies(supposed, work.entries[at].formula))
   claim work.entries[result].depends_on is none
@@ -157,6 +245,8 @@ fn distribute(edit work: Derivation, major: Size, minor: Size) -> Size {
   proved require work.entries[major].formula is :implication(a, :implication(x, _))
     and work.entries[minor].formula == Formula.implication(a, x)
   claim (old work.entries).is_prefix_of(work.entries)
+  claim work.entries[major].formula is :implication(a, :implication(x, y))
+    and adds_only(old work.entries, work.entries, distribution_lines(a, x, y))
   claim work.entries[major].formula is :implication(a, :implication(_, y))
     and work.has(result, Formula.implication(a, y))
   claim work.entries[result].depends_on is none
@@ -172,7 +262,7 @@ fn distribute(edit work: Derivation, major: Size, minor: Size) -> Size {
 
 // Derives A -> A, from A -> (A -> A) -> A and A -> A -> A.
 fn identity(edit work: Derivation, supposed: Formula) -> Size {
-  claim (old work.entries).is_prefix_of(work.entries)
+  claim adds_only(old work.entries, work.entries, identity_lines(supposed))
   claim work.has(result, implies(supposed, supposed)) and work.entries[result].depends_on is none
 
   major = add_simplification(edit work, supposed, implies(supposed, supposed))

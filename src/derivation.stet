@@ -68,6 +68,11 @@ pub spec fn Derivation.has(self, at: Int, formula: Formula) -> Bool {
   0 <= at < @entries.size and @entries[at].formula == formula
 }
 
+// No entry is changed, and none is added but the one at `at`.
+pub spec fn adds_at_most(before: [Entry], after: [Entry], at: Int) -> Bool {
+  before.is_prefix_of(after) and every added in before.size..after.size { added == at }
+}
+
 pub fn Derivation.assume(edit self, formula: Formula) -> Size {
   claim result == old @entries.size and @entries.size == result + 1
   claim (old @entries).is_prefix_of(@entries)
@@ -80,7 +85,7 @@ pub fn Derivation.assume(edit self, formula: Formula) -> Size {
 
 pub fn Derivation.add_axiom(edit self, axiom: Axiom, formula: Formula) -> Size {
   require axiom.has_instance(formula)
-  claim (old @entries).is_prefix_of(@entries)
+  claim adds_at_most(old @entries, @entries, result)
   claim @has(result, formula) and @entries[result].depends_on is none
 
   @add(Entry { formula, reason: :axiom(axiom), depends_on: none, rests_on: proof_only([]) })
@@ -90,7 +95,7 @@ pub fn Derivation.add_axiom(edit self, axiom: Axiom, formula: Formula) -> Size {
 pub fn Derivation.detach(edit self, major: Size, minor: Size) -> Size {
   require major < @entries.size and minor < @entries.size
   require @entries[major].formula is :implication(left, _) and left.value == @entries[minor].formula
-  claim (old @entries).is_prefix_of(@entries) and result < @entries.size
+  claim adds_at_most(old @entries, @entries, result) and result < @entries.size
   claim follows(@entries[result].formula, @entries[major].formula, @entries[minor].formula)
   claim @entries[result].depends_on is none
     or @entries[result].depends_on == later(@entries[major].depends_on, @entries[minor].depends_on)
@@ -114,6 +119,7 @@ fn Derivation.add(edit self, take entry: Entry) -> Size {
   proved require if entry.depends_on is some(latest) { latest <= @entries.size }
   proved require names_the_latest(entry)
   claim @entries == old @entries or @entries == old @entries + [old entry]
+  claim adds_at_most(old @entries, @entries, result)
   claim @has(result, old entry.formula)
   claim @entries[result].depends_on is none or @entries[result] == old entry
 
