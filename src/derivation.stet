@@ -60,6 +60,17 @@ pub spec fn Derivation.is_within(self, at: Int, assumptions: [Size]) -> Bool {
   0 <= at < @entries.size and every used in @entries[at].rests_on { assumptions.has(used) }
 }
 
+// The entry at `at` depends on no assumption but those that the premises depend on.
+pub spec fn Derivation.is_within_those_of(self, at: Int, premises: [Size]) -> Bool {
+  0 <= at < @entries.size and every used in @entries[at].rests_on {
+    any premise in premises { @assumptions(premise).has(used) }
+  }
+}
+
+pub spec fn Derivation.is_assumption(self, at: Int) -> Bool {
+  0 <= at < @entries.size and @entries[at].reason is none
+}
+
 pub spec fn Derivation.assumptions(self, at: Int) -> [Size] {
   if 0 <= at < @entries.size { @entries[at].rests_on } else { [] }
 }

@@ -1,7 +1,7 @@
 // Checks a natural argument one step at a time, and builds its axiomatic proof on the way.
-import ./argument { Argument, Label, Mistake, Step }
+import ./argument { Argument, Label, Mistake, Rule, Step }
 import ./deduction
-import ./derivation { Derivation, has_no_repeats, has_no_spare_lines }
+import ./derivation { Derivation, Entry, has_no_repeats, has_no_spare_lines }
 import ./formula { Formula, implies, negate }
 import ./hilbert { Axiom, Proof }
 import ./instance { add_instance }
@@ -26,6 +26,10 @@ pub fn Library.new() -> Library {
   }
 
   Library { proofs: axioms, laws: basis.proofs }
+}
+
+fn Library.law(self, name: Str) -> read Proof {
+  @laws.get(name) else panic("laws.proof proves {name}")
 }
 
 fn axiom_proof(axiom: Axiom) -> Proof {
@@ -54,13 +58,19 @@ pub fn Library.add(edit self, argument: Argument) -> Translation {
   }
 
   var translator = Translator {}
-  for step in argument.steps {
+  for at, step in argument.steps {
+    invariant if at > 0 {
+      translator.taken.get(argument.steps[at - 1].label) is some(latest)
+        and latest.inside == translator.open.last()
+    }
+
     translator.take_step(step, self) catch e {
       fail Mistake { line_number: step.line_number, message: "step {step.label}: {e.reason}" }
     }
   }
 
   last = translator.conclusion(argument)
+  prove translator.work.entries[last].depends_on is none  // `proof_of` requires this.
   checked = translator.work.proof_of(last)
   @proofs[argument.name] = checked
   Translation { checked, notes: translator.notes(argument.steps, last) }
@@ -78,20 +88,88 @@ type Translator {
   taken: Map<Label, Taken> = Map(),
   open: List<Label> = [],  // The innermost assumption is last.
   discharged: Set<Label> = Set(),
+  open_positions: ProofOnly<List<Size>> = proof_only([]),
+}
+  claim every _, step in @taken { step.position < @work.entries.size }
+  claim every label in @discharged { @taken.has(label) }
+  claim @open_positions.size == @open.size and every at, label in @open {
+    @taken.get(label) is some(step)
+      and step.position == @open_positions[at]
+      and @work.is_assumption(step.position)
+      and not @discharged.has(label)
+  }
+  claim every inner in 0..@open_positions.size {
+    every outer in 0..inner { @open_positions[outer] < @open_positions[inner] }
+  }
+  claim every _, step in @taken {
+    if step.inside is some(label) { @open.has(label) or @discharged.has(label) }
+  }
+  // A step that can still be cited depends only on assumptions that are open, and that it's inside.
+  claim every _, step in @taken {
+    if @is_in_scope(step) { @work.is_within(step.position, @open_positions) }
+  }
+  claim every _, step in @taken {
+    if @is_in_scope(step) {
+      every used in @work.assumptions(step.position) {
+        step.inside is some(label)
+          and @taken.get(label) is some(assumed)
+          and used <= assumed.position
+      }
+    }
+  }
+
+spec fn Translator.is_in_scope(self, step: Taken) -> Bool {
+  not (step.inside is some(label) and @discharged.has(label))
+}
+
+// The same steps have been taken, and no entry has changed.
+spec fn Translator.extends(self, before: Translator) -> Bool {
+  identical(@taken, before.taken) and before.work.entries.is_prefix_of(@work.entries)
+}
+
+// The entry depends on no assumption but those that these steps depend on.
+spec fn Translator.is_within_cited(self, position: Int, labels: [Label]) -> Bool {
+  every used in @work.assumptions(position) {
+    any label in labels {
+      @taken.get(label) is some(cited) and @work.assumptions(cited.position).has(used)
+    }
+  }
+}
+
+// The assumption that a step ends isn't one of its premises.
+spec fn premises_of(rule: Rule) -> [Label] {
+  match rule {
+    :assumption => []
+    :repeat(label) | :discharge(_, label) => [label]
+    :modus_ponens(first, second) | :contradiction(_, first, second) => [first, second]
+    :lemma(_, premises) => premises
+  }
 }
 
 data WrongStep { reason: Text }
 
 fn Translator.take_step(edit self, step: Step, library: Library) {
+  // Whatever the step says, it can't break what the derivation and the deduction theorem require.
+  claim never panics except [Library.law, "deep recursion", "deep values"]
+
+  // The step is carried over as it's written, under no assumption but those of the steps it cites.
+  claim if succeeds {
+    @taken.get(step.label) is some(added)
+      and @work.has(added.position, step.formula)
+      and (step.rule is :assumption or @is_within_cited(added.position, premises_of(step.rule)))
+      and added.inside == @open.last()
+  }
+
+  // The earlier steps stay as they were.
+  claim (old @work.entries).is_prefix_of(@work.entries)
+  claim every label, earlier in old @taken { @taken.get(label) == earlier }
+
   if @taken.has(step.label) {
     fail WrongStep { reason: "an earlier step has the same label" }
   }
 
   position = match step.rule {
-    :assumption => {
-      @open.push(step.label)
-      @work.assume(step.formula)
-    }
+    :assumption => @work.assume(step.formula)
     :repeat(label) => @cite(label)
     :modus_ponens(first, second) => @modus_ponens(@cite(first), @cite(second))
     :discharge(assumption, last) => @discharge(assumption, @cite(last))
@@ -109,12 +187,20 @@ fn Translator.take_step(edit self, step: Step, library: Library) {
     fail WrongStep { reason: "this gives `{derived.infix()}`, not `{step.formula.infix()}`" }
   }
 
+  if step.rule is :assumption {
+    @open.push(step.label)
+    @open_positions = proof_only(@open_positions + [position])
+  }
+
   @taken[step.label] = Taken { position, end: @work.entries.size, inside: @open.last() }
 }
 
 fn Translator.formula_at(self, position: Size) -> Formula { @work.entries[position].formula }
 
 fn Translator.cite(self, label: Label) -> Size {
+  claim if succeeds { @taken.get(label) is some(step) and result == step.position }
+  claim if succeeds { @work.is_within(result, @open_positions) }
+
   cited = @taken.get(label) else fail WrongStep { reason: "there's no step {label} above this one" }
   if cited.inside is some(assumption) and @discharged.has(assumption) {
     fail WrongStep {
@@ -127,6 +213,12 @@ fn Translator.cite(self, label: Label) -> Size {
 
 // The premises may come in either order, since a formula can't be its own antecedent's antecedent.
 fn Translator.modus_ponens(edit self, first: Size, second: Size) -> Size {
+  proved require first < @work.entries.size and second < @work.entries.size
+  claim @extends(old self) and @open_positions == old @open_positions
+  claim if succeeds {
+    @work.is_within(result, @work.assumptions(first) + @work.assumptions(second))
+  }
+
   for (major, minor) in [(first, second), (second, first)] {
     if @formula_at(major) is :implication(left, _) and left.value == @formula_at(minor) {
       return @work.detach(major, minor)
@@ -139,6 +231,13 @@ fn Translator.modus_ponens(edit self, first: Size, second: Size) -> Size {
 
 // Ends the assumption's scope, and returns its position.
 fn Translator.close(edit self, assumption: Label) -> Size {
+  claim identical(@taken, old @taken) and identical(@work, old @work)
+  claim if succeeds {
+    old @open_positions == @open_positions + [result]
+      and @work.is_assumption(result)
+      and every outer in @open_positions { outer < result }
+  }
+
   position = @cite(assumption)
   if not @open.has(assumption) {
     fail WrongStep { reason: "step {assumption} isn't an assumption" }
@@ -149,11 +248,18 @@ fn Translator.close(edit self, assumption: Label) -> Size {
   }
 
   _ = @open.pop()
+  @open_positions = proof_only(@open_positions[..@open.size])
   @discharged.add(assumption)
   position
 }
 
 fn Translator.discharge(edit self, assumption: Label, last: Size) -> Size {
+  proved require @work.is_within(last, @open_positions)
+  claim @extends(old self)
+  claim if succeeds {
+    @work.is_within(result, @open_positions) and @work.is_within(result, @work.assumptions(last))
+  }
+
   position = @close(assumption)
   deduction.discharge(edit @work, position, last)
 }
@@ -168,6 +274,14 @@ fn Translator.contradiction(
   goal: Formula,
   library: Library,
 ) -> Size {
+  proved require @work.is_within(first, @open_positions)
+    and @work.is_within(second, @open_positions)
+  claim @extends(old self)
+  claim if succeeds {
+    @work.is_within(result, @open_positions)
+      and @work.is_within(result, @work.assumptions(first) + @work.assumptions(second))
+  }
+
   position = @close(assumption)
   supposed = @formula_at(position)
   law = if goal == negate(supposed) {
@@ -187,28 +301,65 @@ fn Translator.contradiction(
     fail WrongStep { reason: "contradiction needs A and ~A, but has {both}" }
   }
 
-  inside = @apply("explosion", library.laws["explosion"], clash, goal)
+  inside = @apply("explosion", library.law("explosion"), clash, goal)
+  prove @work.is_within(inside, @work.assumptions(first) + @work.assumptions(second))
+  prove @work.is_within(inside, old @open_positions)
   outside = deduction.discharge(edit @work, position, inside)
-  @apply(law, library.laws[law], [outside], goal)
+  prove @work.is_within(outside, @work.assumptions(first) + @work.assumptions(second))
+  prove @work.is_within(outside, @open_positions)
+  refuted = @apply(law, library.law(law), [outside], goal)
+  prove @work.is_within(refuted, @work.assumptions(outside))
+  refuted
 }
 
 // Derives the goal from premises A and B by the lemma's instance A -> B -> goal.
 fn Translator.apply(edit self, name: Str, lemma: Proof, premises: [Size], goal: Formula) -> Size {
+  proved require every premise in premises { premise < @work.entries.size }
+  claim @extends(old self) and @open_positions == old @open_positions
+  claim if succeeds {
+    @work.has(result, goal) and @work.is_within_those_of(result, premises)
+  }
+
   var wanted = goal
-  for premise in reverse premises { wanted = implies(@formula_at(premise), wanted) }
+  for at, premise in reverse premises {
+    invariant wanted == chained(@work.entries, premises, at, goal)
+
+    wanted = implies(@formula_at(premise), wanted)
+  }
 
   var position = add_instance(edit @work, lemma, wanted) else {
     statement = lemma.conclusion.infix()
     fail WrongStep { reason: "`{wanted.infix()}` isn't an instance of {name}, `{statement}`" }
   }
 
-  for premise in premises { position = @work.detach(position, premise) }
+  for at, premise in premises {
+    invariant @extends(old self)
+    invariant @work.has(position, chained(old @work.entries, premises, at, goal))
+    invariant @work.is_within_those_of(position, premises)
+
+    position = @work.detach(position, premise)
+  }
+
   position
+}
+
+// A -> B -> goal, where A and B are the premises from the one at `from` on.
+spec fn chained(entries: [Entry], premises: [Size], from: Int, goal: Formula) -> Formula {
+  decreases premises.size - from
+
+  premise = premises.get(from) else return goal
+  entry = entries.get(premise) else return goal
+  implies(entry.formula, chained(entries, premises, from + 1, goal))
 }
 
 // Returns the position of the last step, which has to be the statement, with no assumption open.
 fn Translator.conclusion(self, argument: Argument) -> Size {
+  proved require if argument.steps.last() is some(step) {
+    @taken.get(step.label) is some(latest) and latest.inside == @open.last()
+  }
+
   claim if succeeds { @work.has(result, argument.statement) }
+  claim if succeeds { @work.entries[result].depends_on is none }
 
   last = argument.steps.last()
     else fail Mistake { line_number: argument.line_number, message: "{argument.name} has no steps" }
