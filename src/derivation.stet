@@ -201,6 +201,7 @@ fn Derivation.lines_for(self, last: Size) -> List<Line> {
   require last < @entries.size and @entries[last].depends_on is none
   claim proves(result, @entries[last].formula)
   claim has_no_repeats(result) and has_no_spare_lines(result)
+  claim @are_lines_of(result, marked(@needed_for(last), last + 1))
 
   needed = @needed_for(last)
   var lines = List<Line>(), moved_to = List<Size>.filled(last + 1, 0)
@@ -211,6 +212,7 @@ fn Derivation.lines_for(self, last: Size) -> List<Line> {
       }
     }
 
+    invariant @are_lines_of(lines, marked(needed, at))
     invariant every line in lines { @proved.get(line.formula) is some(from) and from < at }
 
     // Each line so far is cited already, or will be by an entry that's still to come.
@@ -238,6 +240,16 @@ fn Derivation.lines_for(self, last: Size) -> List<Line> {
   lines
 }
 
+// The positions before `end` that are marked, in order.
+pub spec fn marked(marks: [Bool], end: Int) -> [Int] {
+  if not 0 < end <= marks.size { return [] }
+  marked(marks, end - 1) + if marks[end - 1] { [end - 1] } else { [] }
+}
+
+pub spec fn Derivation.are_lines_of(self, lines: [Line], positions: [Int]) -> Bool {
+  lines.size == positions.size and every at, line in lines { @has(positions[at], line.formula) }
+}
+
 pub spec fn has_no_repeats(lines: [Line]) -> Bool {
   every second in 0..lines.size {
     every first in 0..second { lines[first].formula != lines[second].formula }
@@ -259,6 +271,7 @@ pub fn Derivation.proof_of(self, last: Size) -> Proof {
 
   // No formula is in the proof twice, and every line but the last is used.
   claim has_no_repeats(result.lines) and has_no_spare_lines(result.lines)
+  claim @are_lines_of(result.lines, marked(@needed_for(last), last + 1))
 
   checked = Proof.check(@lines_for(last), @entries[last].formula)
   prove checked is not none  // The checker never refuses it.

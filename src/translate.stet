@@ -1,7 +1,7 @@
 // Checks a natural argument one step at a time, and builds its axiomatic proof on the way.
 import ./argument { Argument, Label, Mistake, Rule, Step }
 import ./deduction
-import ./derivation { Derivation, Entry, has_no_repeats, has_no_spare_lines }
+import ./derivation { Derivation, Entry, adds_at_most, has_no_repeats, has_no_spare_lines, marked }
 import ./formula { Formula, implies, negate }
 import ./hilbert { Axiom, Proof }
 import ./instance { add_instance }
@@ -53,12 +53,23 @@ pub fn Library.add(edit self, argument: Argument) -> Translation {
       and has_no_spare_lines(result.checked.lines)
   }
 
+  // Each line has a note, which names it as a step only if it's that step's formula.
+  claim if succeeds {
+    result.notes.size == result.checked.lines.size and every at, line in result.checked.lines {
+      is_note_for(result.notes[at], line.formula, argument.steps)
+    }
+  }
+
+  // Any argument is either translated or refused, unless it's too large for the machine.
+  claim never panics except [Library.law, "deep recursion", "deep values"]
+
   if @proofs.has(argument.name) {
     fail Mistake { line_number: argument.line_number, message: "the name {argument.name} is taken" }
   }
 
   var translator = Translator {}
   for at, step in argument.steps {
+    invariant translator.has_taken(argument.steps, at)
     invariant if at > 0 {
       translator.taken.get(argument.steps[at - 1].label) is some(latest)
         and latest.inside == translator.open.last()
@@ -70,7 +81,6 @@ pub fn Library.add(edit self, argument: Argument) -> Translation {
   }
 
   last = translator.conclusion(argument)
-  prove translator.work.entries[last].depends_on is none  // `proof_of` requires this.
   checked = translator.work.proof_of(last)
   @proofs[argument.name] = checked
   Translation { checked, notes: translator.notes(argument.steps, last) }
@@ -146,6 +156,28 @@ spec fn premises_of(rule: Rule) -> [Label] {
   }
 }
 
+// The size of the derivation after the first `count` steps.
+spec fn Translator.size_after(self, steps: [Step], count: Int) -> Int {
+  step = steps.get(count - 1) else return 0
+  taken = @taken.get(step.label) else return 0
+  taken.end
+}
+
+// Just the first `count` steps have been taken.
+spec fn Translator.has_taken(self, steps: [Step], count: Int) -> Bool {
+  0 <= count <= steps.size
+    and @size_after(steps, count) == @work.entries.size
+    and (every label, _ in @taken {
+      any at in 0..count { steps[at].label == label }
+    })
+    and every at in 0..count {
+      @taken.get(steps[at].label) is some(taken)
+        and @work.has(taken.position, steps[at].formula)
+        and (has_purpose(steps[at].rule)
+          or every added in @size_after(steps, at)..taken.end { added == taken.position })
+    }
+}
+
 data WrongStep { reason: Text }
 
 fn Translator.take_step(edit self, step: Step, library: Library) {
@@ -158,11 +190,14 @@ fn Translator.take_step(edit self, step: Step, library: Library) {
       and @work.has(added.position, step.formula)
       and (step.rule is :assumption or @is_within_cited(added.position, premises_of(step.rule)))
       and added.inside == @open.last()
+      and added.end == @work.entries.size
+      and (has_purpose(step.rule) or adds_at_most(old @work.entries, @work.entries, added.position))
   }
 
   // The earlier steps stay as they were.
   claim (old @work.entries).is_prefix_of(@work.entries)
   claim every label, earlier in old @taken { @taken.get(label) == earlier }
+  claim every label, _ in @taken { label == step.label or (old @taken).has(label) }
 
   if @taken.has(step.label) {
     fail WrongStep { reason: "an earlier step has the same label" }
@@ -215,6 +250,7 @@ fn Translator.cite(self, label: Label) -> Size {
 fn Translator.modus_ponens(edit self, first: Size, second: Size) -> Size {
   proved require first < @work.entries.size and second < @work.entries.size
   claim @extends(old self) and @open_positions == old @open_positions
+  claim if succeeds { adds_at_most(old @work.entries, @work.entries, result) }
   claim if succeeds {
     @work.is_within(result, @work.assumptions(first) + @work.assumptions(second))
   }
@@ -354,6 +390,7 @@ spec fn chained(entries: [Entry], premises: [Size], from: Int, goal: Formula) ->
 
 // Returns the position of the last step, which has to be the statement, with no assumption open.
 fn Translator.conclusion(self, argument: Argument) -> Size {
+  proved require @has_taken(argument.steps, argument.steps.size)
   proved require if argument.steps.last() is some(step) {
     @taken.get(step.label) is some(latest) and latest.inside == @open.last()
   }
@@ -381,19 +418,60 @@ fn Translator.conclusion(self, argument: Argument) -> Size {
 
 // A line is either a step's own formula, or was added on the way to one.
 fn Translator.notes(self, steps: [Step], last: Size) -> List<Text> {
+  proved require @has_taken(steps, steps.size)
+  proved require last < @work.entries.size and @work.entries[last].depends_on is none
+  claim @are_notes_for(result, marked(@work.needed_for(last), last + 1), steps)
+  claim never panics
+
   var labels = Map<Size, Label>()
-  for label, taken in @taken { _ = labels.get_or_insert(taken.position, label) }
+  for label, taken in @taken {
+    invariant every position, first in labels {
+      @taken.get(first) is some(own) and own.position == position
+    }
+
+    invariant every done, own in @taken { _rest.has(done) or labels.has(own.position) }
+
+    _ = labels.get_or_insert(taken.position, label)
+  }
 
   var notes = List<Text>(), current = 0
-  for position, is_needed in @work.needed_for(last) {
+  needed = @work.needed_for(last)
+  for position, is_needed in needed {
+    invariant 0 <= current < steps.size and @size_after(steps, current) <= position
+    invariant @are_notes_for(notes, marked(needed, position), steps)
+
     if not is_needed { continue }
-    while @taken[steps[current].label].end <= position { current += 1 }
+    while @taken[steps[current].label].end <= position {
+      invariant 0 <= current < steps.size and @size_after(steps, current) <= position
+
+      current += 1
+    }
+
     notes.push(
       if labels.get(position) is some(label) { "step {label}" } else { purpose(steps[current]) }
     )
   }
 
   notes
+}
+
+spec fn Translator.are_notes_for(self, notes: [Text], positions: [Int], steps: [Step]) -> Bool {
+  notes.size == positions.size and every at, note in notes {
+    @work.entries.get(positions[at]) is some(entry) and is_note_for(note, entry.formula, steps)
+  }
+}
+
+spec fn is_note_for(note: [u8], formula: Formula, steps: [Step]) -> Bool {
+  any step in steps {
+    (note == "step ".bytes + step.label.bytes and formula == step.formula)
+      or (has_purpose(step.rule)
+        and ("for step ".bytes + step.label.bytes + ", ".bytes).is_prefix_of(note))
+  }
+}
+
+// Whether a step by this rule may add more than its own line.
+spec fn has_purpose(rule: Rule) -> Bool {
+  rule is :discharge(_, _) | :contradiction(_, _, _) | :lemma(_, _)
 }
 
 fn purpose(step: Step) -> Text {
