@@ -1,35 +1,145 @@
 // Lays a checked proof out for printing.
-import ./hilbert { Proof, Reason }
+import ./formula { Formula, polish_spelling }
+import ./hilbert { Axiom, Line, Proof, Reason, is_justified }
 
 // A longer formula pushes its own reason to the right, and not everyone else's.
 const max_column_width = 60
 
+pub data Widths { number: Int, formula: Int, reason: Int }
+
 // A row for each line: its number, its formula in Polish notation, its reason and any note.
 pub fn rows(checked: Proof, notes: [Text]?) -> List<Text> {
+  proved require if notes is some(each_line) { each_line.size == checked.lines.size }
+  claim is_listing(result, checked.lines, notes)
+
   formulas = checked.lines.map(line => line.formula.polish())
-  number_width = "{formulas.size}".size
-  reason_width = "MP , ".size + 2 * number_width
-  var formula_width = 0
-  for formula in formulas {
-    if formula.size <= max_column_width { formula_width = max(formula_width, formula.size) }
+  widths = Widths.of(formulas)
+  listed = List.filled_by(formulas.size, at => {
+    note: Str? = if notes is some(each_line) { each_line[at] } else { none }
+    row(widths, at, formulas[at], checked.lines[at].reason, note)
+  })
+
+  prove is_laid_out(listed, checked.lines, notes, widths)
+  listed
+}
+
+fn Widths.of(formulas: [Text]) -> Widths {
+  number = "{formulas.size}".size
+  var formula = 0
+  for spelled in formulas {
+    if spelled.size <= max_column_width { formula = max(formula, spelled.size) }
   }
 
-  List.filled_by(formulas.size, at => {
-    number = "{at + 1}".pad_start(number_width)
-    reason = describe(checked.lines[at].reason)
-    rest = if notes is some(each_line) {
-      "{reason.pad_end(reason_width)}  # {each_line[at]}"
-    } else {
-      reason
-    }
+  Widths { number, formula, reason: "MP , ".size + 2 * number }
+}
 
-    "{number}. {formulas[at].pad_end(formula_width)}  {rest}"
-  })
+fn row(widths: Widths, at: Size, formula: Str, reason: Reason, note: Str?) -> Text {
+  claim result == row_spelling(widths, at, formula, reason, note)
+
+  number = "{at + 1}".pad_start(widths.number)
+  why = describe(reason)
+  rest = if note is some(text) { "{why.pad_end(widths.reason)}  # {text}" } else { why }
+  "{number}. {formula.pad_end(widths.formula)}  {rest}"
 }
 
 fn describe(reason: Reason) -> Text {
+  claim result == reason_spelling(reason)
+
   match reason {
     :axiom(axiom) => axiom.label
     :modus_ponens(major, minor) => "MP {major + 1}, {minor + 1}"
+  }
+}
+
+// The rows are the proof's lines in order, numbered from 1, with spaces to line them up.
+pub spec fn is_listing(listed: [Text], lines: [Line], notes: [Text]?) -> Bool {
+  any widths: Widths { is_laid_out(listed, lines, notes, widths) }
+}
+
+spec fn is_laid_out(listed: [Text], lines: [Line], notes: [Text]?, widths: Widths) -> Bool {
+  listed.size == lines.size and every at, line in lines {
+    note: Str? = if notes is some(each_line) and at < each_line.size { each_line[at] } else { none }
+    listed[at] == row_spelling(widths, at, polish_spelling(line.formula), line.reason, note)
+  }
+}
+
+spec fn row_spelling(widths: Widths, at: Int, formula: [u8], reason: Reason, note: Str?) -> [u8] {
+  start = signed_decimal(at + 1).pad_start(widths.number, ' ')
+    + ". ".bytes
+    + formula.pad_end(widths.formula, ' ')
+    + "  ".bytes
+  text = note else return start + reason_spelling(reason)
+  start + reason_spelling(reason).pad_end(widths.reason, ' ') + "  # ".bytes + text.bytes
+}
+
+spec fn reason_spelling(reason: Reason) -> [u8] {
+  match reason {
+    :axiom(:simplification) => "A1".bytes
+    :axiom(:distribution) => "A2".bytes
+    :axiom(:transposition) => "A3".bytes
+    :modus_ponens(major, minor) => citation(major + 1, minor + 1)
+  }
+}
+
+spec fn citation(major: Int, minor: Int) -> [u8] {
+  "MP ".bytes + signed_decimal(major) + ", ".bytes + signed_decimal(minor)
+}
+
+// A student who checks a row by its letters alone finds that its reason is right.
+pub proof fn reasons_hold_on_paper(checked: Proof, at: Size) {
+  require at < checked.lines.size
+  claim holds_on_paper(
+    checked.lines.map(line => polish_spelling(line.formula)),
+    at + 1,
+    reason_spelling(checked.lines[at].reason),
+  )
+
+  prove is_justified(checked.lines, at)
+
+  if checked.lines[at].reason is :axiom(axiom) {
+    axioms_hold_on_paper(axiom, checked.lines[at].formula)
+  }
+}
+
+// The rows are numbered from 1.
+spec fn holds_on_paper(formulas: [List<u8>], number: Int, reason: [u8]) -> Bool {
+  formula = formulas.get(number - 1) else return false
+  is_axiom_on_paper(formula, reason) or any major in 1..number {
+    any minor in 1..number {
+      reason == citation(major, minor)
+        and formulas[major - 1] == ['C'] + formulas[minor - 1] + formula
+    }
+  }
+}
+
+spec fn is_axiom_on_paper(formula: [u8], label: [u8]) -> Bool {
+  any p: Formula {
+    any q: Formula {
+      any r: Formula {
+        formula == axiom_on_paper(label, polish_spelling(p), polish_spelling(q), polish_spelling(r))
+      }
+    }
+  }
+}
+
+spec fn axiom_on_paper(label: [u8], p: [u8], q: [u8], r: [u8]) -> [u8]? {
+  if label == "A1".bytes { return ['C'] + p + ['C'] + q + p }
+  if label == "A2".bytes {
+    return ['C', 'C'] + p + ['C'] + q + r + ['C', 'C'] + p + q + ['C'] + p + r
+  }
+
+  if label == "A3".bytes { return ['C', 'C', 'N'] + p + ['N'] + q + ['C'] + q + p }
+  none
+}
+
+proof fn axioms_hold_on_paper(axiom: Axiom, formula: Formula) {
+  require axiom.has_instance(formula)
+  claim is_axiom_on_paper(polish_spelling(formula), reason_spelling(:axiom(axiom)))
+
+  match (axiom, formula) {
+    (:simplification, :implication(p, :implication(q, _))) => prove polish_spelling(formula) == axiom_on_paper("A1", polish_spelling(p), polish_spelling(q), polish_spelling(q))
+    (:distribution, :implication(:implication(p, :implication(q, r)), _)) => prove polish_spelling(formula) == axiom_on_paper("A2", polish_spelling(p), polish_spelling(q), polish_spelling(r))
+    (:transposition, :implication(_, :implication(q, p))) => prove polish_spelling(formula) == axiom_on_paper("A3", polish_spelling(p), polish_spelling(q), polish_spelling(q))
+    else => {}
   }
 }
