@@ -5,7 +5,7 @@
 import cli
 import io
 import system
-import ./argument { Mistake }
+import ./argument { Argument, Mistake }
 import ./listing
 import ./reader { read_arguments }
 import ./translate { Library, Translation }
@@ -38,10 +38,26 @@ fn read_source(file: cli.File?) -> Source {
 
 // Checks every argument, and returns the proof of the one that's asked for, or else of the last.
 fn choose_proof(sources: [Source], wanted: Text?) -> Translation {
+  claim if succeeds {
+    last_wanted(sources, wanted, sources.size) is some(argument) and result.is_of(argument)
+  }
+
+  // No mistake is passed over, even in an argument that isn't printed.
+  claim if succeeds { read_arguments never failed and Library.add never failed }
+
   var library = Library.new(), chosen: Translation? = none
-  for source in sources {
+  for at, source in sources {
+    invariant is_choice(chosen, last_wanted(sources, wanted, at))
+
     {
-      for argument in read_arguments(source.text) {
+      arguments = read_arguments(source.text)
+      for done, argument in arguments {
+        invariant is_choice(
+          chosen,
+          arguments[..done].last_where(each_one => is_wanted(each_one, wanted))
+            else last_wanted(sources, wanted, at),
+        )
+
         translation = library.add(argument)
         if wanted is none or wanted == argument.name { chosen = translation }
       }
@@ -58,17 +74,67 @@ fn choose_proof(sources: [Source], wanted: Text?) -> Translation {
     }
 }
 
-fn run(options: Options) {
-  var sources = options.files.map(file => read_source(file.file()))
-  if sources.is_empty() { sources.push(read_source(none)) }
-  chosen = choose_proof(sources, options.show)
-  rows = listing.rows(chosen.checked, if options.explain { chosen.notes } else { none })
+spec fn is_wanted(argument: Argument, wanted: Text?) -> Bool {
+  if wanted is some(name) { argument.name == name } else { true }
+}
+
+// The last argument that's wanted, in the first `count` sources.
+spec fn last_wanted(sources: [Source], wanted: Text?, count: Int) -> Argument? {
+  source = sources.get(count - 1) else return none
+  if read_arguments(source.text) returns arguments {
+    arguments.last_where(each_one => is_wanted(each_one, wanted))
+      else last_wanted(sources, wanted, count - 1)
+  } else {
+    none
+  }
+}
+
+spec fn is_choice(chosen: Translation?, wanted: Argument?) -> Bool {
+  argument = wanted else return chosen is none
+  chosen is some(translation) and translation.is_of(argument)
+}
+
+spec fn as_printed(rows: [Text]) -> [u8] { rows.flat_map(row => "{row}\n".bytes) }
+
+fn print_rows(rows: [Text]) {
+  claim if succeeds { io.printed() == as_printed(rows) }
+
   io.with_stdout(add => for row in rows { add("{row}\n") }) catch e {
     fail Failure { exit_code: 3, message: "the output is incomplete: {e.text()}" }
   }
 }
 
+fn run(options: Options) {
+  // It prints the listing of the chosen proof, and nothing else.
+  claim if succeeds {
+    any choose_proof(_, wanted) returned chosen {
+      any listing.rows(_, _) returned rows {
+        wanted == options.show
+          and listing.is_listing(
+            rows,
+            chosen.checked.lines,
+            if options.explain { chosen.notes } else { none },
+          )
+          and io.printed() == as_printed(rows)
+      }
+    }
+  }
+
+  // After a mistake, it prints nothing.
+  claim if not choose_proof returned _ { io.printed() == [] }
+
+  var sources = options.files.map(file => read_source(file.file()))
+  if sources.is_empty() { sources.push(read_source(none)) }
+  chosen = choose_proof(sources, options.show)
+  rows = listing.rows(chosen.checked, if options.explain { chosen.notes } else { none })
+  print_rows(rows)
+}
+
 fn main() -> u8 {
+  // Only the help is printed in any other way.
+  claim never uses Stdout except [run, cli.read, cli.report]
+  claim run.calls.size <= 1
+
   options = cli.read<Options>("unassume") catch e { return cli.report(e) }
   run(options) catch e {
     return io.report(e.exit_code, "unassume: {system.unquoted_line(e.message)}")

@@ -44,21 +44,19 @@ pub data Translation {
   notes: List<Text>,  // For each line of the proof, the step of the argument that it comes from.
 }
 
+// The proof is of exactly what the heading states, has no formula twice, and uses every line. Each
+// line has a note, which names it as a step only if it's that step's formula.
+pub spec fn Translation.is_of(self, argument: Argument) -> Bool {
+  @checked.conclusion == argument.statement
+    and has_no_repeats(@checked.lines)
+    and has_no_spare_lines(@checked.lines)
+    and @notes.size == @checked.lines.size
+    and every at, line in @checked.lines { is_note_for(@notes[at], line.formula, argument.steps) }
+}
+
 // Translates the argument, and keeps it for later ones to cite.
 pub fn Library.add(edit self, argument: Argument) -> Translation {
-  // The proof is of exactly what the heading states, has no formula twice, and uses every line.
-  claim if succeeds {
-    result.checked.conclusion == argument.statement
-      and has_no_repeats(result.checked.lines)
-      and has_no_spare_lines(result.checked.lines)
-  }
-
-  // Each line has a note, which names it as a step only if it's that step's formula.
-  claim if succeeds {
-    result.notes.size == result.checked.lines.size and every at, line in result.checked.lines {
-      is_note_for(result.notes[at], line.formula, argument.steps)
-    }
-  }
+  claim if succeeds { result.is_of(argument) }
 
   // Any argument is either translated or refused, unless it's too large for the machine.
   claim never panics except [Library.law, "deep recursion", "deep values"]
