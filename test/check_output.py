@@ -1,59 +1,10 @@
 #!/usr/bin/env python3
-"""Checks what the built program prints, as text, with a checker that shares none of its code."""
-import os
-import re
-import subprocess
+"""Checks the printed proofs of the examples, and of very large arguments."""
 from pathlib import Path
 
+from printed import check
+
 EXAMPLES = Path(__file__).resolve().parent.parent / "examples"
-AXIOMS = {"A1": "CpCqp", "A2": "CCpCqrCCpqCpr", "A3": "CCNpNqCqp"}
-ROW = re.compile(r" *(\d+)\. ((?:[CN]|[a-z]\d*)+) +(?:(A[123])|MP (\d+), (\d+))(?: +# .+)?")
-OPERAND = re.compile(r"([CN]*)[a-z]\d*")
-
-
-def formula_end(text, at):
-    owed = 1
-    while owed:
-        operand = OPERAND.match(text, at)
-        owed += operand[1].count("C") - 1
-        at = operand.end()
-    return at
-
-
-def is_instance(schema, formula):
-    values, at = {}, 0
-    for symbol in schema:
-        is_operator = symbol in "CN"
-        end = at + 1 if is_operator else formula_end(formula, at)
-        part = formula[at:end]
-        if part != (symbol if is_operator else values.setdefault(symbol, part)):
-            return False
-        at = end
-    return at == len(formula)
-
-
-def check(conclusion, arguments=(), source=""):
-    """Runs the program, checks its proof, and returns that proof's formulas."""
-    command = [os.environ["PROGRAM"], *arguments]
-    run = subprocess.run(command, input=source, capture_output=True, text=True, timeout=120)
-    assert run.returncode == 0 and run.stderr == "", run.stderr
-    formulas, unused = [], set()
-    for number, row in enumerate(run.stdout.splitlines(), 1):
-        printed_number, formula, axiom, major, minor = ROW.fullmatch(row).groups()
-        assert int(printed_number) == number, row
-        if axiom:
-            assert is_instance(AXIOMS[axiom], formula), row
-        else:
-            major, minor = int(major), int(minor)
-            assert 0 < major < number and 0 < minor < number, row
-            assert formulas[major - 1] == "C" + formulas[minor - 1] + formula, row
-            unused -= {major, minor}
-        formulas.append(formula)
-        unused.add(number)
-    assert formulas[-1] == conclusion
-    assert len(set(formulas)) == len(formulas), "a formula is repeated"
-    assert unused == {len(formulas)}, "a line isn't needed"
-    return formulas
 
 
 def discharge_all(assumptions, last, formula):
