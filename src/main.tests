@@ -99,6 +99,51 @@ test "--explain says which step each line comes from" with scenarios {
   })
 }
 
+test "--explain names a shared line for the first step that states it" with scenarios {
+  input = """
+    theorem t: p -> q -> p -> p
+    h. assume p
+    i.   assume p
+    j.   p -> p by discharge i, i
+    k.   p -> p by identity
+    l.   p -> p -> p by A1
+    m.   q -> p -> p by A1 k
+    n. p -> q -> p -> p by discharge h, m
+    """
+  stdout = """
+    1. CpCCppp            A1       # for step j, to remove assumption i
+    2. CpCpp              A1       # step l
+    3. CCpCCpppCCpCppCpp  A2       # for step j, to remove assumption i
+    4. CCpCppCpp          MP 3, 1  # for step j, to remove assumption i
+    5. Cpp                MP 4, 2  # step j
+    6. CCppCqCpp          A1       # for step m, from A1
+    7. CqCpp              MP 6, 5  # step m
+    8. CCqCppCpCqCpp      A1       # for step n, to remove assumption h
+    9. CpCqCpp            MP 8, 7  # step n
+
+    """
+  with_tool(() => {
+    expect run_command("--explain lemmas -", input) == CommandResult { stdout }
+  })
+}
+
+test "--explain gives all of a contradiction's lines to its step" with scenarios {
+  input = """
+    theorem t: r -> ~~(p -> q -> p)
+    a. p -> q -> p by A1
+    h. assume ~(p -> q -> p)
+    b. ~~(p -> q -> p) by contradiction h, a, h
+    c. r -> ~~(p -> q -> p) by A1 b
+    """
+  with_tool(() => {
+    output = run_command("--explain", input).stdout
+    notes = output.lines().map(row => Text(row.cut_text("# ").1 else ""))
+    expect notes.first() == "step a"
+    expect notes[1..notes.size - 3].all(note => note == "for step b, to refute assumption h")
+    expect notes.last_items(3) == ["step b", "for step c, from A1", "step c"]
+  })
+}
+
 test "input that's missing, empty or unreadable is refused" with scenarios {
   with_tool(() => {
     write_file("latin2", [u8(0xb1)])

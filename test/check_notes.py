@@ -1,0 +1,53 @@
+#!/usr/bin/env python3
+"""Checks every note that --explain prints, on drawn arguments."""
+import re
+
+from arguments import check_each
+from printed import ROW, check, run_program
+
+
+def purpose(step):
+    if step.rule == "discharge":
+        return f"for step {step.label}, to remove assumption {step.ends}"
+    if step.rule == "contradiction":
+        return f"for step {step.label}, to refute assumption {step.ends}"
+    assert step.rule in ("A1", "both"), step
+    return f"for step {step.label}, from {step.rule}"
+
+
+def is_made_for(argument, step, formula):
+    """Whether the formula is built around one that the step works on."""
+    if step.rule == "discharge":
+        return argument.steps[step.ends].formula in formula
+    premises = [argument.steps[label].formula for label in step.premises]
+    if step.rule == "A1":
+        return formula == f"C{premises[0]}{step.formula}"
+    return any(premise in formula for premise in premises)
+
+
+def check_notes(argument):
+    # Only a step that depends on no assumption can be a line. Of several, the first names it.
+    owners = {step.formula: step for step in reversed(argument.steps) if not step.needs}
+    output = run_program(["--explain"], argument.source).stdout
+    rows = [ROW.fullmatch(row).groups() for row in output.splitlines()]
+    assert [row[1] for row in rows] == check(argument.statement, source=argument.source)
+
+    made_by = []  # for each line, the latest step that it or one of its premises was added for
+    previous = 0
+    for number, formula, _, major, minor, note in rows:
+        latest = max((made_by[int(cited) - 1] for cited in (major, minor) if cited), default=0)
+        if formula in owners:
+            assert note == f"step {owners[formula].label}", number
+            assert latest <= owners[formula].label, number
+        else:
+            step = argument.steps[int(re.match(r"for step (\d+)", note)[1])]
+            assert note == purpose(step) and is_made_for(argument, step, formula), number
+            # The steps come in order, and none can use a variable that a later one brings in.
+            assert step.label >= max(previous, *map(int, re.findall(r"\d+", formula))), number
+            latest = previous = step.label
+        made_by.append(latest)
+
+
+drawn = check_each(300, check_notes)
+refuting = [any(step.rule == "contradiction" for step in each.needed()) for each in drawn]
+assert sum(refuting) >= 30, "too few of the arguments need a contradiction"
