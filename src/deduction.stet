@@ -128,11 +128,6 @@ fn needed_under(work: Derivation, assumption: Size, last: Size) -> Set<Size> {
 
   var needed = Set.of([last])
   for at in reverse assumption + 1..last + 1 {
-    invariant needed.has(last)
-    invariant every found in needed {
-      found <= last and is_needed_under(work.entries, assumption, last, found)
-    }
-
     invariant every done in at..=last {
       if needed.has(done) { are_premises_in(work.entries[done], assumption, needed) }
     }

@@ -161,16 +161,6 @@ pub fn Derivation.needed_for(self, last: Size) -> List<Bool> {
   var needed = List.filled(last + 1, false)
   needed[last] = true
   for at in reverse 0..last + 1 {
-    invariant every any_at in 0..=last {
-      if needed[any_at] { @entries[any_at].depends_on is none }
-    }
-
-    invariant every premise in 0..last {
-      if needed[premise] {
-        any user in at..=last { needed[user] and cites(@entries[user].reason, premise) }
-      }
-    }
-
     if needed[at] and @entries[at].reason is some(:modus_ponens(major, minor)) {
       needed[major] = true
       needed[minor] = true

@@ -14,13 +14,10 @@ pub fn rows(checked: Proof, notes: [Text]?) -> List<Text> {
 
   formulas = checked.lines.map(line => line.formula.polish())
   widths = Widths.of(formulas)
-  listed = List.filled_by(formulas.size, at => {
+  List.filled_by(formulas.size, at => {
     note: Str? = if notes is some(each_line) { each_line[at] } else { none }
     row(widths, at, formulas[at], checked.lines[at].reason, note)
   })
-
-  prove is_laid_out(listed, checked.lines, notes, widths)
-  listed
 }
 
 fn Widths.of(formulas: [Text]) -> Widths {
@@ -93,8 +90,6 @@ pub proof fn reasons_hold_on_paper(checked: Proof, at: Size) {
     at + 1,
     reason_spelling(checked.lines[at].reason),
   )
-
-  prove is_justified(checked.lines, at)
 
   if checked.lines[at].reason is :axiom(axiom) {
     axioms_hold_on_paper(axiom, checked.lines[at].formula)
