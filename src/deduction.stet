@@ -2,6 +2,8 @@
 import ./derivation { Derivation, Entry, cites }
 import ./formula { Formula, implies }
 
+part proofs/deduction
+
 // Returns the position of A -> B, where A is assumed at `assumption` and B is at `last`.
 pub fn discharge(edit work: Derivation, assumption: Size, last: Size) -> Size {
   require assumption < work.entries.size and work.entries[assumption].reason is none
@@ -110,11 +112,6 @@ spec fn identity_lines(a: Formula) -> [Formula] {
   [implies(a, implies(same, a)), implies(a, same)] + distribution_lines(a, same, a)
 }
 
-spec fn adds_only(before: [Entry], after: [Entry], formulas: [Formula]) -> Bool {
-  before.is_prefix_of(after)
-    and every at in before.size..after.size { formulas.has(after[at].formula) }
-}
-
 fn needed_under(work: Derivation, assumption: Size, last: Size) -> Set<Size> {
   proved require last < work.entries.size
   claim result.has(last)
@@ -142,35 +139,9 @@ fn needed_under(work: Derivation, assumption: Size, last: Size) -> Set<Size> {
   needed
 }
 
-spec fn are_premises_in(entry: Entry, assumption: Int, needed: Set<Size>) -> Bool {
-  if entry.depends_on == assumption and entry.reason is some(:modus_ponens(major, minor)) {
-    needed.has(major) and needed.has(minor)
-  } else {
-    true
-  }
-}
-
 // The entry depends only on assumptions that come before this one.
 spec fn is_free(entries: [Entry], at: Int, assumption: Int) -> Bool {
   0 <= at < entries.size and if entries[at].depends_on is some(latest) { latest < assumption }
-}
-
-// A -> X is at `to`, where X is at `from`, and it depends only on X's other assumptions.
-spec fn is_lift(entries: [Entry], assumption: Int, from: Int, to: Int) -> Bool {
-  0 <= assumption < entries.size
-    and 0 <= from < entries.size
-    and is_free(entries, to, assumption)
-    and entries[to].formula == implies(entries[assumption].formula, entries[from].formula)
-    and every used in entries[to].rests_on { entries[from].rests_on.has(used) }
-}
-
-spec fn are_lifted(entries: [Entry], assumption: Int, lifted: Map<Size, Size>) -> Bool {
-  every from, to in lifted { is_lift(entries, assumption, from, to) }
-}
-
-// If the entry is derived from the assumption, it has been lifted already.
-spec fn is_ready(entries: [Entry], assumption: Int, lifted: Map<Size, Size>, at: Size) -> Bool {
-  at < entries.size and (at == assumption or entries[at].depends_on != assumption or lifted.has(at))
 }
 
 // Derives A -> Y, where the entry at `at` derives Y from X -> Y and X.

@@ -7,6 +7,8 @@ import ./hilbert { Axiom, Proof }
 import ./instance { add_instance }
 import ./reader { read_arguments, read_formula }
 
+part proofs/translate
+
 const laws_source: [u8] = embed "laws.proof"
 
 pub type Library {
@@ -100,6 +102,7 @@ type Translator {
 }
   claim every _, step in @taken { step.position < @work.entries.size }
   claim every label in @discharged { @taken.has(label) }
+  // The open assumptions are in the derivation at `open_positions`, from the outermost in.
   claim @open_positions.size == @open.size and every at, label in @open {
     @taken.get(label) is some(step)
       and step.position == @open_positions[at]
@@ -126,15 +129,6 @@ type Translator {
     }
   }
 
-spec fn Translator.is_in_scope(self, step: Taken) -> Bool {
-  not (step.inside is some(label) and @discharged.has(label))
-}
-
-// The same steps have been taken, and no entry has changed.
-spec fn Translator.extends(self, before: Translator) -> Bool {
-  identical(@taken, before.taken) and before.work.entries.is_prefix_of(@work.entries)
-}
-
 // The entry depends on no assumption but those that these steps depend on.
 spec fn Translator.is_within_cited(self, position: Int, labels: [Label]) -> Bool {
   every used in @work.assumptions(position) {
@@ -154,28 +148,6 @@ spec fn premises_of(rule: Rule) -> [Label] {
   }
 }
 
-// The size of the derivation after the first `count` steps.
-spec fn Translator.size_after(self, steps: [Step], count: Int) -> Int {
-  step = steps.get(count - 1) else return 0
-  taken = @taken.get(step.label) else return 0
-  taken.end
-}
-
-// Just the first `count` steps have been taken.
-spec fn Translator.has_taken(self, steps: [Step], count: Int) -> Bool {
-  0 <= count <= steps.size
-    and @size_after(steps, count) == @work.entries.size
-    and (every label, _ in @taken {
-      any at in 0..count { steps[at].label == label }
-    })
-    and every at in 0..count {
-      @taken.get(steps[at].label) is some(taken)
-        and @work.has(taken.position, steps[at].formula)
-        and (has_purpose(steps[at].rule)
-          or every added in @size_after(steps, at)..taken.end { added == taken.position })
-    }
-}
-
 data WrongStep { reason: Text }
 
 fn Translator.take_step(edit self, step: Step, library: Library) {
@@ -187,6 +159,11 @@ fn Translator.take_step(edit self, step: Step, library: Library) {
     @taken.get(step.label) is some(added)
       and @work.has(added.position, step.formula)
       and (step.rule is :assumption or @is_within_cited(added.position, premises_of(step.rule)))
+  }
+
+  // The conclusion and the notes rely on these.
+  claim if succeeds {
+    @taken.get(step.label) is some(added)
       and added.inside == @open.last()
       and added.end == @work.entries.size
       and (has_purpose(step.rule) or adds_at_most(old @work.entries, @work.entries, added.position))
@@ -377,15 +354,6 @@ fn Translator.apply(edit self, name: Str, lemma: Proof, premises: [Size], goal: 
   position
 }
 
-// A -> B -> goal, where A and B are the premises from the one at `from` on.
-spec fn chained(entries: [Entry], premises: [Size], from: Int, goal: Formula) -> Formula {
-  decreases premises.size - from
-
-  premise = premises.get(from) else return goal
-  entry = entries.get(premise) else return goal
-  implies(entry.formula, chained(entries, premises, from + 1, goal))
-}
-
 // Returns the position of the last step, which has to be the statement, with no assumption open.
 fn Translator.conclusion(self, argument: Argument) -> Size {
   proved require @has_taken(argument.steps, argument.steps.size)
@@ -451,12 +419,6 @@ fn Translator.notes(self, steps: [Step], last: Size) -> List<Text> {
   }
 
   notes
-}
-
-spec fn Translator.are_notes_for(self, notes: [Text], positions: [Int], steps: [Step]) -> Bool {
-  notes.size == positions.size and every at, note in notes {
-    @work.entries.get(positions[at]) is some(entry) and is_note_for(note, entry.formula, steps)
-  }
 }
 
 spec fn is_note_for(note: [u8], formula: Formula, steps: [Step]) -> Bool {
