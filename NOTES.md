@@ -21,11 +21,16 @@
    proof is printed.
 
 ## Other rules
-- When a formula is proved twice, the first derivation is kept, even if the second is shorter.
+- When a formula is proved twice, the first derivation is kept, even if the second is shorter. That
+  includes a line that was added for a lemma or a discharge, and a step that nothing cites.
+- `--explain` names a line for the first step that states it, even if it was added for an earlier one.
 - Only the first mistake is reported. In each file, a line that can't be read comes before any
   wrong step.
 - A name can be used once in all the files, and a label once in each proof. Both have letters of any
-  language, digits and `_`. A rule's or an axiom's name can't be a lemma's.
-- Capitals matter in names and labels, but not in rules, so `MP` is `mp`.
+  language with their marks, digits and `_`. They're compared as typed, so `ż` isn't `z` and a
+  combining dot.
+- A rule's or an axiom's name can't be a lemma's, and `lemma` and `theorem` can't be labels.
+- Capitals don't matter in the rules, which are `assume`, `repeat`, `mp`, `discharge` and
+  `contradiction`. They matter in every other word, so `MP` is `mp`, but `a1` isn't `A1`.
 - Input is UTF-8. A byte-order mark and CR LF are accepted, and `-` names standard input.
 - A formula that's typed nested more than 1,000 deep is refused, so that it can't overflow the stack.

@@ -67,20 +67,45 @@ nested assumptions gave 41,000 lines in under a second.
 
 ## What's proved, and what's only tested
 
-Proved, for every input that's translated:
-- Every line of the proof is A1, A2 or A3 with formulas in place of its variables, or follows from
-  two earlier lines. A checker also runs on every proof, and is proved to accept just the right ones.
+The proofs start from the headings and steps as they were read, and end at the bytes that are written
+to standard output.
+
+Proved of what's printed:
+- It's the listing of one proof and nothing else: that of the argument that `--show` names, or else
+  of the last. If a line couldn't be read or a step was refused, nothing is printed.
+- The rows are the proof's lines in order, numbered from 1, each with its formula and its reason.
+- Every reason is right, letter for letter. A row marked A1, A2 or A3 is that axiom with formulas in
+  place of its variables. If a row is marked `MP 3, 1`, rows 3 and 1 come before it, and row 3 is `C`,
+  then row 1, then this row.
 - The last line is the formula that was read from the heading.
-- No formula is in the proof twice.
+- No formula is there twice, and every line but the last is cited by a later one.
 - Every line is a tautology.
-- Discharging A from B gives A -> B, which doesn't depend on A, and changes no line that's already
-  there. If B doesn't depend on A, that adds at most two lines.
-- A formula is spelled in Polish notation, and different formulas are never spelled the same.
+- Different formulas are never spelled the same.
+- With `--explain`, every line has a note that names a step of the argument. If the note is `step 3`,
+  the line is that step's formula.
+
+Proved of the translation:
+- Each step is carried over with the formula that it was written with, and later steps don't change
+  it. Unless it's an assumption, it depends on none but those that its premises depend on.
+- Discharging A from B gives A -> B, which doesn't depend on A. It adds lines only to put under A
+  what's needed there: B, and the premises of each needed line that depends on A. If B doesn't depend
+  on A, that's at most two lines.
+- No argument, right or wrong, can break what the deduction theorem needs, or crash the translation
+  in any other way, short of running out of memory or stack. This takes for granted that
+  src/laws.proof has the three laws that `contradiction` uses, which is tested.
 
 Only tested:
-- Reading the input, choosing the proof to print, and the numbers, reasons and notes in the listing.
-  A separate checker, test/check_output.py, reads the printed text.
-- That every correct argument is translated, and that a wrong step is refused at its own line. That
-  each step meets what the deduction theorem needs is checked at run time.
-- That, through a whole argument, each step is carried over under no assumption but its own, and
-  that the proof has no line it doesn't need.
+- Reading the options, the files and their text, including that no text crashes the reader. So are the
+  messages and the exit codes, and that every argument is checked even if it isn't printed.
+- That every correct argument is translated, and that a wrong one is refused at the line that's at
+  fault. test/check_verdicts.py compares the verdicts on spoiled arguments with a plain checker's.
+- That the carry-over rule holds from one end of an argument to the other, as the printed proof shows
+  it. The claims are about one step or one discharge at a time. test/check_carried.py draws arguments
+  whose steps use some of their nested assumptions and not others.
+- Which step a note says that a line was added for, and why (test/check_notes.py), and the widths of
+  the columns.
+
+Checked at run time: a checker goes over every proof before it's used or printed. It's proved to
+accept just the right ones, and never to refuse one of the translator's.
+
+The scripts need python3, and read the printed text with a checker of their own, test/printed.py.
