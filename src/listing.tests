@@ -1,0 +1,22 @@
+import ./reader { read_formula }
+
+// Unrelated instances of A1, one for each variable. The last is the conclusion.
+fn axioms(variables: [Text]) -> Proof {
+  lines =
+    variables.map(q => Line { formula: read_formula("CpC{q}p"), reason: :axiom(:simplification) })
+  Proof.check(lines, lines[lines.size - 1].formula) else panic("they're all axioms")
+}
+
+test "the columns make room for the largest number" {
+  checked = axioms(List.filled_by(10, at => "q{at + 1}"))
+  expect rows(checked, none)[8..] == [" 9. CpCq9p   A1", "10. CpCq10p  A1"]
+  notes: List<Text> = List.filled_by(10, at => "step {at}")
+  expect rows(checked, notes)[8..]
+    == [" 9. CpCq9p   A1         # step 8", "10. CpCq10p  A1         # step 9"]
+}
+
+test "a formula that's too long for its column moves only its own reason" {
+  fits = "q" + "1".repeat(55)
+  expect rows(axioms(["q", fits]), none) == ["1. {"CpCqp".pad_end(60)}  A1", "2. CpC{fits}p  A1"]
+  expect rows(axioms(["q", fits + "1"]), none) == ["1. CpCqp  A1", "2. CpC{fits}1p  A1"]
+}
