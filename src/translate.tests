@@ -1,3 +1,4 @@
+import tasks
 import ./reader { read_arguments }
 import ./samples { Move, Sample }
 
@@ -226,4 +227,12 @@ test "damaged input is translated or refused" (position: u16, new_byte: u8?) {
   at = position % bytes.size
   if new_byte is some(byte) { bytes[at] = byte } else { bytes.truncate(at) }
   _ = outcome(bytes.utf8_lossy()) catch Mistake(_) { "" }
+}
+
+const theses: [u8] = embed "../test/theses.proof"
+
+test "a textbook's lemmas fit in a little memory" {
+  set_time_limit(120s)
+  limits = tasks.Limits { memory: 32 << 20 }
+  expect tasks.isolated(limits, () => outcome(theses.utf8_lossy())).ends_with(" CpNNp")
 }
