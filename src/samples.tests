@@ -42,6 +42,10 @@ pub fn Sample.of(moves: [Move], previous: Formula? = none) -> Sample {
 
 pub fn Sample.statement(self) -> Formula { @steps[@steps.size - 1].formula }
 
+pub fn Sample.put_for_p(edit self, value: Formula) {
+  for edit step in @steps { step.formula = replace_p(step.formula, value) }
+}
+
 // The heading is line 1, so step n is on line n + 2.
 pub fn Sample.text(self, name: Str) -> Text {
   var text = "lemma {name}: {@statement().infix()}\n"

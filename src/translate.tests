@@ -1,3 +1,4 @@
+import sim
 import tasks
 import ./reader { read_arguments }
 import ./samples { Move, Sample }
@@ -235,4 +236,29 @@ test "a textbook's lemmas fit in a little memory" {
   set_time_limit(120s)
   limits = tasks.Limits { memory: 32 << 20 }
   expect tasks.isolated(limits, () => outcome(theses.utf8_lossy())).ends_with(" CpNNp")
+}
+
+type FewMoves = List<Move> where it.size <= 16
+
+// The memory that it takes to translate a lemma, with a formula of this many more letters in place
+// of p, and then an argument that uses the lemma.
+fn bytes_to_translate(first: [Move], second: [Move], letters: Size) -> Int {
+  var lemma = Sample.of(first)
+  lemma.put_for_p(read_formula("N".repeat(letters) + "p"))
+  sample = Sample.of(second, lemma.statement())
+  arguments = read_arguments(lemma.text("previous") + sample.text("sample"))
+  var library = Library.new()
+  sim.bytes_allocated(() => for argument in arguments { _ = library.add(argument) })
+}
+
+test "a formula's letters take memory once for each step, and not in every line that has them" (
+  first: FewMoves,
+  rest: FewMoves,
+) {
+  set_time_limit(120s)
+  second = [Move.cite_previous(:q)] + rest
+  letters = 200
+  extra =
+    bytes_to_translate(first, second, 2 * letters) - bytes_to_translate(first, second, letters)
+  expect extra <= 1000 * letters * (first.size + second.size)
 }
