@@ -62,8 +62,9 @@ A formula has variables (`p`, `q1`), `~` or `¬`, `->` or `→`, and brackets. `
 can't be cited.
 
 A lemma is written out in full for each different instance, so lemmas that build on each other can
-make a proof grow exponentially, and all of them are kept in memory. Nesting costs much less: 100
-nested assumptions gave 41,000 lines in under a second.
+make a proof grow exponentially. Every lemma is translated, even if the printed proof doesn't use it.
+A file of 143 theses, each derived from earlier ones, took 2 to 7 seconds and under 100 MB. Nesting
+costs much less: 100 nested assumptions gave 41,000 lines in under a second.
 
 ## What's proved, and what's only tested
 

@@ -12,8 +12,9 @@ pub fn add_instance(edit work: Derivation, lemma: Proof, wanted: Formula) -> Siz
 
   var bindings = Bindings()
   bind(edit bindings, lemma.conclusion, wanted)
-  if substitute(lemma.conclusion, bindings) != wanted { return none }
-  replay(edit work, lemma, bindings)
+  var substitution = Substitution { bindings }
+  if substitution.apply(lemma.conclusion) != wanted { return none }
+  replay(edit work, lemma, edit substitution)
 }
 
 // Binds each variable to a part of `formula` that's in its place. The caller tests that all agree.
@@ -37,32 +38,41 @@ spec fn substituted(pattern: Formula, bindings: Bindings) -> Formula {
   }
 }
 
-fn substitute(pattern: Formula, bindings: Bindings) -> Formula {
-  claim result == substituted(pattern, bindings)
+// A proof's lines have the same parts many times over, so each part's instance is built once and
+// shared. A long line then takes little more memory than a short one.
+type Substitution { bindings: Bindings, built: Map<Formula, Formula> = Map() }
+  claim every pattern, formula in @built { formula == substituted(pattern, @bindings) }
 
-  match pattern {
-    :variable(name) => bindings.get(name) else pattern
-    :negation(inner) => negate(substitute(inner, bindings))
-    :implication(left, right) => implies(substitute(left, bindings), substitute(right, bindings))
+fn Substitution.apply(edit self, pattern: Formula) -> Formula {
+  claim result == substituted(pattern, @bindings) and identical(@bindings, old @bindings)
+
+  if @built.get(pattern) is some(earlier) { return earlier }
+  formula = match pattern {
+    :variable(name) => @bindings.get(name) else pattern
+    :negation(inner) => negate(@apply(inner))
+    :implication(left, right) => implies(@apply(left), @apply(right))
   }
+
+  @built[pattern] = formula
+  formula
 }
 
-fn replay(edit work: Derivation, lemma: Proof, bindings: Bindings) -> Size {
+fn replay(edit work: Derivation, lemma: Proof, edit substitution: Substitution) -> Size {
   claim (old work.entries).is_prefix_of(work.entries)
-  claim work.has(result, substituted(lemma.conclusion, bindings))
+  claim work.has(result, substituted(lemma.conclusion, old substitution.bindings))
   claim work.entries[result].depends_on is none
 
   var positions = List<Size>()
   for number, line in lemma.lines {
     invariant (old work.entries).is_prefix_of(work.entries) and positions.size == number
     invariant every done, at in positions {
-      work.has(at, substituted(lemma.lines[done].formula, bindings))
+      work.has(at, substituted(lemma.lines[done].formula, old substitution.bindings))
         and work.entries[at].depends_on is none
     }
 
     prove is_justified(lemma.lines, number)
     position = match line.reason {
-      :axiom(axiom) => work.add_axiom(axiom, substitute(line.formula, bindings))
+      :axiom(axiom) => work.add_axiom(axiom, substitution.apply(line.formula))
       :modus_ponens(major, minor) => work.detach(positions[major], positions[minor])
     }
 

@@ -251,14 +251,21 @@ fn bytes_to_translate(first: [Move], second: [Move], letters: Size) -> Int {
   sim.bytes_allocated(() => for argument in arguments { _ = library.add(argument) })
 }
 
+fn expect_letters_paid_once(first: [Move], second: [Move]) {
+  letters = 200
+  extra =
+    bytes_to_translate(first, second, 2 * letters) - bytes_to_translate(first, second, letters)
+  expect extra <= 1000 * letters * (first.size + second.size)
+}
+
 test "a formula's letters take memory once for each step, and not in every line that has them" (
   first: FewMoves,
   rest: FewMoves,
 ) {
   set_time_limit(120s)
-  second = [Move.cite_previous(:q)] + rest
-  letters = 200
-  extra =
-    bytes_to_translate(first, second, 2 * letters) - bytes_to_translate(first, second, letters)
-  expect extra <= 1000 * letters * (first.size + second.size)
+  expect_letters_paid_once(first, [Move.cite_previous(:q)] + rest)
+}
+
+test "so do those of a lemma that's used at two instances" {
+  expect_letters_paid_once([:infer(0, :p_to_q)], [:cite_previous(:q), :cite_previous(:not_p)])
 }
