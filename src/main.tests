@@ -47,6 +47,13 @@ test "a later file can use the lemmas of an earlier one" with scenarios {
   })
 }
 
+test "a file whose lines end with CR isn't taken for one long comment" with scenarios {
+  with_tool(() => {
+    expect run_command("lemmas -", input: "# Lecture 3\rtheorem wrong: p\r1. p by A1\r")
+      == refusal(1, "<stdin>:3: step 1: `p` isn't an instance of A1, `p -> q -> p`")
+  })
+}
+
 test "--show chooses the proof, and the others are still checked" with scenarios {
   with_tool(() => {
     expect run_command("--show identity lemmas lecture")
