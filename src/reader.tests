@@ -48,6 +48,29 @@ test "a file has headings, steps, comments and blank lines" {
     == [:lemma("tożsamość", []), :lemma("A3", ["1", "h"]), :modus_ponens("1", "2"), :repeat("3")]
 }
 
+table LineEnd | typed: Str {
+  lf          | "\n"
+  cr_lf       | "\r\n"
+  cr          | "\r"
+}
+
+data Layout { is_step: Bool, comment: Text?, end: LineEnd }
+
+test "every step is read, on the line that an editor shows it on" (lines: List<Layout>) {
+  var text = "lemma a: p\n", written = List<Step>()
+  for at, line in lines {
+    line_number = at + 2
+    text.add(if line.is_step { "{at}. assume p" } else { " " })
+    if line.comment is some(words) { text.add("#" + words.replace("\r", "").replace("\n", "")) }
+    text.add(line.end.typed)
+    if line.is_step {
+      written.push(Step { label: "{at}", formula: :variable("p"), rule: :assumption, line_number })
+    }
+  }
+
+  expect read_arguments(text).map(argument => argument.steps) == [written]
+}
+
 fn complaint(text: Str) -> Text {
   _ = read_arguments(text) catch e { return "{e.line_number}: {e.message}" }
   "none"
