@@ -32,5 +32,6 @@
 - A rule's or an axiom's name can't be a lemma's, and `lemma` and `theorem` can't be labels.
 - Capitals don't matter in the rules, which are `assume`, `repeat`, `mp`, `discharge` and
   `contradiction`. They matter in every other word, so `MP` is `mp`, but `a1` isn't `A1`.
-- Input is UTF-8. A byte-order mark and CR LF are accepted, and `-` names standard input.
+- Input is UTF-8, and may start with a byte-order mark. A line ends with LF, CR LF or CR. `-` names
+  standard input.
 - A formula that's typed nested more than 1,000 deep is refused, so that it can't overflow the stack.

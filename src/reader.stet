@@ -12,7 +12,8 @@ const digits = ascii_set("0123456789")
 // A line is blank, a heading such as `lemma identity: p -> p`, or a step of the heading above it.
 pub fn read_arguments(text: Str) -> List<Argument> {
   var arguments = List<Argument>()
-  for index, line in text.trim_prefix("\u{feff}").lines() {
+  with_lf_ends = text.trim_prefix("\u{feff}").replace("\r\n", "\n").replace("\r", "\n")
+  for index, line in with_lf_ends.lines() {
     line_number = index + 1
     (content, _comment) = line.cut('#')
     if content.is_blank() { continue }
