@@ -134,6 +134,25 @@ test "--explain names a shared line for the first step that states it" with scen
   })
 }
 
+// Step b has proved step c's formula already, so the last line that step c adds isn't its own.
+test "--explain gives the last line that a step adds to that step" with scenarios {
+  input = """
+    lemma weaker: r -> p -> q -> p
+    1. p -> q -> p by A1
+    2. r -> p -> q -> p by A1 1
+    theorem t: r -> (p -> q -> p) -> (q -> p) -> p -> q -> p
+    a. p -> q -> p by A1
+    b. (q -> p) -> p -> q -> p by A1
+    c. (q -> p) -> p -> q -> p by A1 a
+    d. r -> (p -> q -> p) -> (q -> p) -> p -> q -> p by weaker
+    """
+  with_tool(() => {
+    output = run_command("--explain", input).stdout
+    notes = output.lines().map(row => Text(row.cut_text("# ").1 else ""))
+    expect notes == ["for step c, from A1", "for step d, from weaker", "step d"]
+  })
+}
+
 test "--explain gives all of a contradiction's lines to its step" with scenarios {
   input = """
     theorem t: r -> ~~(p -> q -> p)
