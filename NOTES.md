@@ -5,9 +5,17 @@
   `CCNpNqCqp`, since the deduction theorem uses the first two directly. His other well-known system
   (`CCpqCCqrCpr`, `CCNppp`, `CpCNpq`) would make every proof much longer.
 - **Is a step that's never needed carried over?** No. The output has only the lines that its last
-  line rests on. Such a step is still checked.
+  line rests on. Such a step is still checked. But if it's the first to prove a formula that's needed,
+  its derivation is the one that's printed, though the lecturer may have abandoned it. The other way
+  is to pass over such steps.
 - **May a theorem have premises?** No, since a premise would be an output line that's neither an
   axiom instance nor derived. It's stated as an implication.
+- **Is a lemma translated if the printed proof doesn't use it?** Yes, since that's how it's checked. So
+  a large library takes some seconds, whichever lemma is printed.
+- **May the last file have no theorem in it?** Yes, and then the last one of an earlier file is printed.
+  Refusing it would catch a file that was saved empty.
+- **Are invisible characters passed over?** No. A no-break space is refused, and so is a byte-order
+  mark after the start, as `cat` may leave between two files.
 
 ## Rules that must always hold
 1. Every line that's printed is an axiom instance, or follows from two earlier lines.
@@ -23,7 +31,8 @@
 ## Other rules
 - When a formula is proved twice, the first derivation is kept, even if the second is shorter. That
   includes a line that was added for a lemma or a discharge, and a step that nothing cites.
-- `--explain` names a line for the first step that states it, even if it was added for an earlier one.
+- `--explain` names a line for the first step that proves it with no assumption, even if it was added
+  for an earlier one.
 - Only the first mistake is reported. In each file, a line that can't be read comes before any
   wrong step.
 - A name can be used once in all the files, and a label once in each proof. Both have letters of any
@@ -35,3 +44,4 @@
 - Input is UTF-8, and may start with a byte-order mark. A line ends with LF, CR LF or CR. `-` names
   standard input.
 - A formula that's typed nested more than 1,000 deep is refused, so that it can't overflow the stack.
+  Each operator is a level, and so is each pair of brackets.

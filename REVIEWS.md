@@ -3,6 +3,7 @@
 ## 2027-01-07, of 79ffad9
 
 ### Bugs, worst first
+Both have since been fixed.
 1. **A textbook's worth of lemmas takes gigabytes.** The input is 11 KB: 71 of Łukasiewicz's theses,
    and 72 more of at most 22 letters, each derived from earlier ones by a detachment or two. It should
    fit on any laptop, since the proofs that are asked for are 0.1 to 13 MB. Of six such files, five
