@@ -85,26 +85,27 @@ Proved of what's printed:
 - With `--explain`, every line has a note that names a step of the argument. If the note is `step 3`,
   the line is that step's formula.
 
-Proved of the translation:
-- Each step is carried over with the formula that it was written with, and later steps don't change
-  it. Unless it's an assumption, it depends on none but those that its premises depend on.
-- Discharging A from B gives A -> B, which doesn't depend on A. It adds lines only to put under A
-  what's needed there: B, and the premises of each needed line that depends on A. If B doesn't depend
-  on A, that's at most two lines.
-- No argument, right or wrong, can break what the deduction theorem needs, or crash the translation
-  in any other way, short of running out of memory or stack. This takes for granted that
-  src/laws.proof has the three laws that `contradiction` uses, which is tested.
+Proved of the working proof, from which the lines that the conclusion needs are then printed:
+- Each step is put in with the formula that it was written with, and later steps don't change it.
+  Unless it's an assumption, it depends only on assumptions that its premises depend on.
+- Discharging A from B gives A -> B, which doesn't depend on A. Only what's needed is put under A: B,
+  and the premises of each needed line that depends on A. If B doesn't depend on A, at most two lines
+  are added.
+- No argument, right or wrong, can crash the translation, short of running out of memory or stack.
+  This takes for granted that src/laws.proof has the three laws that `contradiction` uses, which is
+  tested.
 
 Only tested:
-- Reading the options, the files and their text, including that no text crashes the reader. So are the
-  messages and the exit codes, and that every argument is checked even if it isn't printed.
+- Reading the options, the files and their text, and that every argument is checked even if it isn't
+  printed. So are the messages and the exit codes, and that reading and printing don't crash.
 - That every correct argument is translated, and that a wrong one is refused at the line that's at
   fault. test/check_verdicts.py compares the verdicts on spoiled arguments with a plain checker's.
-- That the carry-over rule holds from one end of an argument to the other, as the printed proof shows
-  it. The claims are about one step or one discharge at a time. test/check_carried.py draws arguments
-  whose steps use some of their nested assumptions and not others.
+- That the printed proof follows your steps, and puts a step under an assumption only where it's
+  needed. The claims are about one step or one discharge at a time. test/check_carried.py draws whole
+  arguments, whose steps use some of their nested assumptions and not others.
 - Which step a note says that a line was added for, and why (test/check_notes.py), and the widths of
   the columns.
+- That a library of lemmas takes little memory.
 
 Checked at run time: a checker goes over every proof before it's used or printed. It's proved to
 accept just the right ones, and never to refuse one of the translator's.
