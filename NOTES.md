@@ -1,21 +1,7 @@
 # Notes
 
 ## Open questions about the spec
-- **Which axioms?** The spec names none. These are Łukasiewicz's `CpCqp`, `CCpCqrCCpqCpr` and
-  `CCNpNqCqp`, since the deduction theorem uses the first two directly. His other well-known system
-  (`CCpqCCqrCpr`, `CCNppp`, `CpCNpq`) would make every proof much longer.
-- **Is a step that's never needed carried over?** No. The output has only the lines that its last
-  line rests on. Such a step is still checked. But if it's the first to prove a formula that's needed,
-  its derivation is the one that's printed, though the lecturer may have abandoned it. The other way
-  is to pass over such steps.
-- **May a theorem have premises?** No, since a premise would be an output line that's neither an
-  axiom instance nor derived. It's stated as an implication.
-- **Is a lemma translated if the printed proof doesn't use it?** Yes, since that's how it's checked. So
-  a large library takes some seconds, whichever lemma is printed.
-- **May the last file have no theorem in it?** Yes, and then the last one of an earlier file is printed.
-  Refusing it would catch a file that was saved empty.
-- **Are invisible characters passed over?** No. A no-break space is refused, and so is a byte-order
-  mark after the start, as `cat` may leave between two files.
+None.
 
 ## Rules that must always hold
 1. Every line that's printed is an axiom instance, or follows from two earlier lines.
@@ -27,12 +13,27 @@
 6. My students are never shown a proof of something false.
 7. A correct argument is translated. A wrong one is refused, with the line that's at fault, and no
    proof is printed.
+8. Adding or deleting a correct step that I don't use never changes what's printed.
+9. Without `--show`, the proof that's printed is the last one in the last file that I named.
+10. Typing a no-break space in place of a space changes neither the output nor the line and column of
+    a mistake.
 
 ## Other rules
-- When a formula is proved twice, the first derivation is kept, even if the second is shorter. That
-  includes a line that was added for a lemma or a discharge, and a step that nothing cites.
-- `--explain` names a line for the first step that proves it with no assumption, even if it was added
-  for an earlier one.
+- The axioms are Łukasiewicz's `CpCqp`, `CCpCqrCCpqCpr` and `CCNpNqCqp`.
+- The output has only the lines that its last line rests on.
+- A theorem has no premises. They're stated as the antecedents of an implication.
+- Every lemma is checked, and may be translated, whether or not it's printed.
+- A step is used if it's the last of its proof, or if a used step cites it, under any rule. The output,
+  with or without `--explain`, is what it would be if the unused steps were deleted from every lemma
+  and theorem, even where one would have made the proof shorter. An unused step is still checked, and
+  its label is still taken.
+- When the used steps prove a formula twice, the first derivation is kept, even if the second is
+  shorter. That includes a line that was added for a lemma or a discharge.
+- `--explain` names a line for the first used step that proves it with no assumption, even if it was
+  added for an earlier one.
+- Without `--show`, the last file must have a lemma or a theorem, and so must standard input if it's
+  read last. If it has none, the exit code is 1 and the message names it, but any other mistake is
+  reported first. An earlier file may be empty, and with `--show` any file may be.
 - Only the first mistake is reported. In each file, a line that can't be read comes before any
   wrong step.
 - A name can be used once in all the files, and a label once in each proof. Both have letters of any
@@ -41,7 +42,11 @@
 - A rule's or an axiom's name can't be a lemma's, and `lemma` and `theorem` can't be labels.
 - Capitals don't matter in the rules, which are `assume`, `repeat`, `mp`, `discharge` and
   `contradiction`. They matter in every other word, so `MP` is `mp`, but `a1` isn't `A1`.
-- Input is UTF-8, and may start with a byte-order mark. A line ends with LF, CR LF or CR. `-` names
-  standard input.
+- Input is UTF-8. A line ends with LF, CR LF or CR. `-` names standard input.
+- A no-break space (U+00A0) counts as an ordinary space. Any line may start with one byte-order mark,
+  which takes up no column. One that's later in the line is refused, even right after the first. A
+  comment may hold anything.
+- When a line can't be read, and the character at the reported column is outside ASCII, the message
+  also gives its code, as in U+200B. It gives none for a no-break space, since that counts as a space.
 - A formula that's typed nested more than 1,000 deep is refused, so that it can't overflow the stack.
   Each operator is a level, and so is each pair of brackets.
