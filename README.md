@@ -61,6 +61,9 @@ A formula has variables (`p`, `q1`), `~` or `¬`, `->` or `→`, and brackets. `
 `discharge` and `contradiction` end the innermost open assumption, and after that the steps inside it
 can't be cited.
 
+A step is used if it's the last, or if a used step cites it. The others are checked, but have no effect
+on what's printed, so you can leave a first try above a better one.
+
 A lemma is written out in full for each different instance, so lemmas that build on each other can
 make a proof grow exponentially. Every lemma is translated, even if the printed proof doesn't use it.
 A file of 143 theses, each derived from earlier ones, took 2 to 7 seconds and under 100 MB. Nesting

@@ -106,6 +106,7 @@ test "--explain says which step each line comes from" with scenarios {
   })
 }
 
+// Steps x and y only make the three above them used.
 test "--explain names a shared line for the first step that states it" with scenarios {
   input = """
     theorem t: p -> q -> p -> p
@@ -114,7 +115,9 @@ test "--explain names a shared line for the first step that states it" with scen
     j.   p -> p by discharge i, i
     k.   p -> p by identity
     l.   p -> p -> p by A1
-    m.   q -> p -> p by A1 k
+    x.   p -> p by A1 j, l
+    y.   p -> p by A1 k, x
+    m.   q -> p -> p by A1 y
     n. p -> q -> p -> p by discharge h, m
     """
   stdout = """
@@ -135,6 +138,7 @@ test "--explain names a shared line for the first step that states it" with scen
 }
 
 // Step b has proved step c's formula already, so the last line that step c adds isn't its own.
+// Steps e and f only make them used.
 test "--explain gives the last line that a step adds to that step" with scenarios {
   input = """
     lemma weaker: r -> p -> q -> p
@@ -145,6 +149,8 @@ test "--explain gives the last line that a step adds to that step" with scenario
     b. (q -> p) -> p -> q -> p by A1
     c. (q -> p) -> p -> q -> p by A1 a
     d. r -> (p -> q -> p) -> (q -> p) -> p -> q -> p by weaker
+    e. (q -> p) -> p -> q -> p by A1 b, c
+    f. r -> (p -> q -> p) -> (q -> p) -> p -> q -> p by A1 d, e
     """
   with_tool(() => {
     output = run_command("--explain", input).stdout
@@ -167,6 +173,66 @@ test "--explain gives all of a contradiction's lines to its step" with scenarios
     expect notes.first() == "step a"
     expect notes[1..notes.size - 3].all(note => note == "for step b, to refute assumption h")
     expect notes.last_items(3) == ["step b", "for step c, from A1", "step c"]
+  })
+}
+
+const second_try = """
+  theorem same: p -> p
+    1. assume p
+    2.   assume ~p
+    3.   p        by contradiction 2, 1, 2
+    4. p -> p     by discharge 1, 3
+    5. assume p
+    6. p -> p     by discharge 5, 5
+  """
+
+test "a first try that's left above a better one isn't printed" with scenarios {
+  stdout = """
+    1. CpCCppp            A1       # for step 6, to remove assumption 5
+    2. CpCpp              A1       # for step 6, to remove assumption 5
+    3. CCpCCpppCCpCppCpp  A2       # for step 6, to remove assumption 5
+    4. CCpCppCpp          MP 3, 1  # for step 6, to remove assumption 5
+    5. Cpp                MP 4, 2  # step 6
+
+    """
+  with_tool(() => {
+    expect run_command("--explain", input: second_try) == CommandResult { stdout }
+  })
+}
+
+test "a theorem gets nothing from a lemma's unused steps" with scenarios {
+  with_tool(() => {
+    write_file("lemmas", second_try)
+    write_file("lecture", "theorem again: q -> q\n  1. q -> q by same\n")
+    expect run_command("lemmas lecture")
+      == CommandResult { stdout: identity_listing.replace("p", "q") }
+  })
+}
+
+test "--explain doesn't name an unused step" with scenarios {
+  input = """
+    theorem t: r -> q -> p -> q
+      1. assume r
+      2.   q -> p -> q      by A1
+      3.   q -> p -> q      by A1
+      4. r -> q -> p -> q   by discharge 1, 3
+    """
+  stdout = """
+    1. CqCpq          A1       # step 3
+    2. CCqCpqCrCqCpq  A1       # for step 4, to remove assumption 1
+    3. CrCqCpq        MP 2, 1  # step 4
+
+    """
+  with_tool(() => {
+    expect run_command("--explain", input) == CommandResult { stdout }
+  })
+}
+
+test "a mistake in an unused step is refused" with scenarios {
+  input = "theorem t: p -> q -> p\n  1. p -> q -> q by A1\n  2. p -> q -> p by A1\n"
+  with_tool(() => {
+    expect run_command("", input)
+      == refusal(1, "<stdin>:2: step 1: `p -> q -> q` isn't an instance of A1, `p -> q -> p`")
   })
 }
 

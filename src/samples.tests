@@ -27,7 +27,7 @@ pub type Move =
   | cite_previous(Small)  // Uses the previous argument, with this formula in place of p.
 
 // A step's label is its position. `needs` has the assumptions that it depends on.
-pub data Written { formula: Formula, reason: Text?, needs: Set<Int> }
+pub data Written { formula: Formula, reason: Text?, cited: List<Int>, needs: Set<Int> }
 
 pub type Sample { pub steps: List<Written> = [], in_scope: List<Int> = [], open: List<Int> = [] }
 
@@ -61,6 +61,22 @@ pub fn Sample.text(self, name: Str) -> Text {
   }
 
   text
+}
+
+// The same text, without the lines of the steps that the last one doesn't lead back to.
+pub fn Sample.used_text(self, name: Str) -> Text {
+  var used = Set.of([@steps.size - 1]), to_visit: List<Int> = [@steps.size - 1]
+  while to_visit.pop() is some(label) {
+    to_visit.extend(@steps[label].cited.filter(cited => not used.has(cited)))
+    used.extend(@steps[label].cited)
+  }
+
+  var kept = ""
+  for at, line in @text(name).lines() {
+    if at == 0 or used.has(at - 1) { kept.add("{line}\n") }
+  }
+
+  kept
 }
 
 fn Sample.make(edit self, move: Move, previous: Formula?) {
@@ -116,7 +132,7 @@ fn Sample.assume(edit self, formula: Formula) {
   label = @steps.size
   @open.push(label)
   @in_scope.push(label)
-  @steps.push(Written { formula, reason: none, needs: Set.of([label]) })
+  @steps.push(Written { formula, reason: none, cited: [], needs: Set.of([label]) })
 }
 
 fn Sample.derive(edit self, formula: Formula, rule: Str, cited: [Int]) {
@@ -125,7 +141,7 @@ fn Sample.derive(edit self, formula: Formula, rule: Str, cited: [Int]) {
   needs.retain(assumption => @open.has(assumption))
   labels = cited.map(label => "{label}").join(", ")
   @in_scope.push(@steps.size)
-  @steps.push(Written { formula, reason: "{rule} {labels}", needs })
+  @steps.push(Written { formula, reason: "{rule} {labels}", cited, needs })
 }
 
 fn Sample.close(edit self, formula: Formula, rule: Str, cited: [Int]) {

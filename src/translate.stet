@@ -1,5 +1,5 @@
 // Checks a natural argument one step at a time, and builds its axiomatic proof on the way.
-import ./argument { Argument, Label, Mistake, Rule, Step }
+import ./argument { Argument, Label, Mistake, Rule, Step, used_steps }
 import ./deduction
 import ./derivation { Derivation, Entry, adds_at_most, has_no_repeats, has_no_spare_lines, marked }
 import ./formula { Formula, implies, negate }
@@ -56,7 +56,8 @@ pub spec fn Translation.is_of(self, argument: Argument) -> Bool {
     and every at, line in @checked.lines { is_note_for(@notes[at], line.formula, argument.steps) }
 }
 
-// Translates the argument, and keeps it for later ones to cite.
+// Checks the argument, translates the steps that it uses, and keeps the proof for later ones to
+// cite.
 pub fn Library.add(edit self, argument: Argument) -> Translation {
   claim if succeeds { result.is_of(argument) }
 
@@ -66,6 +67,23 @@ pub fn Library.add(edit self, argument: Argument) -> Translation {
   if @proofs.has(argument.name) {
     fail Mistake { line_number: argument.line_number, message: "the name {argument.name} is taken" }
   }
+
+  // An unused step is checked with the rest, but mustn't lend its lines or its label to the proof.
+  // So if there's one, the argument is translated again without it.
+  var translation = @translate(argument)
+  used = used_steps(argument.steps)
+  if used.size < argument.steps.size {
+    translation = @translate(Argument { ..argument, steps: used })
+  }
+
+  @proofs[argument.name] = translation.checked
+  translation
+}
+
+// Checks every step, and builds the proof from the first derivation of each formula.
+fn Library.translate(self, argument: Argument) -> Translation {
+  claim if succeeds { result.is_of(argument) }
+  claim never panics except [Library.law, "deep recursion", "deep values"]
 
   var translator = Translator {}
   for at, step in argument.steps {
@@ -82,7 +100,6 @@ pub fn Library.add(edit self, argument: Argument) -> Translation {
 
   last = translator.conclusion(argument)
   checked = translator.work.proof_of(last)
-  @proofs[argument.name] = checked
   Translation { checked, notes: translator.notes(argument.steps, last) }
 }
 

@@ -1,5 +1,6 @@
 import sim
 import tasks
+import ./hilbert { Line }
 import ./reader { read_arguments }
 import ./samples { Move, Sample }
 
@@ -36,7 +37,7 @@ test "the conclusion is last even if it was proved early" {
     theorem t: p -> q -> p
     1. p -> q -> p by A1
     2. q -> q -> q by A1
-    3. p -> q -> p by repeat 1
+    3. p -> q -> p by {each("repeat 1", "A1 1, 2")}
     """
   expect outcome(text) == "CpCqp"
 }
@@ -47,6 +48,7 @@ test "the first derivation of a formula is kept, even if the second is shorter" 
     1. p -> q -> p by A1
     2. (q -> p) -> p -> q -> p by A1 1
     3. (q -> p) -> p -> q -> p by A1
+    4. (q -> p) -> p -> q -> p by A1 3, 2
     """
   expect outcome(text) == "CpCqp CCpCqpCCqpCpCqp CCqpCpCqp"
 }
@@ -66,9 +68,62 @@ test "a step that's never needed doesn't put another under its assumption" {
   expect outcome(text) == "CsCts CCsCtsCCCqCrqCsCtsCsCts CCCqCrqCsCtsCsCts"
 }
 
+// The same, but step 3 is cited, by a step whose formula has been proved already.
+test "nor does a step that's used, but not needed under the assumption" {
+  text = """
+    theorem t: ((q -> r -> q) -> s -> t -> s) -> s -> t -> s
+    1. assume (q -> r -> q) -> s -> t -> s
+    2.   q -> r -> q by A1
+    3.   s -> t -> s by mp 1, 2
+    4.   q -> r -> q by A1 2, 3
+    5. ((q -> r -> q) -> s -> t -> s) -> q -> r -> q by discharge 1, 4
+    6. s -> t -> s by A1
+    7. s -> t -> s by A1 6, 5
+    8. ((q -> r -> q) -> s -> t -> s) -> s -> t -> s by A1 7
+    """
+  expect outcome(text) == "CsCts CCsCtsCCCqCrqCsCtsCsCts CCCqCrqCsCtsCsCts"
+}
+
 test "a step that's never needed is still checked" {
   expect outcome("lemma t: CpCqp\n1. p by A1\n2. CpCqp by A1")
     == "2: step 1: `p` isn't an instance of A1, `p -> q -> p`"
+}
+
+test "an unused step's label is still taken, and its assumption has to be discharged" {
+  expect outcome("lemma t: CpCqp\n1. CqCqq by A1\n1. CpCqp by A1")
+    == "3: step 1: an earlier step has the same label"
+  expect outcome("lemma t: CpCqp\n1. assume r\n2. CpCqp by A1")
+    == "2: step 1: the assumption is never discharged"
+}
+
+test "an unused step is passed over, even if it would make the proof shorter" {
+  text = """
+    theorem t: (q -> p) -> p -> q -> p
+    1. (q -> p) -> p -> q -> p by A1
+    2. p -> q -> p by A1
+    3. (q -> p) -> p -> q -> p by A1 2
+    """
+  expect outcome(text) == "CpCqp CCpCqpCCqpCpCqp CCqpCpCqp"
+}
+
+// The lines and the notes of each argument's proof.
+fn translations(text: Str) -> List<(List<Line>, List<Text>)> {
+  var library = Library.new()
+  read_arguments(text).map(argument => {
+    translation = library.add(argument)
+    (translation.checked.lines, translation.notes)
+  })
+}
+
+test "deleting unused steps changes neither a proof nor its notes" (
+  first: List<Move>,
+  second: List<Move>,
+) {
+  set_time_limit(120s)
+  previous = Sample.of(first)
+  sample = Sample.of(second, previous.statement())
+  expect translations(previous.text("previous") + sample.text("sample"))
+    == translations(previous.used_text("previous") + sample.used_text("sample"))
 }
 
 test "a lemma or an axiom can be applied to steps" {

@@ -26,8 +26,9 @@ def is_made_for(argument, step, formula):
 
 
 def check_notes(argument):
-    # Only a step that depends on no assumption can be a line. Of several, the first names it.
-    owners = {step.formula: step for step in reversed(argument.steps) if not step.needs}
+    # Only a used step that depends on no assumption can be a line. Of several, the first names it.
+    used = argument.needed()
+    owners = {step.formula: step for step in reversed(used) if not step.needs}
     output = run_program(["--explain"], argument.source).stdout
     rows = [ROW.fullmatch(row).groups() for row in output.splitlines()]
     assert [row[1] for row in rows] == check(argument.statement, source=argument.source)
@@ -41,6 +42,7 @@ def check_notes(argument):
             assert latest <= owners[formula].label, number
         else:
             step = argument.steps[int(re.match(r"for step (\d+)", note)[1])]
+            assert step in used, number
             assert note == purpose(step) and is_made_for(argument, step, formula), number
             # The steps come in order, and none can use a variable that a later one brings in.
             assert step.label >= max(previous, *map(int, re.findall(r"\d+", formula))), number
