@@ -36,8 +36,9 @@ Build it with `stet release -o out/unassume`. Here is examples/carried.proof, an
     out/unassume --show syllogism examples/lemmas.proof
 
 The files are read in order, or standard input if there are none. Every lemma and theorem is checked,
-and the last one is printed, or the one that `--show` names. The exit code is 1 for a mistake in a
-proof, 2 for a wrong option or a file that can't be read, and 3 if the output couldn't be written.
+and the last one in the last file is printed, or the one that `--show` names. The exit code is 1 for a
+mistake in a proof or, without `--show`, a last file with no proof in it. It's 2 for a wrong option or
+a file that can't be read, and 3 if the output couldn't be written.
 
 ## Writing a proof
 

@@ -1,7 +1,7 @@
 // unassume [FILE...]
 //
-// Exits with 1 for a mistake in a proof, with 2 for a wrong option or input that can't be read, and
-// with 3 if output was lost.
+// Exits with 1 for a mistake in a proof or a last file with none, with 2 for a wrong option or
+// input that can't be read, and with 3 if output was lost.
 import cli
 import io
 import system
@@ -36,10 +36,19 @@ fn read_source(file: cli.File?) -> Source {
   Source { name, text }
 }
 
-// Checks every argument, and returns the proof of the one that's asked for, or else of the last.
+// Checks every argument, and returns the proof of the one that's asked for, or else of the last one
+// in the last source.
 fn choose_proof(sources: [Source], wanted: Text?) -> Translation {
+  proved require sources.size > 0
   claim if succeeds {
     last_wanted(sources, wanted, sources.size) is some(argument) and result.is_of(argument)
+  }
+
+  // An earlier file's lemma is never passed off as the last file's theorem.
+  claim if succeeds and wanted is none {
+    read_arguments(sources[sources.size - 1].text) returns arguments
+      and arguments.last() is some(argument)
+      and result.is_of(argument)
   }
 
   // No mistake is passed over, even in an argument that isn't printed.
@@ -49,13 +58,14 @@ fn choose_proof(sources: [Source], wanted: Text?) -> Translation {
   for at, source in sources {
     invariant is_choice(chosen, last_wanted(sources, wanted, at))
 
+    if wanted is none { chosen = none }
     {
       arguments = read_arguments(source.text)
       for done, argument in arguments {
         invariant is_choice(
           chosen,
           arguments[..done].last_where(each_one => is_wanted(each_one, wanted))
-            else last_wanted(sources, wanted, at),
+            else if wanted is none { none } else { last_wanted(sources, wanted, at) },
         )
 
         translation = library.add(argument)
@@ -70,7 +80,8 @@ fn choose_proof(sources: [Source], wanted: Text?) -> Translation {
     else fail if wanted is some(name) {
       Failure { exit_code: 2, message: "no lemma or theorem is named {name}" }
     } else {
-      Failure { exit_code: 1, message: "there's no lemma or theorem to translate" }
+      last = sources[sources.size - 1]
+      Failure { exit_code: 1, message: "{last.name}: there's no lemma or theorem to translate" }
     }
 }
 
@@ -78,12 +89,13 @@ spec fn is_wanted(argument: Argument, wanted: Text?) -> Bool {
   if wanted is some(name) { argument.name == name } else { true }
 }
 
-// The last argument that's wanted, in the first `count` sources.
+// The last argument that's wanted, in the first `count` sources. With no name, only the last of
+// those sources counts.
 spec fn last_wanted(sources: [Source], wanted: Text?, count: Int) -> Argument? {
   source = sources.get(count - 1) else return none
   if read_arguments(source.text) returns arguments {
     arguments.last_where(each_one => is_wanted(each_one, wanted))
-      else last_wanted(sources, wanted, count - 1)
+      else if wanted is none { none } else { last_wanted(sources, wanted, count - 1) }
   } else {
     none
   }

@@ -242,8 +242,38 @@ test "input that's missing, empty or unreadable is refused" with scenarios {
     expect run_command("latin2") == refusal(2, "latin2: it isn't UTF-8 text")
     expect run_command("x") == refusal(2, "x: no such file or folder")
     expect run_command("", input: "# Soon.")
-      == refusal(1, "there's no lemma or theorem to translate")
+      == refusal(1, "<stdin>: there's no lemma or theorem to translate")
     expect run_command("", input: "lemma a: (p") == refusal(1, "<stdin>:1: column 12: expected `)`")
+  })
+}
+
+test "a last file with no proof in it is refused" with scenarios {
+  empty = each("", "# Lecture 3\n\n")
+  with_tool(() => {
+    write_file("lecture.proof", empty)
+    expect run_command("lemmas lecture.proof")
+      == refusal(1, "lecture.proof: there's no lemma or theorem to translate")
+    expect run_command("lemmas -", input: empty)
+      == refusal(1, "<stdin>: there's no lemma or theorem to translate")
+  })
+}
+
+test "any other mistake is reported before an empty last file" with scenarios {
+  with_tool(() => {
+    write_file("empty", "")
+    expect run_command("lemmas - empty", input: "lemma a: p")
+      == refusal(1, "<stdin>:1: a has no steps")
+    expect run_command("x empty") == refusal(2, "x: no such file or folder")
+  })
+}
+
+test "an earlier file may be empty, and with --show any file may be" with scenarios {
+  with_tool(() => {
+    write_file("empty", "")
+    expect run_command("empty lemmas") == CommandResult { stdout: identity_listing }
+    expect run_command("--show identity empty lemmas empty")
+      == CommandResult { stdout: identity_listing }
+    expect run_command("--show other empty") == refusal(2, "no lemma or theorem is named other")
   })
 }
 
