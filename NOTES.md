@@ -1,7 +1,9 @@
 # Notes
 
 ## Open questions about the spec
-None.
+- **Should several byte-order marks in a row be passed over?** `cat` leaves two if it joins a file that
+  has nothing but its mark. The second is later in the line, so it's refused, with its code. Only the
+  first line of a file may start with two, as it always could.
 
 ## Rules that must always hold
 1. Every line that's printed is an axiom instance, or follows from two earlier lines.
@@ -43,9 +45,10 @@ None.
 - Capitals don't matter in the rules, which are `assume`, `repeat`, `mp`, `discharge` and
   `contradiction`. They matter in every other word, so `MP` is `mp`, but `a1` isn't `A1`.
 - Input is UTF-8. A line ends with LF, CR LF or CR. `-` names standard input.
-- A no-break space (U+00A0) counts as an ordinary space. Any line may start with one byte-order mark,
-  which takes up no column. One that's later in the line is refused, even right after the first. A
-  comment may hold anything.
+- A no-break space (U+00A0) counts as an ordinary space. Any line may start with a byte-order mark,
+  which takes up no column. One that's later in the line is refused. A comment may hold anything.
+- A line is blank if it has only spaces of any kind and zero-width characters (U+200B to U+200D, U+2060
+  and U+FEFF) before its end or its comment. Nothing in a blank line is refused.
 - When a line can't be read, and the character at the reported column is outside ASCII, the message
   also gives its code, as in U+200B. It gives none for a no-break space, since that counts as a space.
 - A formula that's typed nested more than 1,000 deep is refused, so that it can't overflow the stack.

@@ -277,6 +277,15 @@ test "an earlier file may be empty, and with --show any file may be" with scenar
   })
 }
 
+test "pasted and joined text is read" with scenarios {
+  input = "\u{feff}lemma weak: p -> q -> p\n  1. p -> q -> p by A1\n"
+    + "\u{feff}theorem\u{a0}t:\u{a0}r\u{a0}->\u{a0}s -> r\u{a0}\n\u{a0}\u{a0}\n"
+    + "\u{a0}\u{a0}1.\u{a0}r -> s -> r\u{a0}by\u{a0}weak\n"
+  with_tool(() => {
+    expect run_command("", input) == CommandResult { stdout: "1. CrCsr  A1\n" }
+  })
+}
+
 test "a reader that goes away ends the tool with 141" with scenarios {
   with_tool(() => {
     process = start_command("lemmas")

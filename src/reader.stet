@@ -7,15 +7,17 @@ import ./formula { Formula, Variable, implies, negate }
 // Far more than anyone can write by hand, and far less than would overflow the stack.
 const max_nesting = 1000
 
+const no_break_space = "\u{a0}"
+const byte_order_mark = "\u{feff}"  // Joining files leaves one at the start of a later line.
 const digits = ascii_set("0123456789")
 
 // A line is blank, a heading such as `lemma identity: p -> p`, or a step of the heading above it.
 pub fn read_arguments(text: Str) -> List<Argument> {
   var arguments = List<Argument>()
-  with_lf_ends = text.trim_prefix("\u{feff}").replace("\r\n", "\n").replace("\r", "\n")
-  for index, line in with_lf_ends.lines() {
+  plain = text.replace(no_break_space, " ").replace("\r\n", "\n").replace("\r", "\n")
+  for index, line in plain.lines() {
     line_number = index + 1
-    (content, _comment) = line.cut('#')
+    (content, _comment) = line.trim_prefix(byte_order_mark).cut('#')
     if content.is_blank() { continue }
 
     var input = scan.new(content)

@@ -87,6 +87,65 @@ test "a line that can't be read is reported with its place" {
   expect complaint("lemma a: p\n1. assume p by A1").starts_with("2: column 13: ")
 }
 
+test "a byte-order mark is passed over at the start of any line, and takes up no column" {
+  end = each(LineEnd.all).typed
+  lines = ["lemma a: p", "", "# Soon.", "  1. assume p", ""]
+  marked = lines.map(line => "\u{feff}{line}").join(end)
+  expect read_arguments(marked) == read_arguments(lines.join(end))
+  expect complaint(marked + "2. ?") == "5: column 4: expected a formula"
+}
+
+test "a byte-order mark is refused later in the line, except in a comment" {
+  (line, column) = each(
+    (" \u{feff}1. assume p", 2),
+    ("\u{a0}\u{feff}lemma b: p", 2),
+    ("\u{feff}\u{feff}lemma b: p", 1),
+    ("1. assume p\u{feff}", 12),
+  )
+  expect complaint("lemma a: p\n{line}").starts_with("2: column {column}: ")
+  expect complaint("lemma a: p #{line}") == "none"
+}
+
+test "no other invisible character is allowed" {
+  c = each("\u{85}", "\u{ad}", "\u{2003}", "\u{2007}", "\u{200b}", "\u{2028}", "\u{202f}")
+  expect complaint("{c}lemma a: p").starts_with("1: column 1: ")
+  expect complaint("lemma a:{c}p").starts_with("1: column 9: ")
+}
+
+test "a line that has only spaces and zero-width characters is blank" {
+  line = each("\u{2003}", "\u{200b} # Soon.", " \u{feff}", "\u{feff}\u{feff}")
+  expect complaint("lemma a: p\n{line}\n") == "none"
+}
+
+test "a file may start with two byte-order marks, as if an empty one were joined to it" {
+  expect read_arguments("\u{feff}\u{feff}lemma a: p") == read_arguments("lemma a: p")
+  expect complaint(" \u{feff}lemma a: p").starts_with("1: column 2: ")
+}
+
+// The damage is a piece of text in place of one character, so that many kinds of mistake come up.
+test "a no-break space is read as a space, and moves no mistake" (
+  pasted: List<u8>,
+  damage: (u8, Text)?,
+) {
+  text = """
+    lemma a : ¬ p -> ( q → C p q )  # a b
+      h . assume p
+      2. q by mp h , 1 \n  \n theorem t: p
+    1. p by a 1, 2
+    """
+  var chars = text.char_list().map(c => "{c}")
+  if damage is some((at, piece)) { chars[at % chars.size] = piece }
+  typed = chars.join("")
+  spaces = List.filled_by(chars.size, at => at).filter(at => chars[at] == " ")
+  for choice in pasted { chars[spaces[choice % spaces.size]] = "\u{a0}" }
+
+  expect complaint(chars.join("")) == complaint(typed)
+  if damage is none { expect complaint(typed) == "none" }
+  if complaint(typed) == "none" {
+    expect read_arguments(chars.join("")) == read_arguments(typed)
+  }
+}
+
 test "capitals don't matter in any rule" {
   (step, capitalized) = each(
     ("assume p", "Assume p"),
