@@ -286,6 +286,13 @@ test "pasted and joined text is read" with scenarios {
   })
 }
 
+test "an invisible character that's refused is named" with scenarios {
+  with_tool(() => {
+    expect run_command("", input: "theorem t: p -> q -> p\n  1. p -> q -> p\u{200b} by A1\n")
+      == refusal(1, "<stdin>:2: column 17: expected `->`, or `by` and a reason (found U+200B)")
+  })
+}
+
 test "a reader that goes away ends the tool with 141" with scenarios {
   with_tool(() => {
     process = start_command("lemmas")

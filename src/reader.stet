@@ -22,11 +22,21 @@ pub fn read_arguments(text: Str) -> List<Argument> {
 
     var input = scan.new(content)
     read_line(edit input, edit arguments, line_number) catch e {
-      fail Mistake { line_number, message: "column {e.column}: {e.message}" }
+      fail Mistake { line_number, message: describe(e, content) }
     }
   }
 
   arguments
+}
+
+// A character outside ASCII may be invisible, or look like another, so its code is given.
+fn describe(error: scan.ParseError, line: Str) -> Text {
+  var message = "column {error.column}: {error.message}"
+  if line.bytes.decode_char(error.offset) is some((found, size)) and size > 1 {
+    message.add(" (found U+{Int(found).hex(4).upper_ascii()})")
+  }
+
+  message
 }
 
 fn read_line(edit input: Scanner, edit arguments: List<Argument>, line_number: Int) {

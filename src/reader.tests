@@ -87,6 +87,22 @@ test "a line that can't be read is reported with its place" {
   expect complaint("lemma a: p\n1. assume p by A1").starts_with("2: column 13: ")
 }
 
+test "a character outside ASCII at the reported column is given by its code" {
+  expect complaint("lemma ż: ¬p → \u{feff}p") == "1: column 15: expected a formula (found U+FEFF)"
+  expect complaint("\u{feff}lemma a: ż") == "1: column 10: expected a formula (found U+017C)"
+  expect complaint("lemma a: \u{80}") == "1: column 10: expected a formula (found U+0080)"
+  expect complaint("lemma a: 𝑝") == "1: column 10: expected a formula (found U+1D45D)"
+  expect complaint("ż. assume p") == "1: column 1: expected `lemma` or `theorem` (found U+017C)"
+  expect complaint("lemma a \u{200b}: p") == "1: column 9: expected `:` (found U+200B)"
+  expect complaint("lemma a: p \u{200b}").ends_with(" (found U+200B)")
+}
+
+test "no code is given for ASCII, a no-break space or the end of a line" {
+  expect complaint("lemma ż: ¬?¬") == "1: column 11: expected a formula"
+  expect complaint("lemma ż: ¬{each("", "#ż")}") == "1: column 11: expected a formula"
+  expect complaint("lemma mp\u{a0}: p") == "1: column 9: mp is the name of a rule"
+}
+
 test "a byte-order mark is passed over at the start of any line, and takes up no column" {
   end = each(LineEnd.all).typed
   lines = ["lemma a: p", "", "# Soon.", "  1. assume p", ""]
