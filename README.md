@@ -78,7 +78,7 @@ to standard output.
 
 Proved of what's printed:
 - It's the listing of one proof and nothing else: that of the argument that `--show` names, or else
-  of the last. If a line couldn't be read or a step was refused, nothing is printed.
+  of the last in the last file. If a line couldn't be read or a step was refused, nothing is printed.
 - The rows are the proof's lines in order, numbered from 1, each with its formula and its reason.
 - Every reason is right, letter for letter. A row marked A1, A2 or A3 is that axiom with formulas in
   place of its variables. If a row is marked `MP 3, 1`, rows 3 and 1 come before it, and row 3 is `C`,
@@ -87,8 +87,12 @@ Proved of what's printed:
 - No formula is there twice, and every line but the last is cited by a later one.
 - Every line is a tautology.
 - Different formulas are never spelled the same.
-- With `--explain`, every line has a note that names a step of the argument. If the note is `step 3`,
-  the line is that step's formula.
+- With `--explain`, every line has a note that names a used step of the argument. If the note is
+  `step 3`, the line is that step's formula.
+
+Proved of each lemma and theorem that's accepted:
+- All of its steps have been checked, but its proof and its notes are what the used steps give by
+  themselves. That's also the proof that's kept for later ones to cite.
 
 Proved of the working proof, from which the lines that the conclusion needs are then printed:
 - Each step is put in with the formula that it was written with, and later steps don't change it.
@@ -103,6 +107,8 @@ Proved of the working proof, from which the lines that the conclusion needs are 
 Only tested:
 - Reading the options, the files and their text, and that every argument is checked even if it isn't
   printed. So are the messages and the exit codes, and that reading and printing don't crash.
+- That a no-break space changes neither the output nor the place of a mistake.
+- That deleting the unused steps from a file, which also moves its lines, changes nothing that's printed.
 - That every correct argument is translated, and that a wrong one is refused at the line that's at
   fault. test/check_verdicts.py compares the verdicts on spoiled arguments with a plain checker's.
 - That the printed proof follows your steps, and puts a step under an assumption only where it's

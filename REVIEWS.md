@@ -15,6 +15,7 @@ Both have since been fixed.
    for a correct theorem too, so the last line isn't the conclusion that was stated (rule 2).
 
 ### For the owner to decide
+All four have since been decided, and NOTES.md has the rules.
 - **Should a step that nothing cites be able to supply the proof?** The first derivation of a formula
   is kept. In one argument, two steps that the conclusion cites would give 3 lines. An abandoned
   attempt above them proves the same formula, so its 11 lines are printed, and neither of the two

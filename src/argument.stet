@@ -18,9 +18,54 @@ pub type Rule =
 pub data Mistake { line_number: Int, message: Text }
 
 // A step is used if it's the last, or if a used step cites it.
+pub spec fn is_used(steps: [Step], at: Int) -> Bool {
+  decreases steps.size - at
+
+  0 <= at < steps.size
+    and (at == steps.size - 1 or any user in at + 1..steps.size {
+      cites(steps[user].rule, steps[at].label) and is_used(steps, user)
+    })
+}
+
+spec fn cites(rule: Rule, label: Label) -> Bool {
+  match rule {
+    :assumption => false
+    :repeat(step) => label == step
+    :modus_ponens(first, second) => label == first or label == second
+    :discharge(assumption, last) => label == assumption or label == last
+    :contradiction(assumption, first, second) =>
+      label == assumption or label == first or label == second
+    :lemma(_, premises) => premises.has(label)
+  }
+}
+
+// The steps from the one at `from` on, with the unused ones deleted.
+pub spec fn without_unused(steps: [Step], from: Int) -> [Step] {
+  decreases steps.size - from
+  claim every step in result { steps.has(step) }
+  claim if 0 <= from <= steps.size { result.size <= steps.size - from }
+  claim if 0 <= from and result.size == steps.size - from { result == steps[from..] }
+
+  step = steps.get(from) else return []
+  (if is_used(steps, from) { [step] } else { [] }) + without_unused(steps, from + 1)
+}
+
 pub fn used_steps(steps: [Step]) -> List<Step> {
+  claim result == without_unused(steps, 0)
+
   var used = List<Step>(), cited = Set<Label>()
   for at, step in reverse steps {
+    invariant used.reversed() == without_unused(steps, at)
+    invariant every label in cited {
+      any user in at..steps.size { cites(steps[user].rule, label) and is_used(steps, user) }
+    }
+
+    invariant every user in at..steps.size {
+      every label: Label {
+        if cites(steps[user].rule, label) and is_used(steps, user) { cited.has(label) }
+      }
+    }
+
     if at == steps.size - 1 or cited.has(step.label) {
       used.push(step)
       cited.extend(step.rule.citations())
@@ -32,6 +77,8 @@ pub fn used_steps(steps: [Step]) -> List<Step> {
 }
 
 fn Rule.citations(self) -> List<Label> {
+  claim every label: Label { result.has(label) == cites(self, label) }
+
   match self {
     :assumption => []
     :repeat(label) => [label]

@@ -1,5 +1,5 @@
 // Checks a natural argument one step at a time, and builds its axiomatic proof on the way.
-import ./argument { Argument, Label, Mistake, Rule, Step, used_steps }
+import ./argument { Argument, Label, Mistake, Rule, Step, used_steps, without_unused }
 import ./deduction
 import ./derivation { Derivation, Entry, adds_at_most, has_no_repeats, has_no_spare_lines, marked }
 import ./formula { Formula, implies, negate }
@@ -46,20 +46,35 @@ pub data Translation {
   notes: List<Text>,  // For each line of the proof, the step of the argument that it comes from.
 }
 
-// The proof is of exactly what the heading states, has no formula twice, and uses every line. Each
-// line has a note, which names it as a step only if it's that step's formula.
+// The proof is of exactly what the heading states, and its notes name only steps that are used.
 pub spec fn Translation.is_of(self, argument: Argument) -> Bool {
-  @checked.conclusion == argument.statement
+  @is_from(argument.statement, without_unused(argument.steps, 0))
+}
+
+// The proof is of the statement, has no formula twice, and uses every line. Each line has a note,
+// which names it as a step only if it's that step's formula.
+spec fn Translation.is_from(self, statement: Formula, steps: [Step]) -> Bool {
+  @checked.conclusion == statement
     and has_no_repeats(@checked.lines)
     and has_no_spare_lines(@checked.lines)
     and @notes.size == @checked.lines.size
-    and every at, line in @checked.lines { is_note_for(@notes[at], line.formula, argument.steps) }
+    and every at, line in @checked.lines { is_note_for(@notes[at], line.formula, steps) }
 }
 
 // Checks the argument, translates the steps that it uses, and keeps the proof for later ones to
 // cite.
 pub fn Library.add(edit self, argument: Argument) -> Translation {
   claim if succeeds { result.is_of(argument) }
+
+  // Every step is checked, but the proof and its notes are made from the used steps alone.
+  claim if succeeds { (old self).translate(argument) returns _ }
+  claim if succeeds {
+    (old self).translate(Argument { ..argument, steps: used_steps(argument.steps) }) returns alone
+      and result == alone
+  }
+
+  // That's also the proof that later arguments get.
+  claim if succeeds { @proofs.get(argument.name) == result.checked }
 
   // Any argument is either translated or refused, unless it's too large for the machine.
   claim never panics except [Library.law, "deep recursion", "deep values"]
@@ -82,7 +97,7 @@ pub fn Library.add(edit self, argument: Argument) -> Translation {
 
 // Checks every step, and builds the proof from the first derivation of each formula.
 fn Library.translate(self, argument: Argument) -> Translation {
-  claim if succeeds { result.is_of(argument) }
+  claim if succeeds { result.is_from(argument.statement, argument.steps) }
   claim never panics except [Library.law, "deep recursion", "deep values"]
 
   var translator = Translator {}
