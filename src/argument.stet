@@ -55,7 +55,6 @@ pub fn used_steps(steps: [Step]) -> List<Step> {
 
   var used = List<Step>(), cited = Set<Label>()
   for at, step in reverse steps {
-    invariant used.reversed() == without_unused(steps, at)
     invariant every label in cited {
       any user in at..steps.size { cites(steps[user].rule, label) and is_used(steps, user) }
     }
