@@ -69,7 +69,8 @@ on what's printed, so you can leave a first try above a better one.
 A lemma is written out in full for each different instance, so lemmas that build on each other can
 make a proof grow exponentially. Every lemma is translated, even if the printed proof doesn't use it.
 A file of 143 theses, each derived from earlier ones, took 2 to 7 seconds and under 100 MB. Nesting
-costs much less: 100 nested assumptions gave 41,000 lines in under a second.
+costs much less: 100 nested assumptions gave 41,000 lines in under a second. An argument with an unused
+step is translated twice, once to check it all and once without that step.
 
 ## What's proved, and what's only tested
 

@@ -43,8 +43,9 @@ spec fn cites(rule: Rule, label: Label) -> Bool {
 pub spec fn without_unused(steps: [Step], from: Int) -> [Step] {
   decreases steps.size - from
   claim every step in result { steps.has(step) }
-  claim if 0 <= from <= steps.size { result.size <= steps.size - from }
-  claim if 0 <= from and result.size == steps.size - from { result == steps[from..] }
+  claim if 0 <= from <= steps.size and (every at in from..steps.size { is_used(steps, at) }) {
+    result == steps[from..]
+  }
 
   step = steps.get(from) else return []
   (if is_used(steps, from) { [step] } else { [] }) + without_unused(steps, from + 1)
@@ -53,7 +54,28 @@ pub spec fn without_unused(steps: [Step], from: Int) -> [Step] {
 pub fn used_steps(steps: [Step]) -> List<Step> {
   claim result == without_unused(steps, 0)
 
-  var used = List<Step>(), cited = Set<Label>()
+  marks = mark_used(steps)
+  var used = List<Step>()
+  for at, step in steps {
+    invariant used + without_unused(steps, at) == without_unused(steps, 0)
+
+    if marks[at] { used.push(step) }
+  }
+
+  used
+}
+
+// This copies no step, so an argument that uses them all costs little more to translate.
+pub fn has_unused(steps: [Step]) -> Bool {
+  claim result == any at in 0..steps.size { not is_used(steps, at) }
+
+  mark_used(steps).has(false)
+}
+
+fn mark_used(steps: [Step]) -> List<Bool> {
+  claim result.size == steps.size and every at, mark in result { mark == is_used(steps, at) }
+
+  var marks = List.filled(steps.size, false), cited = Set<Label>()
   for at, step in reverse steps {
     invariant every label in cited {
       any user in at..steps.size { cites(steps[user].rule, label) and is_used(steps, user) }
@@ -66,13 +88,12 @@ pub fn used_steps(steps: [Step]) -> List<Step> {
     }
 
     if at == steps.size - 1 or cited.has(step.label) {
-      used.push(step)
+      marks[at] = true
       cited.extend(step.rule.citations())
     }
   }
 
-  used.reverse()
-  used
+  marks
 }
 
 fn Rule.citations(self) -> List<Label> {

@@ -1,5 +1,5 @@
 // Checks a natural argument one step at a time, and builds its axiomatic proof on the way.
-import ./argument { Argument, Label, Mistake, Rule, Step, used_steps, without_unused }
+import ./argument { Argument, Label, Mistake, Rule, Step, has_unused, used_steps, without_unused }
 import ./deduction
 import ./derivation { Derivation, Entry, adds_at_most, has_no_repeats, has_no_spare_lines, marked }
 import ./formula { Formula, implies, negate }
@@ -68,9 +68,13 @@ pub fn Library.add(edit self, argument: Argument) -> Translation {
 
   // Every step is checked, but the proof and its notes are made from the used steps alone.
   claim if succeeds { (old self).translate(argument) returns _ }
-  claim if succeeds {
+  claim if succeeds and has_unused(argument.steps) {
     (old self).translate(Argument { ..argument, steps: used_steps(argument.steps) }) returns alone
       and result == alone
+  }
+
+  claim if succeeds and not has_unused(argument.steps) {
+    (old self).translate(argument) returns whole and result == whole
   }
 
   // That's also the proof that later arguments get.
@@ -86,9 +90,8 @@ pub fn Library.add(edit self, argument: Argument) -> Translation {
   // An unused step is checked with the rest, but mustn't lend its lines or its label to the proof.
   // So if there's one, the argument is translated again without it.
   var translation = @translate(argument)
-  used = used_steps(argument.steps)
-  if used.size < argument.steps.size {
-    translation = @translate(Argument { ..argument, steps: used })
+  if has_unused(argument.steps) {
+    translation = @translate(Argument { ..argument, steps: used_steps(argument.steps) })
   }
 
   @proofs[argument.name] = translation.checked
