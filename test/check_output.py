@@ -92,8 +92,17 @@ def lemma_tower(height):
     assert len(check(formula, source="\n".join(lemmas))) == 2 * height + 1
 
 
+def long_first_try(count):
+    """A step that only unused steps cite is unused too, however long the chain."""
+    steps = ["theorem t: CCqpCpCqp", "a. CpCqp by A1", "s0. CCqpCpCqp by A1 a"]
+    steps += [f"s{at}. CCqpCpCqp by repeat s{at - 1}" for at in range(1, count + 1)]
+    assert len(check("CCqpCpCqp", source="\n".join(steps))) == 3
+    assert len(check("CCqpCpCqp", source="\n".join([*steps, "again. CCqpCpCqp by A1"]))) == 1
+
+
 examples()
 deep_nesting(60)
 independent_steps(200, 50)
 long_chain(5_000)
 lemma_tower(100)
+long_first_try(200_000)
