@@ -1,16 +1,18 @@
 # Notes
 
 ## Open questions about the spec
-- **Should several byte-order marks in a row be passed over?** `cat` leaves two if it joins a file that
-  has nothing but its mark. The second is later in the line, so it's refused, with its code. Only the
-  first line of a file may start with two, as it always could.
+- **In a stage, which note does a row get if it was added on the way to one step, and a later step
+  derives it again?** I name it for the later step, as a shared line is named without `--stages`. The
+  row keeps its first derivation, which may rest on other assumptions than that step does.
 
 ## Rules that must always hold
-1. Every line that's printed is an axiom instance, or follows from two earlier lines.
-2. The last line is exactly the conclusion that I stated.
+1. Every line that's printed is an axiom instance, or follows from two earlier lines. Each stage can
+   be checked by itself: a row is one of its heading's assumptions, is an instance of the axiom, lemma
+   or law that it names, or follows from two earlier rows of that stage.
+2. The last line is exactly the conclusion that I stated. A stage's last row is the formula after `|-`.
 3. A step that doesn't depend on an assumption is carried over unchanged until it's needed under
    that assumption.
-4. No formula is printed twice.
+4. No formula is printed twice in a proof, or in the rows of one stage.
 5. A printed formula can be read in only one way.
 6. My students are never shown a proof of something false.
 7. A correct argument is translated. A wrong one is refused, with the line that's at fault, and no
@@ -19,20 +21,34 @@
 9. Without `--show`, the proof that's printed is the last one in the last file that I named.
 10. Typing a no-break space in place of a space changes neither the output nor the line and column of
     a mistake.
+11. If my used steps cite no lemma and have no contradiction, the last stage's rows are exactly the
+    proof that's printed without `--stages`.
 
 ## Other rules
 - The axioms are Łukasiewicz's `CpCqp`, `CCpCqrCCpqCpr` and `CCNpNqCqp`.
-- The output has only the lines that its last line rests on.
+- A proof, or a stage, has only the lines that its last line rests on.
 - A theorem has no premises. They're stated as the antecedents of an implication.
 - Every lemma is checked, and may be translated, whether or not it's printed.
 - A step is used if it's the last of its proof, or if a used step cites it, under any rule. The output,
-  with or without `--explain`, is what it would be if the unused steps were deleted from every lemma
-  and theorem, even where one would have made the proof shorter. An unused step is still checked, and
-  its label is still taken.
+  with or without `--explain` and `--stages`, is what it would be if the unused steps were deleted from
+  every lemma and theorem, even where one would have made the proof shorter. An unused step is still
+  checked, and its label is still taken.
 - When the used steps prove a formula twice, the first derivation is kept, even if the second is
   shorter. That includes a line that was added for a lemma or a discharge.
 - `--explain` names a line for the first used step that proves it with no assumption, even if it was
-  added for an earlier one.
+  added for an earlier one. In a stage, a step that rests on an assumption names its row too. The step
+  may come after that stage.
+- `--stages` prints a stage for each used `discharge` or `contradiction`, in order, and then one for the
+  theorem. A heading lists every used assumption that's open, outermost first, even if the rows don't
+  need it or another has the same formula.
+- A stage's rows come in the order that they were derived. Where those that its last row rests on derive
+  a formula twice, the first derivation is kept, even if the two rest on different assumptions. Making
+  an assumption counts as a derivation.
+- In the stages, an instance of a lemma, a theorem or a law is one row, and is shared as an axiom's is.
+  No line from inside it is shown or reused.
+- A reason that's longer than its column widens the column for that stage. It's measured as a terminal
+  shows it, so a combining mark takes no room and a Chinese character takes two places.
+- `--stages` changes no message and no exit code, and after a mistake no stage is printed.
 - Without `--show`, the last file must have a lemma or a theorem, and so must standard input if it's
   read last. If it has none, the exit code is 1 and the message names it, but any other mistake is
   reported first. An earlier file may be empty, and with `--show` any file may be.
@@ -45,8 +61,9 @@
 - Capitals don't matter in the rules, which are `assume`, `repeat`, `mp`, `discharge` and
   `contradiction`. They matter in every other word, so `MP` is `mp`, but `a1` isn't `A1`.
 - Input is UTF-8. A line ends with LF, CR LF or CR. `-` names standard input.
-- A no-break space (U+00A0) counts as an ordinary space. Any line may start with a byte-order mark,
-  which takes up no column. One that's later in the line is refused. A comment may hold anything.
+- A no-break space (U+00A0) counts as an ordinary space. Any line may start with any number of
+  byte-order marks, which take up no column. One that's later in the line is refused. A comment may
+  hold anything.
 - A line is blank if it has only spaces of any kind and zero-width characters (U+200B to U+200D, U+2060
   and U+FEFF) before its end or its comment. Nothing in a blank line is refused.
 - When a line can't be read, and the character at the reported column is outside ASCII, the message
