@@ -45,7 +45,7 @@ a file that can't be read, and 3 if the output couldn't be written.
 A proof starts with `lemma NAME: FORMULA` or `theorem NAME: FORMULA`, which mean the same. Each step
 has a line of its own, and a label, which is a number or a word. The last step is the stated formula,
 with no assumption left open. Indent as you like. `#` starts a comment. A no-break space counts as a
-space, and any line may start with a byte-order mark, so you can paste text and join files.
+space, and any line may start with byte-order marks, so you can paste text and join files.
 
 A formula has variables (`p`, `q1`), `~` or `¬`, `->` or `→`, and brackets. `p -> q -> r` means
 `p -> (q -> r)`. You can write Polish notation too.

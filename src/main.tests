@@ -286,6 +286,14 @@ test "pasted and joined text is read" with scenarios {
   })
 }
 
+test "several byte-order marks in a row are passed over" with scenarios {
+  input = "lemma one: p -> q -> p\n  1. p -> q -> p by A1\n"
+    + "\u{feff}\u{feff}\u{feff}theorem two: q -> q -> q\n  1. q -> q -> q by one\n"
+  with_tool(() => {
+    expect run_command("", input) == CommandResult { stdout: "1. CqCqq  A1\n" }
+  })
+}
+
 test "an invisible character that's refused is named" with scenarios {
   with_tool(() => {
     expect run_command("", input: "theorem t: p -> q -> p\n  1. p -> q -> p\u{200b} by A1\n")

@@ -8,7 +8,7 @@ import ./formula { Formula, Variable, implies, negate }
 const max_nesting = 1000
 
 const no_break_space = "\u{a0}"
-const byte_order_mark = "\u{feff}"  // Joining files leaves one at the start of a later line.
+const byte_order_mark = "\u{feff}"  // Joining files leaves them at the start of a later line.
 const digits = ascii_set("0123456789")
 
 // A line is blank, a heading such as `lemma identity: p -> p`, or a step of the heading above it.
@@ -17,7 +17,7 @@ pub fn read_arguments(text: Str) -> List<Argument> {
   plain = text.replace(no_break_space, " ").replace("\r\n", "\n").replace("\r", "\n")
   for index, line in plain.lines() {
     line_number = index + 1
-    (content, _comment) = line.trim_prefix(byte_order_mark).cut('#')
+    (content, _comment) = without_leading_marks(line).cut('#')
     if content.is_blank() { continue }
 
     var input = scan.new(content)
@@ -27,6 +27,12 @@ pub fn read_arguments(text: Str) -> List<Argument> {
   }
 
   arguments
+}
+
+fn without_leading_marks(line: Str) -> Str {
+  var rest = line
+  while rest.strip_prefix(byte_order_mark) is some(after) { rest = after }
+  rest
 }
 
 // A character outside ASCII may be invisible, or look like another, so its code is given.

@@ -103,10 +103,11 @@ test "no code is given for ASCII, a no-break space or the end of a line" {
   expect complaint("lemma mp\u{a0}: p") == "1: column 9: mp is the name of a rule"
 }
 
-test "a byte-order mark is passed over at the start of any line, and takes up no column" {
+test "byte-order marks are passed over at the start of any line, and take up no column" {
   end = each(LineEnd.all).typed
+  marks = "\u{feff}".repeat(each(1, 2, 3, 50))
   lines = ["lemma a: p", "", "# Soon.", "  1. assume p", ""]
-  marked = lines.map(line => "\u{feff}{line}").join(end)
+  marked = lines.map(line => "{marks}{line}").join(end)
   expect read_arguments(marked) == read_arguments(lines.join(end))
   expect complaint(marked + "2. ?") == "5: column 4: expected a formula"
 }
@@ -115,7 +116,7 @@ test "a byte-order mark is refused later in the line, except in a comment" {
   (line, column) = each(
     (" \u{feff}1. assume p", 2),
     ("\u{a0}\u{feff}lemma b: p", 2),
-    ("\u{feff}\u{feff}lemma b: p", 1),
+    ("\u{feff}\u{feff} \u{feff}lemma b: p", 2),
     ("1. assume p\u{feff}", 12),
   )
   expect complaint("lemma a: p\n{line}").starts_with("2: column {column}: ")
