@@ -6,7 +6,7 @@ part proofs/deduction
 
 // Returns the position of A -> B, where A is assumed at `assumption` and B is at `last`.
 pub fn discharge(edit work: Derivation, assumption: Size, last: Size) -> Size {
-  require assumption < work.entries.size and work.entries[assumption].reason is none
+  require assumption < work.entries.size and work.entries[assumption].reason is :assumption
   require last < work.entries.size
   require if work.entries[last].depends_on is some(latest) { latest <= assumption }
 
@@ -58,7 +58,7 @@ pub fn discharge(edit work: Derivation, assumption: Size, last: Size) -> Size {
         lifting(work.entries, assumption, from) == lifting(old work.entries, assumption, from)
       }
 
-      prove work.entries[at].reason is some(:modus_ponens(major, minor))
+      prove work.entries[at].reason is :modus_ponens(major, minor)
         and needed.has(major)
         and needed.has(minor)
       lifted[at] = lift(edit work, assumption, lifted, at)
@@ -94,7 +94,7 @@ spec fn lifting(entries: [Entry], assumption: Int, at: Int) -> [Formula] {
   x = entries[at].formula
   if at == assumption { return identity_lines(a) }
   if entries[at].depends_on != assumption { return weakening_lines(a, x) }
-  some(:modus_ponens(_, minor)) = entries[at].reason else return []
+  :modus_ponens(_, minor) = entries[at].reason else return []
   if minor < at { distribution_lines(a, entries[minor].formula, x) } else { [] }
 }
 
@@ -130,7 +130,7 @@ fn needed_under(work: Derivation, assumption: Size, last: Size) -> Set<Size> {
     }
 
     if not needed.has(at) or work.entries[at].depends_on != assumption { continue }
-    if work.entries[at].reason is some(:modus_ponens(major, minor)) {
+    if work.entries[at].reason is :modus_ponens(major, minor) {
       needed.add(major)
       needed.add(minor)
     }
@@ -148,12 +148,12 @@ spec fn is_free(entries: [Entry], at: Int, assumption: Int) -> Bool {
 fn lift(edit work: Derivation, assumption: Size, lifted: Map<Size, Size>, at: Size) -> Size {
   proved require assumption < at < work.entries.size and work.entries[at].depends_on == assumption
   proved require are_lifted(work.entries, assumption, lifted)
-  proved require if work.entries[at].reason is some(:modus_ponens(major, minor)) {
+  proved require if work.entries[at].reason is :modus_ponens(major, minor) {
     is_ready(work.entries, assumption, lifted, major)
       and is_ready(work.entries, assumption, lifted, minor)
   }
 
-  claim work.entries[at].reason is some(:modus_ponens(major, minor))
+  claim work.entries[at].reason is :modus_ponens(major, minor)
     and adds_only(
       old work.entries,
       work.entries,
@@ -163,7 +163,7 @@ fn lift(edit work: Derivation, assumption: Size, lifted: Map<Size, Size>, at: Si
     )
   claim is_lift(work.entries, assumption, at, result)
 
-  some(:modus_ponens(major, minor)) = copy work.entries[at].reason else never
+  :modus_ponens(major, minor) = copy work.entries[at].reason else never
 
   // When X is A itself, X -> Y is already the formula that's wanted.
   if minor == assumption and work.entries[major].depends_on != assumption { return major }

@@ -4,7 +4,7 @@ import ./hilbert { Axiom, Line, Proof, Reason, follows, proves }
 
 pub data Entry {
   formula: Formula,
-  reason: Reason?,  // An assumption has none.
+  reason: Reason,
   // The position of the latest assumption that it depends on. Assumptions are discharged from the
   // innermost out, so the others don't matter yet.
   depends_on: Size?,
@@ -38,9 +38,8 @@ fn later(a: Size?, b: Size?) -> Size? {
 spec fn is_sound(entries: [Entry], at: Int) -> Bool {
   if not 0 <= at < entries.size { return false }
   entry = entries[at]
-  reason =
-    entry.reason else return entry.depends_on is some(own) and own == at and entry.rests_on == [own]
-  match reason {
+  match entry.reason {
+    :assumption => entry.depends_on is some(own) and own == at and entry.rests_on == [own]
     :axiom(axiom) => axiom.has_instance(entry.formula) and entry.depends_on is none
     :modus_ponens(major, minor) => major < at
       and minor < at
@@ -68,7 +67,7 @@ pub spec fn Derivation.is_within_those_of(self, at: Int, premises: [Size]) -> Bo
 }
 
 pub spec fn Derivation.is_assumption(self, at: Int) -> Bool {
-  0 <= at < @entries.size and @entries[at].reason is none
+  0 <= at < @entries.size and @entries[at].reason is :assumption
 }
 
 pub spec fn Derivation.assumptions(self, at: Int) -> [Size] {
@@ -87,10 +86,10 @@ pub spec fn adds_at_most(before: [Entry], after: [Entry], at: Int) -> Bool {
 pub fn Derivation.assume(edit self, formula: Formula) -> Size {
   claim result == old @entries.size and @entries.size == result + 1
   claim (old @entries).is_prefix_of(@entries)
-  claim @has(result, formula) and @entries[result].reason is none
+  claim @has(result, formula) and @entries[result].reason is :assumption
 
   at = @entries.size
-  @entries.push(Entry { formula, reason: none, depends_on: at, rests_on: proof_only([at]) })
+  @entries.push(Entry { formula, reason: :assumption, depends_on: at, rests_on: proof_only([at]) })
   at
 }
 
@@ -161,7 +160,7 @@ pub fn Derivation.needed_for(self, last: Size) -> List<Bool> {
   var needed = List.filled(last + 1, false)
   needed[last] = true
   for at in reverse 0..last + 1 {
-    if needed[at] and @entries[at].reason is some(:modus_ponens(major, minor)) {
+    if needed[at] and @entries[at].reason is :modus_ponens(major, minor) {
       needed[major] = true
       needed[minor] = true
     }
@@ -171,15 +170,15 @@ pub fn Derivation.needed_for(self, last: Size) -> List<Bool> {
 }
 
 spec fn has_premises(entry: Entry, kept: [Bool]) -> Bool {
-  if entry.reason is some(:modus_ponens(major, minor)) {
+  if entry.reason is :modus_ponens(major, minor) {
     major < kept.size and minor < kept.size and kept[major] and kept[minor]
   } else {
     true
   }
 }
 
-pub spec fn cites(reason: Reason?, premise: Int) -> Bool {
-  reason is some(:modus_ponens(major, minor)) and (major == premise or minor == premise)
+pub spec fn cites(reason: Reason, premise: Int) -> Bool {
+  reason is :modus_ponens(major, minor) and (major == premise or minor == premise)
 }
 
 spec fn is_kept_premise(entries: [Entry], kept: [Bool], at: Int) -> Bool {
@@ -211,16 +210,16 @@ fn Derivation.lines_for(self, last: Size) -> List<Line> {
         or is_cited(lines, number)
         or any user in at..=last {
           needed[user]
-            and @entries[user].reason is some(:modus_ponens(major, minor))
+            and @entries[user].reason is :modus_ponens(major, minor)
             and ((major < at and moved_to[major] == number)
               or (minor < at and moved_to[minor] == number))
         }
     }
 
     if not needed[at] { continue }
-    reason: Reason = match @entries[at].reason else never {
-      :axiom(axiom) => :axiom(axiom)
+    reason: Reason = match @entries[at].reason {
       :modus_ponens(major, minor) => :modus_ponens(moved_to[major], moved_to[minor])
+      other => other
     }
 
     moved_to[at] = lines.size

@@ -7,8 +7,11 @@ pub table Axiom  | label: Str | schema: Str {
   transposition  | "A3"       | "CCNpNqCqp"
 }
 
-// The two numbers are positions in the proof: A -> B is at `major`, and A is at `minor`.
-pub type Reason = axiom(Axiom) | modus_ponens(major: Size, minor: Size)
+// A finished proof has only the first two.
+pub type Reason =
+  | axiom(Axiom)
+  | modus_ponens(major: Size, minor: Size)  // A -> B is at position `major`, and A is at `minor`.
+  | assumption
 
 pub data Line { formula: Formula, reason: Reason }
 
@@ -75,6 +78,7 @@ pub spec fn is_justified(lines: [Line], at: Int) -> Bool {
     :modus_ponens(major, minor) => major < at
       and minor < at
       and follows(lines[at].formula, lines[major].formula, lines[minor].formula)
+    :assumption => false
   }
 }
 
@@ -100,6 +104,7 @@ pub fn Proof.check(lines: [Line], conclusion: Formula) -> Proof? {
       :modus_ponens(major, minor) => major < at
         and minor < at
         and follows(line.formula, lines[major].formula, lines[minor].formula)
+      :assumption => false
     }
 
     if not is_right { return none }

@@ -33,6 +33,10 @@ test "a line with any other reason is refused" {
   expect Proof.check(lines, read_formula("Cpp")) is none
 }
 
+test "a proof has no assumptions" {
+  expect Proof.check([line("CpCqp", :assumption)], read_formula("CpCqp")) is none
+}
+
 test "an axiom's variables stand for any formulas, but each for the same one throughout" {
   (axiom, schema): (Axiom, Str) = each(
     (:simplification, "CpCqp"),

@@ -74,6 +74,7 @@ fn replay(edit work: Derivation, lemma: Proof, edit substitution: Substitution) 
     position = match line.reason {
       :axiom(axiom) => work.add_axiom(axiom, substitution.apply(line.formula))
       :modus_ponens(major, minor) => work.detach(positions[major], positions[minor])
+      :assumption => never
     }
 
     positions.push(position)

@@ -45,6 +45,7 @@ fn describe(reason: Reason) -> Text {
   match reason {
     :axiom(axiom) => axiom.label
     :modus_ponens(major, minor) => "MP {major + 1}, {minor + 1}"
+    :assumption => "Hyp"
   }
 }
 
@@ -75,6 +76,7 @@ spec fn reason_spelling(reason: Reason) -> [u8] {
     :axiom(:distribution) => "A2".bytes
     :axiom(:transposition) => "A3".bytes
     :modus_ponens(major, minor) => citation(major + 1, minor + 1)
+    :assumption => "Hyp".bytes
   }
 }
 

@@ -253,9 +253,9 @@ fn assumptions_used(work: Derivation) -> List<Set<Int>> {
   var used = List<Set<Int>>()
   for at, entry in work.entries {
     used.push(match entry.reason {
-      none => Set.of([at])
-      some(:axiom(_)) => Set<Int>()
-      some(:modus_ponens(major, minor)) => used[major].union(used[minor])
+      :assumption => Set.of([at])
+      :axiom(_) => Set<Int>()
+      :modus_ponens(major, minor) => used[major].union(used[minor])
     })
   }
 

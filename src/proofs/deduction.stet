@@ -7,7 +7,7 @@ spec fn adds_only(before: [Entry], after: [Entry], formulas: [Formula]) -> Bool 
 }
 
 spec fn are_premises_in(entry: Entry, assumption: Int, needed: Set<Size>) -> Bool {
-  if entry.depends_on == assumption and entry.reason is some(:modus_ponens(major, minor)) {
+  if entry.depends_on == assumption and entry.reason is :modus_ponens(major, minor) {
     needed.has(major) and needed.has(minor)
   } else {
     true
