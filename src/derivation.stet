@@ -1,6 +1,6 @@
 // A proof in the making: a growing list of formulas, of which some depend on assumptions.
-import ./formula { Formula }
-import ./hilbert { Axiom, Line, Proof, Reason, follows, proves }
+import ./formula { Formula, is_instance }
+import ./hilbert { Axiom, Line, Proof, Reason, Thesis, follows, proves }
 
 pub data Entry {
   formula: Formula,
@@ -12,8 +12,14 @@ pub data Entry {
   rests_on: ProofOnly<List<Size>>,
 }
 
-// Entries are only ever added. `proved` finds those that depend on no assumption, to share them.
-pub type Derivation { pub readonly entries: List<Entry> = [], proved: Map<Formula, Size> = Map() }
+pub type Statements = Map<Thesis, Formula>
+
+pub type Derivation {
+  pub readonly entries: List<Entry> = [],  // These are only ever added.
+  pub readonly citable: Statements,        // What an entry may be an instance of, besides an axiom.
+  proved: Map<Formula, Size> = Map(),      // The entries that depend on no assumption are shared.
+}
+  claim every entry in @entries { is_rightly_cited(entry.formula, entry.reason, @citable) }
   claim every at in 0..@entries.size { is_sound(@entries, at) }
   claim every at, entry in @entries {
     if entry.depends_on is some(latest) { latest <= at }
@@ -26,7 +32,7 @@ pub type Derivation { pub readonly entries: List<Entry> = [], proved: Map<Formul
     at < @entries.size and @entries[at].formula == formula and @entries[at].depends_on is none
   }
 
-pub fn Derivation.new() -> Derivation { Derivation {} }
+pub fn Derivation.new(take citable: Statements = Map()) -> Derivation { Derivation { citable } }
 
 fn later(a: Size?, b: Size?) -> Size? {
   first = a else return b
@@ -41,12 +47,18 @@ spec fn is_sound(entries: [Entry], at: Int) -> Bool {
   match entry.reason {
     :assumption => entry.depends_on is some(own) and own == at and entry.rests_on == [own]
     :axiom(axiom) => axiom.has_instance(entry.formula) and entry.depends_on is none
+    :thesis(_) => entry.depends_on is none
     :modus_ponens(major, minor) => major < at
       and minor < at
       and follows(entry.formula, entries[major].formula, entries[minor].formula)
       and entry.depends_on == later(entries[major].depends_on, entries[minor].depends_on)
       and entry.rests_on == entries[major].rests_on + entries[minor].rests_on
   }
+}
+
+pub spec fn is_rightly_cited(formula: Formula, reason: Reason, citable: Statements) -> Bool {
+  :thesis(thesis) = reason else return true
+  citable.get(thesis.value) is some(statement) and is_instance(formula, statement)
 }
 
 spec fn names_the_latest(entry: Entry) -> Bool {
@@ -101,6 +113,15 @@ pub fn Derivation.add_axiom(edit self, axiom: Axiom, formula: Formula) -> Size {
   @add(Entry { formula, reason: :axiom(axiom), depends_on: none, rests_on: proof_only([]) })
 }
 
+pub fn Derivation.add_thesis(edit self, thesis: Thesis, formula: Formula) -> Size {
+  proved require @citable.get(thesis) is some(statement) and is_instance(formula, statement)
+  claim adds_at_most(old @entries, @entries, result)
+  claim @has(result, formula) and @entries[result].depends_on is none
+
+  reason = Reason.thesis(Frozen.of(thesis))
+  @add(Entry { formula, reason, depends_on: none, rests_on: proof_only([]) })
+}
+
 // Derives B, from A -> B at `major` and A at `minor`.
 pub fn Derivation.detach(edit self, major: Size, minor: Size) -> Size {
   require major < @entries.size and minor < @entries.size
@@ -128,6 +149,7 @@ fn Derivation.add(edit self, take entry: Entry) -> Size {
   proved require is_sound(@entries + [entry], @entries.size)
   proved require if entry.depends_on is some(latest) { latest <= @entries.size }
   proved require names_the_latest(entry)
+  proved require is_rightly_cited(entry.formula, entry.reason, @citable)
   claim @entries == old @entries or @entries == old @entries + [old entry]
   claim adds_at_most(old @entries, @entries, result)
   claim @has(result, old entry.formula)
@@ -188,6 +210,7 @@ spec fn is_kept_premise(entries: [Entry], kept: [Bool], at: Int) -> Bool {
 // The entries that `last` is derived from, numbered afresh.
 fn Derivation.lines_for(self, last: Size) -> List<Line> {
   require last < @entries.size and @entries[last].depends_on is none
+  proved require @citable.is_empty()
   claim proves(result, @entries[last].formula)
   claim has_no_repeats(result) and has_no_spare_lines(result)
   claim @are_lines_of(result, marked(@needed_for(last), last + 1))
@@ -256,6 +279,7 @@ pub spec fn has_no_spare_lines(lines: [Line]) -> Bool {
 
 pub fn Derivation.proof_of(self, last: Size) -> Proof {
   require last < @entries.size and @entries[last].depends_on is none
+  proved require @citable.is_empty()
   claim result.conclusion == @entries[last].formula
 
   // No formula is in the proof twice, and every line but the last is used.

@@ -19,6 +19,21 @@ pub fn implies(antecedent: Formula, consequent: Formula) -> Formula {
 
 pub fn negate(formula: Formula) -> Formula { :negation(Frozen.of(formula)) }
 
+pub type Bindings = Map<Variable, Formula>
+
+// A variable that isn't bound, since only a lemma's steps mention it, stays as it is.
+pub spec fn substituted(pattern: Formula, bindings: Bindings) -> Formula {
+  match pattern {
+    :variable(name) => bindings.get(name) else pattern
+    :negation(inner) => negate(substituted(inner, bindings))
+    :implication(left, right) => implies(substituted(left, bindings), substituted(right, bindings))
+  }
+}
+
+pub spec fn is_instance(formula: Formula, pattern: Formula) -> Bool {
+  any bindings: Bindings { formula == substituted(pattern, bindings) }
+}
+
 // Polish notation puts each operator before its operands: N for negation and C for implication.
 pub spec fn polish_spelling(formula: Formula) -> [u8] {
   match formula {

@@ -12,6 +12,10 @@ pub type Reason =
   | axiom(Axiom)
   | modus_ponens(major: Size, minor: Size)  // A -> B is at position `major`, and A is at `minor`.
   | assumption
+  | thesis(Frozen<Thesis>)
+
+// What a stage cites by name, as if it were an axiom. A law and a lemma may have the same name.
+pub type Thesis = lemma(Text) | law(Text)
 
 pub data Line { formula: Formula, reason: Reason }
 
@@ -78,7 +82,7 @@ pub spec fn is_justified(lines: [Line], at: Int) -> Bool {
     :modus_ponens(major, minor) => major < at
       and minor < at
       and follows(lines[at].formula, lines[major].formula, lines[minor].formula)
-    :assumption => false
+    :assumption | :thesis(_) => false
   }
 }
 
@@ -104,7 +108,7 @@ pub fn Proof.check(lines: [Line], conclusion: Formula) -> Proof? {
       :modus_ponens(major, minor) => major < at
         and minor < at
         and follows(line.formula, lines[major].formula, lines[minor].formula)
-      :assumption => false
+      :assumption | :thesis(_) => false
     }
 
     if not is_right { return none }

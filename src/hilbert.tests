@@ -33,8 +33,9 @@ test "a line with any other reason is refused" {
   expect Proof.check(lines, read_formula("Cpp")) is none
 }
 
-test "a proof has no assumptions" {
-  expect Proof.check([line("CpCqp", :assumption)], read_formula("CpCqp")) is none
+test "a proof has no assumptions, and cites no lemma" {
+  reason = each(Reason.assumption, Reason.thesis(Frozen.of(Thesis.lemma("weak"))))
+  expect Proof.check([line("CpCqp", reason)], read_formula("CpCqp")) is none
 }
 
 test "an axiom's variables stand for any formulas, but each for the same one throughout" {

@@ -1,20 +1,35 @@
 // Reuses a finished proof, with formulas in place of its variables.
 import ./derivation { Derivation }
-import ./formula { Formula, Variable, implies, negate }
-import ./hilbert { Axiom, Proof, is_justified }
-
-type Bindings = Map<Variable, Formula>
+import ./formula { Bindings, Formula, implies, negate, substituted }
+import ./hilbert { Axiom, Proof, Thesis, is_justified }
 
 // Adds a proof of `wanted`, if that's an instance of the lemma, and returns its position.
 pub fn add_instance(edit work: Derivation, lemma: Proof, wanted: Formula) -> Size? {
   claim (old work.entries).is_prefix_of(work.entries)
   claim if result is some(at) { work.has(at, wanted) and work.entries[at].depends_on is none }
 
-  var bindings = Bindings()
-  bind(edit bindings, lemma.conclusion, wanted)
-  var substitution = Substitution { bindings }
-  if substitution.apply(lemma.conclusion) != wanted { return none }
+  var substitution = try Substitution.between(lemma.conclusion, wanted)
   replay(edit work, lemma, edit substitution)
+}
+
+// The same, but `wanted` is added by itself, as an axiom's instance is.
+pub fn cite_instance(edit work: Derivation, thesis: Thesis, wanted: Formula) -> Size? {
+  proved require work.citable.has(thesis)
+  claim (old work.entries).is_prefix_of(work.entries)
+  claim if result is some(at) { work.has(at, wanted) and work.entries[at].depends_on is none }
+
+  _ = try Substitution.between(work.citable[thesis], wanted)
+  work.add_thesis(thesis, wanted)
+}
+
+fn Substitution.between(pattern: Formula, wanted: Formula) -> Substitution? {
+  claim if result is some(found) { wanted == substituted(pattern, found.bindings) }
+
+  var bindings = Bindings()
+  bind(edit bindings, pattern, wanted)
+  var substitution = Substitution { bindings }
+  if substitution.apply(pattern) != wanted { return none }
+  substitution
 }
 
 // Binds each variable to a part of `formula` that's in its place. The caller tests that all agree.
@@ -26,15 +41,6 @@ fn bind(edit bindings: Bindings, pattern: Formula, formula: Formula) {
       bind(edit bindings, left, left_part)
       bind(edit bindings, right, right_part)
     }
-  }
-}
-
-// A variable that isn't bound, since only the lemma's steps mention it, stays as it is.
-spec fn substituted(pattern: Formula, bindings: Bindings) -> Formula {
-  match pattern {
-    :variable(name) => bindings.get(name) else pattern
-    :negation(inner) => negate(substituted(inner, bindings))
-    :implication(left, right) => implies(substituted(left, bindings), substituted(right, bindings))
   }
 }
 
@@ -74,7 +80,7 @@ fn replay(edit work: Derivation, lemma: Proof, edit substitution: Substitution) 
     position = match line.reason {
       :axiom(axiom) => work.add_axiom(axiom, substitution.apply(line.formula))
       :modus_ponens(major, minor) => work.detach(positions[major], positions[minor])
-      :assumption => never
+      :assumption | :thesis(_) => never
     }
 
     positions.push(position)

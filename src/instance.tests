@@ -36,3 +36,21 @@ test "a second use of the same instance adds nothing" {
   expect add_instance(edit work, assertion(), read_formula("CNrCCNrss")) == first
   expect work.entries.size == size
 }
+
+fn citing_assertion() -> Derivation {
+  Derivation.new(Map.of_pairs([(Thesis.lemma("assertion"), assertion().conclusion)]))
+}
+
+test "an instance that's cited is one entry, which is shared" {
+  var work = citing_assertion()
+  wanted = read_formula("CNrCCNrss")
+  expect cite_instance(edit work, :lemma("assertion"), wanted) == 0
+  expect cite_instance(edit work, :lemma("assertion"), wanted) == 0
+  expect work.entries.size == 1 and work.entries[0].formula == wanted
+  expect work.entries[0].reason is :thesis(:lemma("assertion"))
+}
+
+test "only an instance can be cited" {
+  var work = citing_assertion()
+  expect cite_instance(edit work, :lemma("assertion"), read_formula("CpCCpqp")) is none
+}

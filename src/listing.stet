@@ -46,6 +46,8 @@ fn describe(reason: Reason) -> Text {
     :axiom(axiom) => axiom.label
     :modus_ponens(major, minor) => "MP {major + 1}, {minor + 1}"
     :assumption => "Hyp"
+    :thesis(:lemma(name)) => "Lemma {name}"
+    :thesis(:law(name)) => "Law {name}"
   }
 }
 
@@ -77,6 +79,8 @@ spec fn reason_spelling(reason: Reason) -> [u8] {
     :axiom(:transposition) => "A3".bytes
     :modus_ponens(major, minor) => citation(major + 1, minor + 1)
     :assumption => "Hyp".bytes
+    :thesis(:lemma(name)) => "Lemma ".bytes + name.bytes
+    :thesis(:law(name)) => "Law ".bytes + name.bytes
   }
 }
 

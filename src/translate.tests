@@ -254,7 +254,7 @@ fn assumptions_used(work: Derivation) -> List<Set<Int>> {
   for at, entry in work.entries {
     used.push(match entry.reason {
       :assumption => Set.of([at])
-      :axiom(_) => Set<Int>()
+      :axiom(_) | :thesis(_) => Set<Int>()
       :modus_ponens(major, minor) => used[major].union(used[minor])
     })
   }
