@@ -17,6 +17,12 @@ pub type Reason =
 // What a stage cites by name, as if it were an axiom. A law and a lemma may have the same name.
 pub type Thesis = lemma(Text) | law(Text)
 
+pub fn Thesis.name(self) -> Str {
+  match self {
+    :lemma(name) | :law(name) => name
+  }
+}
+
 pub data Line { formula: Formula, reason: Reason }
 
 pub fn Axiom.has_instance(self, formula: Formula) -> Bool {

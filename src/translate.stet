@@ -1,13 +1,16 @@
 // Checks a natural argument one step at a time, and builds its axiomatic proof on the way.
 import ./argument { Argument, Label, Mistake, Rule, Step, has_unused, used_steps, without_unused }
 import ./deduction
-import ./derivation { Derivation, Entry, adds_at_most, has_no_repeats, has_no_spare_lines, marked }
+import ./derivation {
+  Derivation, Entry, Statements, adds_at_most, has_no_repeats, has_no_spare_lines, marked,
+}
+import ./excerpt { excerpt }
 import ./formula { Formula, implies, negate }
-import ./hilbert { Axiom, Proof }
-import ./instance { add_instance }
+import ./hilbert { Axiom, Line, Proof, Thesis }
+import ./instance { add_instance, cite_instance }
 import ./reader { read_arguments, read_formula }
 
-part proofs/translate
+part stages, proofs/translate
 
 const laws_source: [u8] = embed "laws.proof"
 
@@ -133,6 +136,7 @@ type Translator {
   taken: Map<Label, Taken> = Map(),
   open: List<Label> = [],  // The innermost assumption is last.
   discharged: Set<Label> = Set(),
+  put_under: Size = 0,  // Where the formula is that was last put under an assumption, to remove it.
   open_positions: ProofOnly<List<Size>> = proof_only([]),
 }
   claim every _, step in @taken { step.position < @work.entries.size }
@@ -223,7 +227,7 @@ fn Translator.take_step(edit self, step: Step, library: Library) {
     :lemma(name, premises) => {
       lemma = library.proofs.get(name)
         else fail WrongStep { reason: "{name} isn't a rule, an axiom or an earlier lemma" }
-      @apply(name, lemma, premises.map(label => @cite(label)), step.formula)
+      @apply(:lemma(name), lemma, premises.map(label => @cite(label)), step.formula)
     }
   }
 
@@ -307,6 +311,7 @@ fn Translator.discharge(edit self, assumption: Label, last: Size) -> Size {
   }
 
   position = @close(assumption)
+  @put_under = last
   deduction.discharge(edit @work, position, last)
 }
 
@@ -347,19 +352,26 @@ fn Translator.contradiction(
     fail WrongStep { reason: "contradiction needs A and ~A, but has {both}" }
   }
 
-  inside = @apply("explosion", library.law("explosion"), clash, goal)
+  inside = @apply(:law("explosion"), library.law("explosion"), clash, goal)
   prove @work.is_within(inside, @work.assumptions(first) + @work.assumptions(second))
   prove @work.is_within(inside, old @open_positions)
+  @put_under = inside
   outside = deduction.discharge(edit @work, position, inside)
   prove @work.is_within(outside, @work.assumptions(first) + @work.assumptions(second))
   prove @work.is_within(outside, @open_positions)
-  refuted = @apply(law, library.law(law), [outside], goal)
+  refuted = @apply(:law(law), library.law(law), [outside], goal)
   prove @work.is_within(refuted, @work.assumptions(outside))
   refuted
 }
 
 // Derives the goal from premises A and B by the lemma's instance A -> B -> goal.
-fn Translator.apply(edit self, name: Str, lemma: Proof, premises: [Size], goal: Formula) -> Size {
+fn Translator.apply(
+  edit self,
+  thesis: Thesis,
+  lemma: Proof,
+  premises: [Size],
+  goal: Formula,
+) -> Size {
   proved require every premise in premises { premise < @work.entries.size }
   claim @extends(old self) and @open_positions == old @open_positions
   claim if succeeds {
@@ -373,9 +385,17 @@ fn Translator.apply(edit self, name: Str, lemma: Proof, premises: [Size], goal: 
     wanted = implies(@formula_at(premise), wanted)
   }
 
-  var position = add_instance(edit @work, lemma, wanted) else {
+  instance = if @work.citable.has(thesis) {
+    cite_instance(edit @work, thesis, wanted)
+  } else {
+    add_instance(edit @work, lemma, wanted)
+  }
+
+  var position = instance else {
     statement = lemma.conclusion.infix()
-    fail WrongStep { reason: "`{wanted.infix()}` isn't an instance of {name}, `{statement}`" }
+    fail WrongStep {
+      reason: "`{wanted.infix()}` isn't an instance of {thesis.name()}, `{statement}`",
+    }
   }
 
   for at, premise in premises {
