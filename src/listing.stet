@@ -1,6 +1,7 @@
-// Lays a checked proof out for printing.
+// Lays a checked proof, or a stage of one, out for printing.
 import ./formula { Formula, polish_spelling }
 import ./hilbert { Axiom, Line, Proof, Reason, is_justified }
+import ./translate { Heading, Stage }
 
 // A longer formula pushes its own reason to the right, and not everyone else's.
 const max_column_width = 60
@@ -8,16 +9,29 @@ const max_column_width = 60
 pub data Widths { number: Int, formula: Int, reason: Int }
 
 // A row for each line: its number, its formula in Polish notation, its reason and any note.
-pub fn rows(checked: Proof, notes: [Text]?) -> List<Text> {
-  proved require if notes is some(each_line) { each_line.size == checked.lines.size }
-  claim is_listing(result, checked.lines, notes)
+pub fn rows(lines: [Line], notes: [Text]?) -> List<Text> {
+  proved require if notes is some(each_line) { each_line.size == lines.size }
+  claim is_listing(result, lines, notes)
 
-  formulas = checked.lines.map(line => line.formula.polish())
+  formulas = lines.map(line => line.formula.polish())
   widths = Widths.of(formulas)
   List.filled_by(formulas.size, at => {
     note: Str? = if notes is some(each_line) { each_line[at] } else { none }
-    row(widths, at, formulas[at], checked.lines[at].reason, note)
+    row(widths, at, formulas[at], lines[at].reason, note)
   })
+}
+
+// The stage at position `at`, under its heading. A blank row sets it apart from the one before.
+pub fn stage_rows(at: Size, stage: Stage) -> List<Text> {
+  gap: List<Text> = if at == 0 { [] } else { [""] }
+  gap + [heading_row(at, stage.heading)] + rows(stage.lines, none)
+}
+
+fn heading_row(at: Size, heading: Heading) -> Text {
+  place = if heading.before is some(label) { "before step {label}" } else { "at the end" }
+  assumptions = heading.assumptions.map(formula => formula.polish()).join(", ")
+  space = if heading.assumptions.is_empty() { "" } else { " " }
+  "Stage {at + 1}, {place}: {assumptions}{space}|- {heading.formula.polish()}"
 }
 
 fn Widths.of(formulas: [Text]) -> Widths {

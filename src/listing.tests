@@ -1,17 +1,15 @@
 import ./reader { read_formula }
 
-// Unrelated instances of A1, one for each variable. The last is the conclusion.
-fn axioms(variables: [Text]) -> Proof {
-  lines =
-    variables.map(q => Line { formula: read_formula("CpC{q}p"), reason: :axiom(:simplification) })
-  Proof.check(lines, lines[lines.size - 1].formula) else panic("they're all axioms")
+// Unrelated instances of A1, one for each variable.
+fn axioms(variables: [Text]) -> List<Line> {
+  variables.map(q => Line { formula: read_formula("CpC{q}p"), reason: :axiom(:simplification) })
 }
 
 test "the columns make room for the largest number" {
-  checked = axioms(List.filled_by(10, at => "q{at + 1}"))
-  expect rows(checked, none)[8..] == [" 9. CpCq9p   A1", "10. CpCq10p  A1"]
+  lines = axioms(List.filled_by(10, at => "q{at + 1}"))
+  expect rows(lines, none)[8..] == [" 9. CpCq9p   A1", "10. CpCq10p  A1"]
   notes: List<Text> = List.filled_by(10, at => "step {at}")
-  expect rows(checked, notes)[8..]
+  expect rows(lines, notes)[8..]
     == [" 9. CpCq9p   A1         # step 8", "10. CpCq10p  A1         # step 9"]
 }
 

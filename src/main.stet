@@ -8,17 +8,18 @@ import system
 import ./argument { Argument, Mistake }
 import ./listing
 import ./reader { read_arguments }
-import ./translate { Library, Translation }
+import ./translate { Library, Stages, Translation }
 
 // Turns a proof with assumptions into one from axioms alone, in Polish notation.
 data Options {
   files: List<cli.FileOrDash>,  // read in order, so lemmas come first; standard input by default
   show: Text?,                  // the lemma or theorem to print, in place of the last one
   explain: Bool,                // say which step each line comes from
+  stages: Bool,                 // print the derivation before each assumption is removed
 }
 
 Options is cli.Cli {
-  files as "FILE", show as "-s --show NAME", explain as "-e --explain"
+  files as "FILE", show as "-s --show NAME", explain as "-e --explain", stages as "--stages"
 }
 
 data Failure { exit_code: u8, message: Text }
@@ -36,53 +37,58 @@ fn read_source(file: cli.File?) -> Source {
   Source { name, text }
 }
 
-// Checks every argument, and returns the proof of the one that's asked for, or else of the last one
-// in the last source.
-fn choose_proof(sources: [Source], wanted: Text?) -> Translation {
+data Choice { argument: Argument, translation: Translation, library: Library }
+
+// Checks every argument, and returns the one that's asked for, or else the last one in the last
+// source, with its proof.
+fn choose_proof(sources: [Source], wanted: Text?) -> Choice {
   proved require sources.size > 0
   claim if succeeds {
-    last_wanted(sources, wanted, sources.size) is some(argument) and result.is_of(argument)
+    last_wanted(sources, wanted, sources.size) == result.argument
+      and result.translation.is_of(result.argument)
   }
 
   // An earlier file's lemma is never passed off as the last file's theorem.
   claim if succeeds and wanted is none {
     read_arguments(sources[sources.size - 1].text) returns arguments
-      and arguments.last() is some(argument)
-      and result.is_of(argument)
+      and arguments.last() == result.argument
   }
 
   // No mistake is passed over, even in an argument that isn't printed.
   claim if succeeds { read_arguments never failed and Library.add never failed }
 
-  var library = Library.new(), chosen: Translation? = none
+  var library = Library.new(), chosen: (Argument, Translation)? = none
   for at, source in sources {
     invariant is_choice(chosen, last_wanted(sources, wanted, at))
 
     if wanted is none { chosen = none }
     {
       arguments = read_arguments(source.text)
-      for done, argument in arguments {
+      spec in_source = arguments
+      for done, argument in take arguments {
         invariant is_choice(
           chosen,
-          arguments[..done].last_where(each_one => is_wanted(each_one, wanted))
+          in_source[..done].last_where(each_one => is_wanted(each_one, wanted))
             else if wanted is none { none } else { last_wanted(sources, wanted, at) },
         )
 
         translation = library.add(argument)
-        if wanted is none or wanted == argument.name { chosen = translation }
+        if wanted is none or wanted == argument.name { chosen = (argument, translation) }
       }
     } catch Mistake(e) {
       fail Failure { exit_code: 1, message: "{source.name}:{e.line_number}: {e.message}" }
     }
   }
 
-  chosen
+  (argument, translation) = take chosen
     else fail if wanted is some(name) {
       Failure { exit_code: 2, message: "no lemma or theorem is named {name}" }
     } else {
       last = sources[sources.size - 1]
       Failure { exit_code: 1, message: "{last.name}: there's no lemma or theorem to translate" }
     }
+
+  Choice { argument, translation, library }
 }
 
 spec fn is_wanted(argument: Argument, wanted: Text?) -> Bool {
@@ -101,9 +107,9 @@ spec fn last_wanted(sources: [Source], wanted: Text?, count: Int) -> Argument? {
   }
 }
 
-spec fn is_choice(chosen: Translation?, wanted: Argument?) -> Bool {
+spec fn is_choice(chosen: (Argument, Translation)?, wanted: Argument?) -> Bool {
   argument = wanted else return chosen is none
-  chosen is some(translation) and translation.is_of(argument)
+  chosen is some((own, translation)) and own == argument and translation.is_of(argument)
 }
 
 spec fn as_printed(rows: [Text]) -> [u8] { rows.flat_map(row => "{row}\n".bytes) }
@@ -116,16 +122,20 @@ fn print_rows(rows: [Text]) {
   }
 }
 
+fn print_stages(stages: Stages) {
+  for at in 0..stages.count() { print_rows(listing.stage_rows(at, stages.stage(at))) }
+}
+
 fn run(options: Options) {
   // It prints the listing of the chosen proof, and nothing else.
-  claim if succeeds {
+  claim if succeeds and not options.stages {
     any choose_proof(_, wanted) returned chosen {
       any listing.rows(_, _) returned rows {
         wanted == options.show
           and listing.is_listing(
             rows,
-            chosen.checked.lines,
-            if options.explain { chosen.notes } else { none },
+            chosen.translation.checked.lines,
+            if options.explain { chosen.translation.notes } else { none },
           )
           and io.printed() == as_printed(rows)
       }
@@ -137,9 +147,15 @@ fn run(options: Options) {
 
   var sources = options.files.map(file => read_source(file.file()))
   if sources.is_empty() { sources.push(read_source(none)) }
-  chosen = choose_proof(sources, options.show)
-  rows = listing.rows(chosen.checked, if options.explain { chosen.notes } else { none })
-  print_rows(rows)
+  if options.stages {
+    chosen = choose_proof(sources, options.show)
+    print_stages(chosen.library.stages(chosen.argument))
+  } else {
+    chosen = choose_proof(sources, options.show).translation
+    print_rows(
+      listing.rows(chosen.checked.lines, if options.explain { chosen.notes } else { none })
+    )
+  }
 }
 
 fn main() -> u8 {

@@ -308,3 +308,209 @@ test "a reader that goes away ends the tool with 141" with scenarios {
     expect process.wait_for_exit(1m) == 141
   })
 }
+
+test "--stages prints the derivation before each discharge, and at the end" with scenarios {
+  input = """
+    theorem syllogism: (p -> q) -> (q -> r) -> p -> r
+      1. assume p -> q
+      2.   assume q -> r
+      3.     assume p
+      4.       q by mp 1, 3
+      5.       r by mp 2, 4
+      6.     p -> r by discharge 3, 5
+      7.   (q -> r) -> p -> r by discharge 2, 6
+      8. (p -> q) -> (q -> r) -> p -> r by discharge 1, 7
+    """
+  stdout = """
+    Stage 1, before step 6: Cpq, Cqr, p |- r
+    1. Cpq  Hyp
+    2. Cqr  Hyp
+    3. p    Hyp
+    4. q    MP 1, 3
+    5. r    MP 2, 4
+
+    Stage 2, before step 7: Cpq, Cqr |- Cpr
+    1. Cpq            Hyp
+    2. Cqr            Hyp
+    3. CCqrCpCqr      A1
+    4. CpCqr          MP 3, 2
+    5. CCpCqrCCpqCpr  A2
+    6. CCpqCpr        MP 5, 4
+    7. Cpr            MP 6, 1
+
+    Stage 3, before step 8: Cpq |- CCqrCpr
+     1. Cpq                                      Hyp
+     2. CCqrCpCqr                                A1
+     3. CCpCqrCCpqCpr                            A2
+     4. CCCpCqrCCpqCprCCqrCCpCqrCCpqCpr          A1
+     5. CCqrCCpCqrCCpqCpr                        MP 4, 3
+     6. CCCqrCCpCqrCCpqCprCCCqrCpCqrCCqrCCpqCpr  A2
+     7. CCCqrCpCqrCCqrCCpqCpr                    MP 6, 5
+     8. CCqrCCpqCpr                              MP 7, 2
+     9. CCpqCCqrCpq                              A1
+    10. CCqrCpq                                  MP 9, 1
+    11. CCCqrCCpqCprCCCqrCpqCCqrCpr              A2
+    12. CCCqrCpqCCqrCpr                          MP 11, 8
+    13. CCqrCpr                                  MP 12, 10
+
+    Stage 4, at the end: |- CCpqCCqrCpr
+     1. CCqrCpCqr                                    A1
+     2. CCpCqrCCpqCpr                                A2
+     3. CCCpCqrCCpqCprCCqrCCpCqrCCpqCpr              A1
+     4. CCqrCCpCqrCCpqCpr                            MP 3, 2
+     5. CCCqrCCpCqrCCpqCprCCCqrCpCqrCCqrCCpqCpr      A2
+     6. CCCqrCpCqrCCqrCCpqCpr                        MP 5, 4
+     7. CCqrCCpqCpr                                  MP 6, 1
+     8. CCpqCCqrCpq                                  A1
+     9. CCCqrCCpqCprCCCqrCpqCCqrCpr                  A2
+    10. CCCqrCpqCCqrCpr                              MP 9, 7
+    11. CCCCqrCpqCCqrCprCCpqCCCqrCpqCCqrCpr          A1
+    12. CCpqCCCqrCpqCCqrCpr                          MP 11, 10
+    13. CCCpqCCCqrCpqCCqrCprCCCpqCCqrCpqCCpqCCqrCpr  A2
+    14. CCCpqCCqrCpqCCpqCCqrCpr                      MP 13, 12
+    15. CCpqCCqrCpr                                  MP 14, 8
+
+    """
+  with_tool(() => {
+    expect run_command("--stages", input) == CommandResult { stdout }
+  })
+}
+
+test "a stage cites a lemma or a law in one row" with scenarios {
+  lemmas_text = """
+    lemma duns_scotus: p -> ~p -> q
+      1. assume p
+      2.   assume ~p
+      3.     ~q -> ~p by A1 2
+      4.     q by A3 3, 1
+      5.   ~p -> q by discharge 2, 4
+      6. p -> ~p -> q by discharge 1, 5
+    """
+  peirce_text = """
+    theorem peirce: ((p -> q) -> p) -> p
+      1. assume (p -> q) -> p
+      2.   assume ~p
+      3.     assume p
+      4.       q by duns_scotus 3, 2
+      5.     p -> q by discharge 3, 4
+      6.     p by mp 1, 5
+      7.   p by contradiction 2, 6, 2
+      8. ((p -> q) -> p) -> p by discharge 1, 7
+    """
+  stdout = """
+    Stage 1, before step 5: CCpqp, Np, p |- q
+    1. Np      Hyp
+    2. p       Hyp
+    3. CpCNpq  Lemma duns_scotus
+    4. CNpq    MP 3, 2
+    5. q       MP 4, 1
+
+    Stage 2, before step 7: CCpqp, Np |- p
+    1. CCpqp            Hyp
+    2. Np               Hyp
+    3. CpCNpq           Lemma duns_scotus
+    4. CNpCpNp          A1
+    5. CpNp             MP 4, 2
+    6. CCpCNpqCCpNpCpq  A2
+    7. CCpNpCpq         MP 6, 3
+    8. Cpq              MP 7, 5
+    9. p                MP 1, 8
+
+    Stage 3, before step 8: CCpqp |- p
+     1. CCpqp                       Hyp
+     2. CpCNpq                      Lemma duns_scotus
+     3. CNpCpNp                     A1
+     4. CCpCNpqCCpNpCpq             A2
+     5. CCpNpCpq                    MP 4, 2
+     6. CCCpNpCpqCNpCCpNpCpq        A1
+     7. CNpCCpNpCpq                 MP 6, 5
+     8. CCNpCCpNpCpqCCNpCpNpCNpCpq  A2
+     9. CCNpCpNpCNpCpq              MP 8, 7
+    10. CNpCpq                      MP 9, 3
+    11. CCCpqpCNpCCpqp              A1
+    12. CNpCCpqp                    MP 11, 1
+    13. CCNpCCpqpCCNpCpqCNpp        A2
+    14. CCNpCpqCNpp                 MP 13, 12
+    15. CNpp                        MP 14, 10
+    16. CCNppp                      Law clavius
+    17. p                           MP 16, 15
+
+    Stage 4, at the end: |- CCCpqpp
+     1. CpCNpq                                                       Lemma duns_scotus
+     2. CNpCpNp                                                      A1
+     3. CCpCNpqCCpNpCpq                                              A2
+     4. CCpNpCpq                                                     MP 3, 1
+     5. CCCpNpCpqCNpCCpNpCpq                                         A1
+     6. CNpCCpNpCpq                                                  MP 5, 4
+     7. CCNpCCpNpCpqCCNpCpNpCNpCpq                                   A2
+     8. CCNpCpNpCNpCpq                                               MP 7, 6
+     9. CNpCpq                                                       MP 8, 2
+    10. CCCpqpCNpCCpqp                                               A1
+    11. CCNpCCpqpCCNpCpqCNpp                                         A2
+    12. CCNppp                                                       Law clavius
+    13. CCCNpCCpqpCCNpCpqCNppCCCpqpCCNpCCpqpCCNpCpqCNpp              A1
+    14. CCCpqpCCNpCCpqpCCNpCpqCNpp                                   MP 13, 11
+    15. CCCCpqpCCNpCCpqpCCNpCpqCNppCCCCpqpCNpCCpqpCCCpqpCCNpCpqCNpp  A2
+    16. CCCCpqpCNpCCpqpCCCpqpCCNpCpqCNpp                             MP 15, 14
+    17. CCCpqpCCNpCpqCNpp                                            MP 16, 10
+    18. CCNpCpqCCCpqpCNpCpq                                          A1
+    19. CCCpqpCNpCpq                                                 MP 18, 9
+    20. CCCCpqpCCNpCpqCNppCCCCpqpCNpCpqCCCpqpCNpp                    A2
+    21. CCCCpqpCNpCpqCCCpqpCNpp                                      MP 20, 17
+    22. CCCpqpCNpp                                                   MP 21, 19
+    23. CCCNpppCCCpqpCCNppp                                          A1
+    24. CCCpqpCCNppp                                                 MP 23, 12
+    25. CCCCpqpCCNpppCCCCpqpCNppCCCpqpp                              A2
+    26. CCCCpqpCNppCCCpqpp                                           MP 25, 24
+    27. CCCpqpp                                                      MP 26, 22
+
+    """
+  with_tool(() => {
+    write_file("lemmas.proof", lemmas_text)
+    write_file("peirce.proof", peirce_text)
+    expect run_command("--stages lemmas.proof peirce.proof") == CommandResult { stdout }
+  })
+}
+
+test "a stage reuses no line from inside a lemma" with scenarios {
+  input = """
+    lemma idle: q -> p -> p
+      1. assume p
+      2. p -> p by discharge 1, 1
+      3. q -> p -> p by A1 2
+
+    theorem again: r -> p -> p
+      1. (q -> p -> q) -> p -> p by idle
+      2. q -> p -> q by A1
+      3. p -> p by mp 1, 2
+      4. r -> p -> p by A1 3
+    """
+  stdout = """
+    Stage 1, at the end: |- CrCpp
+    1. CCqCpqCpp  Lemma idle
+    2. CqCpq      A1
+    3. Cpp        MP 1, 2
+    4. CCppCrCpp  A1
+    5. CrCpp      MP 4, 3
+
+    """
+  with_tool(() => {
+    expect run_command("--stages", input) == CommandResult { stdout }
+  })
+}
+
+test "after a mistake, no stage is printed" with scenarios {
+  lecture_text = """
+    theorem weak: p -> q -> p
+      1. assume p
+      2.   assume q
+      3.   q -> p by discharge 2, 1
+      4.   q by repeat 2
+      5. p -> q -> p by discharge 1, 3
+    """
+  with_tool(() => {
+    write_file("lecture.proof", lecture_text)
+    expect run_command("--stages lecture.proof")
+      == refusal(1, "lecture.proof:5: step 4: step 2 can't be used once assumption 2 is discharged")
+  })
+}
