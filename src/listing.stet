@@ -1,4 +1,5 @@
 // Lays a checked proof, or a stage of one, out for printing.
+import unicode
 import ./formula { Formula, polish_spelling }
 import ./hilbert { Axiom, Line, Proof, Reason, is_justified }
 import ./translate { Heading, Stage }
@@ -14,7 +15,7 @@ pub fn rows(lines: [Line], notes: [Text]?) -> List<Text> {
   claim is_listing(result, lines, notes)
 
   formulas = lines.map(line => line.formula.polish())
-  widths = Widths.of(formulas)
+  widths = Widths.of(formulas, lines)
   List.filled_by(formulas.size, at => {
     note: Str? = if notes is some(each_line) { each_line[at] } else { none }
     row(widths, at, formulas[at], lines[at].reason, note)
@@ -22,9 +23,11 @@ pub fn rows(lines: [Line], notes: [Text]?) -> List<Text> {
 }
 
 // The stage at position `at`, under its heading. A blank row sets it apart from the one before.
-pub fn stage_rows(at: Size, stage: Stage) -> List<Text> {
+pub fn stage_rows(at: Size, stage: Stage, explain: Bool) -> List<Text> {
   gap: List<Text> = if at == 0 { [] } else { [""] }
-  gap + [heading_row(at, stage.heading)] + rows(stage.lines, none)
+  gap
+    + [heading_row(at, stage.heading)]
+    + rows(stage.lines, if explain { stage.notes } else { none })
 }
 
 fn heading_row(at: Size, heading: Heading) -> Text {
@@ -34,14 +37,27 @@ fn heading_row(at: Size, heading: Heading) -> Text {
   "Stage {at + 1}, {place}: {assumptions}{space}|- {heading.formula.polish()}"
 }
 
-fn Widths.of(formulas: [Text]) -> Widths {
+fn Widths.of(formulas: [Text], lines: [Line]) -> Widths {
   number = "{formulas.size}".size
   var formula = 0
   for spelled in formulas {
     if spelled.size <= max_column_width { formula = max(formula, spelled.size) }
   }
 
-  Widths { number, formula, reason: "MP , ".size + 2 * number }
+  var reason = "MP , ".size + 2 * number
+  for line in lines {
+    if line.reason is :thesis(_) {
+      reason = max(reason, unicode.display_width(describe(line.reason)))
+    }
+  }
+
+  Widths { number, formula, reason }
+}
+
+// The number of characters that fill the column. In a name, one may take up no place, or two.
+fn Widths.for_reason(self, reason: Reason) -> Int {
+  :thesis(thesis) = reason else return @reason
+  @reason + thesis.name().char_count() - unicode.display_width(thesis.name())
 }
 
 fn row(widths: Widths, at: Size, formula: Str, reason: Reason, note: Str?) -> Text {
@@ -49,7 +65,7 @@ fn row(widths: Widths, at: Size, formula: Str, reason: Reason, note: Str?) -> Te
 
   number = "{at + 1}".pad_start(widths.number)
   why = describe(reason)
-  rest = if note is some(text) { "{why.pad_end(widths.reason)}  # {text}" } else { why }
+  rest = if note is some(text) { "{why.pad_end(widths.for_reason(reason))}  # {text}" } else { why }
   "{number}. {formula.pad_end(widths.formula)}  {rest}"
 }
 
@@ -83,7 +99,10 @@ spec fn row_spelling(widths: Widths, at: Int, formula: [u8], reason: Reason, not
     + formula.pad_end(widths.formula, ' ')
     + "  ".bytes
   text = note else return start + reason_spelling(reason)
-  start + reason_spelling(reason).pad_end(widths.reason, ' ') + "  # ".bytes + text.bytes
+  start
+    + reason_spelling(reason).pad_end(widths.for_reason(reason), ' ')
+    + "  # ".bytes
+    + text.bytes
 }
 
 spec fn reason_spelling(reason: Reason) -> [u8] {

@@ -1,3 +1,4 @@
+import ./hilbert { Thesis }
 import ./reader { read_formula }
 
 // Unrelated instances of A1, one for each variable.
@@ -17,4 +18,13 @@ test "a formula that's too long for its column moves only its own reason" {
   fits = "q" + "1".repeat(55)
   expect rows(axioms(["q", fits]), none) == ["1. {"CpCqp".pad_end(60)}  A1", "2. CpC{fits}p  A1"]
   expect rows(axioms(["q", fits + "1"]), none) == ["1. CpCqp  A1", "2. CpC{fits}1p  A1"]
+}
+
+test "a long reason widens its column by the room that it takes on a screen" {
+  (name, width): (Text, Int) = each(("tożsamość", 9), ("toz\u{307}", 3), ("名前", 4))
+  var lines = axioms(["q", "r"])
+  lines[1].reason = :thesis(Frozen.of(Thesis.lemma(name)))
+  notes: List<Text> = ["step 1", "step 2"]
+  expect rows(lines, notes)
+    == ["1. CpCqp  A1    {" ".repeat(width)}  # step 1", "2. CpCrp  Lemma {name}  # step 2"]
 }

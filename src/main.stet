@@ -122,8 +122,10 @@ fn print_rows(rows: [Text]) {
   }
 }
 
-fn print_stages(stages: Stages) {
-  for at in 0..stages.count() { print_rows(listing.stage_rows(at, stages.stage(at))) }
+fn print_stages(stages: Stages, explain: Bool) {
+  for at in 0..stages.count() {
+    print_rows(listing.stage_rows(at, stages.stage(at), explain))
+  }
 }
 
 fn run(options: Options) {
@@ -149,7 +151,7 @@ fn run(options: Options) {
   if sources.is_empty() { sources.push(read_source(none)) }
   if options.stages {
     chosen = choose_proof(sources, options.show)
-    print_stages(chosen.library.stages(chosen.argument))
+    print_stages(chosen.library.stages(chosen.argument), options.explain)
   } else {
     chosen = choose_proof(sources, options.show).translation
     print_rows(

@@ -514,3 +514,124 @@ test "after a mistake, no stage is printed" with scenarios {
       == refusal(1, "lecture.proof:5: step 4: step 2 can't be used once assumption 2 is discharged")
   })
 }
+
+test "--explain names the steps in each stage, and an unused discharge has none" with scenarios {
+  input = """
+    theorem carried: r -> q -> p -> p
+      1. assume r
+      a.   assume s
+      b.   s -> r by discharge a, 1
+      2.   assume p
+      3.   p -> p by discharge 2, 2
+      4.   q -> p -> p by A1 3
+      5. r -> q -> p -> p by discharge 1, 4
+    """
+  stdout = """
+    Stage 1, before step 3: r, p |- p
+    1. p  Hyp      # step 2
+
+    Stage 2, before step 5: r |- CqCpp
+    1. CpCCppp            A1       # for step 3, to remove assumption 2
+    2. CpCpp              A1       # for step 3, to remove assumption 2
+    3. CCpCCpppCCpCppCpp  A2       # for step 3, to remove assumption 2
+    4. CCpCppCpp          MP 3, 1  # for step 3, to remove assumption 2
+    5. Cpp                MP 4, 2  # step 3
+    6. CCppCqCpp          A1       # for step 4, from A1
+    7. CqCpp              MP 6, 5  # step 4
+
+    Stage 3, at the end: |- CrCqCpp
+    1. CpCCppp            A1       # for step 3, to remove assumption 2
+    2. CpCpp              A1       # for step 3, to remove assumption 2
+    3. CCpCCpppCCpCppCpp  A2       # for step 3, to remove assumption 2
+    4. CCpCppCpp          MP 3, 1  # for step 3, to remove assumption 2
+    5. Cpp                MP 4, 2  # step 3
+    6. CCppCqCpp          A1       # for step 4, from A1
+    7. CqCpp              MP 6, 5  # step 4
+    8. CCqCppCrCqCpp      A1       # for step 5, to remove assumption 1
+    9. CrCqCpp            MP 8, 7  # step 5
+
+    """
+  with_tool(() => {
+    expect run_command("--stages --explain", input) == CommandResult { stdout }
+  })
+}
+
+test "a contradiction's stage derives the step's own formula, and a law widens its column"
+    with scenarios {
+  input = """
+    theorem twice: p -> ~~p
+      h. assume p
+      n.   assume ~p
+      c.   ~~p by contradiction n, h, n
+      d. p -> ~~p by discharge h, c
+    """
+  stdout = """
+    Stage 1, before step c: p, Np |- NNp
+    1. p         Hyp            # step h
+    2. Np        Hyp            # step n
+    3. CNpCpNNp  Law explosion  # for step c, to refute assumption n
+    4. CpNNp     MP 3, 2        # for step c, to refute assumption n
+    5. NNp       MP 4, 1        # for step c, to refute assumption n
+
+    Stage 2, before step d: p |- NNp
+    1. p                     Hyp                  # step h
+    2. CNpCpNNp              Law explosion        # for step c, to refute assumption n
+    3. CpCNpp                A1                   # for step c, to refute assumption n
+    4. CNpp                  MP 3, 1              # for step c, to refute assumption n
+    5. CCNpCpNNpCCNppCNpNNp  A2                   # for step c, to refute assumption n
+    6. CCNppCNpNNp           MP 5, 2              # for step c, to refute assumption n
+    7. CNpNNp                MP 6, 4              # for step c, to refute assumption n
+    8. CCNpNNpNNp            Law self_refutation  # for step c, to refute assumption n
+    9. NNp                   MP 8, 7              # step c
+
+    Stage 3, at the end: |- CpNNp
+     1. CNpCpNNp                       Law explosion        # for step c, to refute assumption n
+     2. CpCNpp                         A1                   # for step c, to refute assumption n
+     3. CCNpCpNNpCCNppCNpNNp           A2                   # for step c, to refute assumption n
+     4. CCNppCNpNNp                    MP 3, 1              # for step c, to refute assumption n
+     5. CCNpNNpNNp                     Law self_refutation  # for step c, to refute assumption n
+     6. CCCNppCNpNNpCpCCNppCNpNNp      A1                   # for step d, to remove assumption h
+     7. CpCCNppCNpNNp                  MP 6, 4              # for step d, to remove assumption h
+     8. CCpCCNppCNpNNpCCpCNppCpCNpNNp  A2                   # for step d, to remove assumption h
+     9. CCpCNppCpCNpNNp                MP 8, 7              # for step d, to remove assumption h
+    10. CpCNpNNp                       MP 9, 2              # for step d, to remove assumption h
+    11. CCCNpNNpNNpCpCCNpNNpNNp        A1                   # for step d, to remove assumption h
+    12. CpCCNpNNpNNp                   MP 11, 5             # for step d, to remove assumption h
+    13. CCpCCNpNNpNNpCCpCNpNNpCpNNp    A2                   # for step d, to remove assumption h
+    14. CCpCNpNNpCpNNp                 MP 13, 12            # for step d, to remove assumption h
+    15. CpNNp                          MP 14, 10            # step d
+
+    """
+  with_tool(() => {
+    expect run_command("--stages --explain", input) == CommandResult { stdout }
+  })
+}
+
+test "--show chooses the argument whose stages are printed" with scenarios {
+  course_text = """
+    lemma explosion: ~p -> p -> q
+      1. assume ~p
+      2.   ~q -> ~p by A1 1
+      3.   p -> q by A3 2
+      4. ~p -> p -> q by discharge 1, 3
+
+    theorem middle: s -> ~r -> r -> ~s
+      1. ~r -> r -> ~s by explosion
+      2. s -> ~r -> r -> ~s by A1 1
+
+    theorem last: p -> p
+      1. assume p
+      2. p -> p by discharge 1, 1
+    """
+  stdout = """
+    Stage 1, at the end: |- CsCNrCrNs
+    1. CNrCrNs            Lemma explosion  # step 1
+    2. CCNrCrNsCsCNrCrNs  A1               # for step 2, from A1
+    3. CsCNrCrNs          MP 2, 1          # step 2
+
+    """
+  with_tool(() => {
+    write_file("course.proof", course_text)
+    expect run_command("--stages --show middle --explain course.proof") == CommandResult { stdout }
+  })
+}

@@ -7,10 +7,15 @@ pub data Heading {
   formula: Formula,
 }
 
-pub data Stage { heading: Heading, lines: List<Line> }
+pub data Stage { heading: Heading, lines: List<Line>, notes: List<Text> }
 
 // Together the stages can be far longer than the translation, so each is cut out when it's needed.
-pub type Stages { lines: List<Line>, cuts: List<Cut> }
+pub type Stages {
+  lines: List<Line>,
+  notes: List<Text>,
+  step_lines: Set<Size>,  // The positions of the lines that are steps' own.
+  cuts: List<Cut>,
+}
 
 // The stage's formula is derived by the line at `last`.
 data Cut { heading: Heading, last: Size }
@@ -36,7 +41,9 @@ pub fn Library.stages(self, argument: Argument) -> Stages {
   cuts.push(Cut { heading, last })
   lines =
     translator.work.entries.map(entry => Line { formula: entry.formula, reason: entry.reason })
-  Stages { lines, cuts }
+  notes = translator.notes(used.steps, List.filled(lines.size, true))
+  step_lines = Set.of(translator.taken.map((_, taken) => taken.position))
+  Stages { lines, notes, step_lines, cuts }
 }
 
 // The axioms are left out, so that they keep their own reasons.
@@ -57,5 +64,19 @@ pub fn Stages.count(self) -> Size { @cuts.size }
 pub fn Stages.stage(self, at: Size) -> Stage {
   require at < @count()
 
-  Stage { heading: @cuts[at].heading, lines: excerpt(@lines, @cuts[at].last) }
+  cut = @cuts[at]
+  lines = excerpt(@lines, cut.last)
+  Stage { heading: cut.heading, lines, notes: @notes_for(lines, cut.last) }
+}
+
+// A line stands for every derivation of its formula that `last` rests on. It has the note of the
+// first that's a step's own, or else of the first.
+fn Stages.notes_for(self, lines: [Line], last: Size) -> List<Text> {
+  positions = support(@lines, last)
+  var sources = Map<Formula, Size>()
+  for at in positions.filter(own => @step_lines.has(own)) + positions {
+    _ = sources.get_or_insert(@lines[at].formula, at)
+  }
+
+  lines.map(line => @notes[sources[line.formula]])
 }

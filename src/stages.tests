@@ -57,10 +57,44 @@ test "a lemma and a law of the same name are told apart" {
   expect lines[2].reason is :thesis(:law("explosion"))
 }
 
+test "a line that was added for one step is named for a later one that derives it again" {
+  text = """
+    theorem t: p -> q -> q -> p
+    1. assume p
+    2.   assume q
+    3.     p by A1 1, 2
+    4.     q -> p by A1 1
+    5.     p -> p by A1 3
+    6.     (p -> p) -> q -> p by A1 4
+    7.     q -> p by mp 5, 6
+    8.   q -> q -> p by discharge 2, 7
+    9. p -> q -> q -> p by discharge 1, 8
+    """
+  expect staged(text).1[0].notes == ["step 1", "for step 3, from A1", "step 4"]
+}
+
+test "a line is named for its step even in a stage that comes before that step" {
+  text = """
+    lemma weak: p -> q -> r -> p
+    1. assume p
+    2.   r -> p by A1 1
+    3.   q -> r -> p by A1 2
+    4. p -> q -> r -> p by discharge 1, 3
+    theorem t: p -> q -> r -> p
+    1. assume p
+    2.   assume q
+    3.     r -> p by weak 1, 2
+    4.   q -> r -> p by discharge 2, 3
+    5. p -> q -> r -> p by discharge 1, 4
+    """
+  expect staged(text).1[0].notes == ["step 1", "step 2", "step 5", "step 4", "step 3"]
+}
+
 test "with no lemma and no contradiction, the last stage is the proof" (moves: List<Move>) {
   set_time_limit(120s)
   (translation, stages) = staged(Sample.of(moves.filter(move => move is not :refute)).text("t"))
   expect stages.last()?.lines == translation.checked.lines
+  expect stages.last()?.notes == translation.notes
 }
 
 test "deleting unused steps changes no stage" (first: List<Move>, second: List<Move>) {

@@ -4,7 +4,7 @@ import ./deduction
 import ./derivation {
   Derivation, Entry, Statements, adds_at_most, has_no_repeats, has_no_spare_lines, marked,
 }
-import ./excerpt { excerpt }
+import ./excerpt { excerpt, support }
 import ./formula { Formula, implies, negate }
 import ./hilbert { Axiom, Line, Proof, Thesis }
 import ./instance { add_instance, cite_instance }
@@ -121,7 +121,7 @@ fn Library.translate(self, argument: Argument) -> Translation {
 
   last = translator.conclusion(argument)
   checked = translator.work.proof_of(last)
-  Translation { checked, notes: translator.notes(argument.steps, last) }
+  Translation { checked, notes: translator.notes(argument.steps, translator.work.needed_for(last)) }
 }
 
 // A step that has been checked.
@@ -437,11 +437,12 @@ fn Translator.conclusion(self, argument: Argument) -> Size {
   position
 }
 
-// A line is either a step's own formula, or was added on the way to one.
-fn Translator.notes(self, steps: [Step], last: Size) -> List<Text> {
+// A note for each entry that's needed, which is a step's own formula or was added on the way to
+// one.
+fn Translator.notes(self, steps: [Step], needed: [Bool]) -> List<Text> {
   proved require @has_taken(steps, steps.size)
-  proved require last < @work.entries.size and @work.entries[last].depends_on is none
-  claim @are_notes_for(result, marked(@work.needed_for(last), last + 1), steps)
+  proved require needed.size <= @work.entries.size
+  claim @are_notes_for(result, marked(needed, needed.size), steps)
   claim never panics
 
   var labels = Map<Size, Label>()
@@ -456,7 +457,6 @@ fn Translator.notes(self, steps: [Step], last: Size) -> List<Text> {
   }
 
   var notes = List<Text>(), current = 0
-  needed = @work.needed_for(last)
   for position, is_needed in needed {
     invariant 0 <= current < steps.size and @size_after(steps, current) <= position
     invariant @are_notes_for(notes, marked(needed, position), steps)
