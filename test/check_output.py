@@ -2,7 +2,7 @@
 """Checks the printed proofs of the examples, and of very large arguments."""
 from pathlib import Path
 
-from printed import check
+from printed import check, check_stages
 
 EXAMPLES = Path(__file__).resolve().parent.parent / "examples"
 
@@ -33,6 +33,8 @@ def examples():
     check("CrCqCpp", [EXAMPLES / "carried.proof"])
     peirce = [lemmas, EXAMPLES / "peirce.proof"]
     assert check("CCCpqpp", peirce) == check("CCCpqpp", [*peirce, "--explain"])
+    assert check_stages("CCCpqpp", peirce, lemmas={"duns_scotus": "CpCNpq"}) == [5, 9, 17, 27]
+    assert len(check_stages("CCpqCNqNp", [lemmas])) == 4
 
 
 def deep_nesting(depth):
@@ -100,9 +102,32 @@ def long_first_try(count):
     assert len(check("CCqpCpCqp", source="\n".join([*steps, "again. CCqpCpCqp by A1"]))) == 1
 
 
+def many_stages(count):
+    """A short stage takes little time, however much has been derived before it."""
+    steps = ["theorem t: CpCqp", "s0. CpCqp by A1"]
+    for at in range(1, count + 1):
+        steps += [
+            f"h{at}. assume r{at}",
+            f"d{at}. Cr{at}r{at} by discharge h{at}, h{at}",
+            f"s{at}. CpCqp by A1 s{at - 1}, d{at}",
+        ]
+    assert check_stages("CpCqp", source="\n".join(steps)) == [1] * (count + 1)
+
+
+def long_stage(count):
+    """Each step rests on the one before it, and derives the same formula again."""
+    steps = ["theorem t: CCppCpp", "h. assume Cpp", "s0. assume p"]
+    steps += [f"s{at}. p by mp h, s{at - 1}" for at in range(1, count + 1)]
+    steps += [f"a. Cpp by discharge s0, s{count}", "b. CCppCpp by discharge h, a"]
+    source = "\n".join(steps)
+    assert check_stages("CCppCpp", source=source) == [1, 1, len(check("CCppCpp", source=source))]
+
+
 examples()
 deep_nesting(60)
 independent_steps(200, 50)
 long_chain(5_000)
 lemma_tower(100)
 long_first_try(200_000)
+many_stages(100_000)
+long_stage(100_000)

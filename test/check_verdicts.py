@@ -6,7 +6,7 @@ from collections import Counter
 from dataclasses import replace
 
 from arguments import BOTH, check_each, source_of
-from printed import AXIOMS, check, is_instance, run_program
+from printed import AXIOMS, check, check_stages, is_instance, run_program
 
 LEMMAS = {**AXIOMS, "both": "CpCqCCpCqrr"}
 HEADING_LINE = BOTH.count("\n") + 1
@@ -88,10 +88,13 @@ def check_verdicts(argument):
         mistake = first_mistake(argument.statement, steps)
         if mistake is None:
             check(argument.statement, source=source)
+            check_stages(argument.statement, source=source, lemmas=LEMMAS)
         else:
             run = run_program([], source)
             assert (run.returncode, run.stdout) == (1, ""), (mistake, source)
             assert re.match(f"unassume: <stdin>:{mistake[0]}: ", run.stderr), (mistake, run, source)
+            staged = run_program(["--stages"], source)
+            assert (staged.returncode, staged.stdout, staged.stderr) == (1, "", run.stderr), source
         verdicts[mistake[1] if mistake else "right"] += 1
 
 

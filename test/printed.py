@@ -5,6 +5,9 @@ import subprocess
 
 AXIOMS = {"A1": "CpCqp", "A2": "CCpCqrCCpqCpr", "A3": "CCNpNqCqp"}
 ROW = re.compile(r" *(\d+)\. ((?:[CN]|[a-z]\d*)+) +(?:(A[123])|MP (\d+), (\d+))(?: +# (.+))?")
+LAWS = {"explosion": "CNpCpq", "clavius": "CCNppp", "self_refutation": "CCpNpNp"}
+HEADING = re.compile(r"Stage (\d+), (before step \w+|at the end): (?:(.+) )?\|- (\w+)")
+STAGE_ROW = re.compile(r" *(\d+)\. (\w+)  +(.+)")
 OPERAND = re.compile(r"([CN]*)[a-z]\d*")
 
 
@@ -55,3 +58,41 @@ def check(conclusion, arguments=(), source=""):
     assert len(set(formulas)) == len(formulas), "a formula is repeated"
     assert unused == {len(formulas)}, "a line isn't needed"
     return formulas
+
+
+def check_stages(conclusion, arguments=(), source="", lemmas={}):
+    """Runs the program, checks each stage by itself, and returns each one's number of rows."""
+    run = run_program(["--stages", *arguments], source)
+    assert run.returncode == 0 and run.stderr == "", run.stderr
+    schemas = dict(AXIOMS)
+    schemas.update({f"Law {name}": law for name, law in LAWS.items()})
+    schemas.update({f"Lemma {name}": lemma for name, lemma in lemmas.items()})
+    stages = [stage.splitlines() for stage in run.stdout.split("\n\n")]
+    for number, (heading, *rows) in enumerate(stages, 1):
+        printed_number, place, assumptions, formula = HEADING.fullmatch(heading).groups()
+        assert int(printed_number) == number, heading
+        assert (place == "at the end") == (assumptions is None) == (number == len(stages)), heading
+        check_stage(rows, assumptions.split(", ") if assumptions else [], formula, schemas)
+    assert formula == conclusion
+    return [len(stage) - 1 for stage in stages]
+
+
+def check_stage(rows, assumptions, conclusion, schemas):
+    formulas, unused = [], set()
+    for number, row in enumerate(rows, 1):
+        printed_number, formula, reason = STAGE_ROW.fullmatch(row).groups()
+        assert int(printed_number) == number, row
+        if reason == "Hyp":
+            assert formula in assumptions, row
+        elif reason in schemas:
+            assert is_instance(schemas[reason], formula), row
+        else:
+            major, minor = map(int, re.fullmatch(r"MP (\d+), (\d+)", reason).groups())
+            assert 0 < major < number and 0 < minor < number, row
+            assert formulas[major - 1] == "C" + formulas[minor - 1] + formula, row
+            unused -= {major, minor}
+        formulas.append(formula)
+        unused.add(number)
+    assert formulas[-1] == conclusion
+    assert len(set(formulas)) == len(formulas), "a formula is repeated"
+    assert unused == {len(formulas)}, "a row isn't needed"
