@@ -8,6 +8,22 @@ pub data Heading {
 }
 
 pub data Stage { heading: Heading, lines: List<Line>, notes: List<Text> }
+  where notes.size == lines.size
+
+// The stage can be checked by itself, given the statements of the lemmas and the laws.
+pub spec fn Stage.is_right(self, citable: Statements) -> Bool {
+  @lines.size > 0
+    and @lines[@lines.size - 1].formula == @heading.formula
+    and has_no_repeats(@lines)
+    and has_no_spare_lines(@lines)
+    and every at, line in @lines {
+      match line.reason {
+        :assumption => @heading.assumptions.has(line.formula)
+        :thesis(_) => is_rightly_cited(line.formula, line.reason, citable)
+        :axiom(_) | :modus_ponens(_, _) => is_justified(@lines, at)
+      }
+    }
+}
 
 // Together the stages can be far longer than the translation, so each is cut out when it's needed.
 pub type Stages {
@@ -15,20 +31,34 @@ pub type Stages {
   notes: List<Text>,
   step_lines: Set<Size>,  // The positions of the lines that are steps' own.
   cuts: List<Cut>,
+  pub readonly citable: Statements,
 }
+  claim detaches_rightly(@lines) and every line in @lines { is_rightly_named(line, @citable) }
+  claim every cut in @cuts { is_cut_of(cut, @lines) }
 
 // The stage's formula is derived by the line at `last`.
 data Cut { heading: Heading, last: Size }
 
 // Translates the used steps of an argument that has been added, citing each lemma and law by name.
 pub fn Library.stages(self, argument: Argument) -> Stages {
+  claim every thesis, statement in result.citable { @states(thesis, statement) }
+
   used = Argument { ..argument, steps: used_steps(argument.steps) }
   var translator = Translator { work: Derivation.new(@statements()) }
   var cuts = List<Cut>(), assumptions = List<Formula>()
-  for step in used.steps {
+  for at, step in used.steps {
+    invariant translator.has_taken(used.steps, at)
+    invariant if at > 0 {
+      translator.taken.get(used.steps[at - 1].label) is some(latest)
+        and latest.inside == translator.open.last()
+    }
+
+    invariant translator.has_open(assumptions)
+    invariant every cut in cuts { is_cut_in(cut, translator.work.entries) }
+
     translator.take_step(step, self) catch _ { panic("the argument has been checked") }
     if step.rule is :assumption { assumptions.push(step.formula) }
-    if step.rule is :discharge(_, _) | :contradiction(_, _, _) {
+    if ends_assumption(step.rule) {
       formula = translator.formula_at(translator.put_under)
       heading = Heading { before: step.label, assumptions, formula }
       cuts.push(Cut { heading, last: translator.put_under })
@@ -41,13 +71,25 @@ pub fn Library.stages(self, argument: Argument) -> Stages {
   cuts.push(Cut { heading, last })
   lines =
     translator.work.entries.map(entry => Line { formula: entry.formula, reason: entry.reason })
+  prove every cut in cuts { is_cut_of(cut, lines) } by { cut_holds(translator.work, lines, cut) }
   notes = translator.notes(used.steps, List.filled(lines.size, true))
   step_lines = Set.of(translator.taken.map((_, taken) => taken.position))
-  Stages { lines, notes, step_lines, cuts }
+  Stages { lines, notes, step_lines, cuts, citable: translator.work.citable }
+}
+
+fn ends_assumption(rule: Rule) -> Bool { rule is :discharge(_, _) | :contradiction(_, _, _) }
+
+pub spec fn Library.states(self, thesis: Thesis, statement: Formula) -> Bool {
+  match thesis {
+    :lemma(name) => @proofs.get(name) is some(lemma) and lemma.conclusion == statement
+    :law(name) => @laws.get(name) is some(law) and law.conclusion == statement
+  }
 }
 
 // The axioms are left out, so that they keep their own reasons.
 fn Library.statements(self) -> Statements {
+  claim every thesis, statement in result { @states(thesis, statement) }
+
   var statements = Statements()
   for name, lemma in @proofs {
     if not Axiom.all.any(axiom => axiom.label == name) {
@@ -63,6 +105,7 @@ pub fn Stages.count(self) -> Size { @cuts.size }
 
 pub fn Stages.stage(self, at: Size) -> Stage {
   require at < @count()
+  claim result.is_right(@citable)
 
   cut = @cuts[at]
   lines = excerpt(@lines, cut.last)
@@ -72,6 +115,8 @@ pub fn Stages.stage(self, at: Size) -> Stage {
 // A line stands for every derivation of its formula that `last` rests on. It has the note of the
 // first that's a step's own, or else of the first.
 fn Stages.notes_for(self, lines: [Line], last: Size) -> List<Text> {
+  proved require last < @lines.size
+
   positions = support(@lines, last)
   var sources = Map<Formula, Size>()
   for at in positions.filter(own => @step_lines.has(own)) + positions {

@@ -2,15 +2,16 @@
 import ./argument { Argument, Label, Mistake, Rule, Step, has_unused, used_steps, without_unused }
 import ./deduction
 import ./derivation {
-  Derivation, Entry, Statements, adds_at_most, has_no_repeats, has_no_spare_lines, marked,
+  Derivation, Entry, Statements, adds_at_most, has_no_repeats, has_no_spare_lines, is_rightly_cited,
+  marked,
 }
-import ./excerpt { excerpt, support }
+import ./excerpt { detaches_rightly, excerpt, rests_on, support }
 import ./formula { Formula, implies, negate }
-import ./hilbert { Axiom, Line, Proof, Thesis }
+import ./hilbert { Axiom, Line, Proof, Thesis, is_justified }
 import ./instance { add_instance, cite_instance }
 import ./reader { read_arguments, read_formula }
 
-part stages, proofs/translate
+part stages, proofs/stages, proofs/translate
 
 const laws_source: [u8] = embed "laws.proof"
 
@@ -208,6 +209,17 @@ fn Translator.take_step(edit self, step: Step, library: Library) {
       and (has_purpose(step.rule) or adds_at_most(old @work.entries, @work.entries, added.position))
   }
 
+  // The stages rely on these.
+  claim if succeeds {
+    if step.rule is :assumption {
+      @open_positions == old @open_positions + [@taken[step.label].position]
+    } else if ends_assumption(step.rule) {
+      @has_ended_one(old self)
+    } else {
+      @open_positions == old @open_positions
+    }
+  }
+
   // The earlier steps stay as they were.
   claim (old @work.entries).is_prefix_of(@work.entries)
   claim every label, earlier in old @taken { @taken.get(label) == earlier }
@@ -310,6 +322,8 @@ fn Translator.discharge(edit self, assumption: Label, last: Size) -> Size {
     @work.is_within(result, @open_positions) and @work.is_within(result, @work.assumptions(last))
   }
 
+  claim if succeeds { @has_ended_one(old self) }
+
   position = @close(assumption)
   @put_under = last
   deduction.discharge(edit @work, position, last)
@@ -332,6 +346,8 @@ fn Translator.contradiction(
     @work.is_within(result, @open_positions)
       and @work.is_within(result, @work.assumptions(first) + @work.assumptions(second))
   }
+
+  claim if succeeds { @has_ended_one(old self) }
 
   position = @close(assumption)
   supposed = @formula_at(position)
@@ -441,7 +457,7 @@ fn Translator.conclusion(self, argument: Argument) -> Size {
 // one.
 fn Translator.notes(self, steps: [Step], needed: [Bool]) -> List<Text> {
   proved require @has_taken(steps, steps.size)
-  proved require needed.size <= @work.entries.size
+  proved require 0 < needed.size <= @work.entries.size
   claim @are_notes_for(result, marked(needed, needed.size), steps)
   claim never panics
 
