@@ -36,11 +36,57 @@ pub type Stages {
   claim detaches_rightly(@lines) and every line in @lines { is_rightly_named(line, @citable) }
   claim every cut in @cuts { is_cut_of(cut, @lines) }
 
+pub spec fn Stages.headings(self) -> [Heading] { @cuts.map(cut => cut.heading) }
+
+// There's a stage for each used step that ends an assumption, in order, and then the theorem's.
+pub spec fn Stages.are_of(self, argument: Argument) -> Bool {
+  steps = without_unused(argument.steps, 0)
+  ends = endings(steps, steps.size)
+  @cuts.size == ends.size + 1
+    and (every number, at in ends { is_heading_before(@cuts[number].heading, steps, at) })
+    and @cuts[ends.size].heading
+      == Heading { before: none, assumptions: [], formula: argument.statement }
+}
+
+// The positions of those of the first `count` steps that end an assumption.
+spec fn endings(steps: [Step], count: Int) -> [Int] {
+  step = steps.get(count - 1) else return []
+  endings(steps, count - 1) + if ends_assumption(step.rule) { [count - 1] } else { [] }
+}
+
+spec fn is_heading_before(heading: Heading, steps: [Step], at: Int) -> Bool {
+  steps.get(at) is some(step)
+    and heading.before == step.label
+    and heading.assumptions == open_after(steps, at)
+    and is_put_under(heading.formula, step)
+}
+
+// The assumptions that are open after the first `count` steps, outermost first.
+spec fn open_after(steps: [Step], count: Int) -> [Formula] {
+  step = steps.get(count - 1) else return []
+  open = open_after(steps, count - 1)
+  match step.rule {
+    :assumption => open + [step.formula]
+    :discharge(_, _) | :contradiction(_, _, _) => open[..max(open.size - 1, 0)]
+    :repeat(_) | :modus_ponens(_, _) | :lemma(_, _) => open
+  }
+}
+
+// A discharge that gives A -> B puts B under the assumption, and a contradiction its own formula.
+spec fn is_put_under(formula: Formula, step: Step) -> Bool {
+  match step.rule {
+    :discharge(_, _) => step.formula is :implication(_, consequent) and consequent.value == formula
+    :contradiction(_, _, _) => step.formula == formula
+    else => false
+  }
+}
+
 // The stage's formula is derived by the line at `last`.
 data Cut { heading: Heading, last: Size }
 
 // Translates the used steps of an argument that has been added, citing each lemma and law by name.
 pub fn Library.stages(self, argument: Argument) -> Stages {
+  claim result.are_of(argument)
   claim every thesis, statement in result.citable { @states(thesis, statement) }
 
   used = Argument { ..argument, steps: used_steps(argument.steps) }
@@ -53,7 +99,12 @@ pub fn Library.stages(self, argument: Argument) -> Stages {
         and latest.inside == translator.open.last()
     }
 
-    invariant translator.has_open(assumptions)
+    invariant translator.has_open(assumptions) and assumptions == open_after(used.steps, at)
+    invariant cuts.size == endings(used.steps, at).size
+      and every number, end in endings(used.steps, at) {
+        is_heading_before(cuts[number].heading, used.steps, end)
+      }
+
     invariant every cut in cuts { is_cut_in(cut, translator.work.entries) }
 
     translator.take_step(step, self) catch _ { panic("the argument has been checked") }
@@ -105,7 +156,7 @@ pub fn Stages.count(self) -> Size { @cuts.size }
 
 pub fn Stages.stage(self, at: Size) -> Stage {
   require at < @count()
-  claim result.is_right(@citable)
+  claim result.heading == @headings()[at] and result.is_right(@citable)
 
   cut = @cuts[at]
   lines = excerpt(@lines, cut.last)

@@ -214,7 +214,7 @@ fn Translator.take_step(edit self, step: Step, library: Library) {
     if step.rule is :assumption {
       @open_positions == old @open_positions + [@taken[step.label].position]
     } else if ends_assumption(step.rule) {
-      @has_ended_one(old self)
+      @has_ended_one(old self) and is_put_under(@formula_at(@put_under), step)
     } else {
       @open_positions == old @open_positions
     }
@@ -322,7 +322,11 @@ fn Translator.discharge(edit self, assumption: Label, last: Size) -> Size {
     @work.is_within(result, @open_positions) and @work.is_within(result, @work.assumptions(last))
   }
 
-  claim if succeeds { @has_ended_one(old self) }
+  claim if succeeds {
+    @has_ended_one(old self)
+      and @formula_at(result) is :implication(_, consequent)
+      and @work.has(@put_under, consequent.value)
+  }
 
   position = @close(assumption)
   @put_under = last
@@ -347,7 +351,7 @@ fn Translator.contradiction(
       and @work.is_within(result, @work.assumptions(first) + @work.assumptions(second))
   }
 
-  claim if succeeds { @has_ended_one(old self) }
+  claim if succeeds { @has_ended_one(old self) and @work.has(@put_under, goal) }
 
   position = @close(assumption)
   supposed = @formula_at(position)
