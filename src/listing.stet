@@ -24,6 +24,8 @@ pub fn rows(lines: [Line], notes: [Text]?) -> List<Text> {
 
 // The stage at position `at`, under its heading. A blank row sets it apart from the one before.
 pub fn stage_rows(at: Size, stage: Stage, explain: Bool) -> List<Text> {
+  claim is_stage_listing(result, at, stage, explain)
+
   gap: List<Text> = if at == 0 { [] } else { [""] }
   gap
     + [heading_row(at, stage.heading)]
@@ -31,10 +33,18 @@ pub fn stage_rows(at: Size, stage: Stage, explain: Bool) -> List<Text> {
 }
 
 fn heading_row(at: Size, heading: Heading) -> Text {
+  claim result == heading_spelling(at, heading)
+
   place = if heading.before is some(label) { "before step {label}" } else { "at the end" }
-  assumptions = heading.assumptions.map(formula => formula.polish()).join(", ")
-  space = if heading.assumptions.is_empty() { "" } else { " " }
-  "Stage {at + 1}, {place}: {assumptions}{space}|- {heading.formula.polish()}"
+  var assumptions = ""
+  for done, formula in heading.assumptions {
+    invariant assumptions == assumptions_spelling(heading.assumptions, done)
+
+    assumptions.add(formula.polish())
+    assumptions.add(if done + 1 < heading.assumptions.size { ", " } else { " " })
+  }
+
+  "Stage {at + 1}, {place}: {assumptions}|- {heading.formula.polish()}"
 }
 
 fn Widths.of(formulas: [Text], lines: [Line]) -> Widths {
@@ -84,6 +94,38 @@ fn describe(reason: Reason) -> Text {
 // The rows are the proof's lines in order, numbered from 1, with spaces to line them up.
 pub spec fn is_listing(listed: [Text], lines: [Line], notes: [Text]?) -> Bool {
   any widths: Widths { is_laid_out(listed, lines, notes, widths) }
+}
+
+pub spec fn is_stage_listing(listed: [Text], at: Int, stage: Stage, explain: Bool) -> Bool {
+  gap = if at == 0 { 0 } else { 1 }
+  listed.size > gap
+    and (at == 0 or listed[0] == "")
+    and listed[gap] == heading_spelling(at, stage.heading)
+    and is_listing(listed[gap + 1..], stage.lines, if explain { stage.notes } else { none })
+}
+
+spec fn heading_spelling(at: Int, heading: Heading) -> [u8] {
+  place = if heading.before is some(label) {
+    "before step ".bytes + label.bytes
+  } else {
+    "at the end".bytes
+  }
+
+  "Stage ".bytes
+    + signed_decimal(at + 1)
+    + ", ".bytes
+    + place
+    + ": ".bytes
+    + assumptions_spelling(heading.assumptions, heading.assumptions.size)
+    + "|- ".bytes
+    + polish_spelling(heading.formula)
+}
+
+// The first `count` of them. A comma follows each but the last, and then a space.
+spec fn assumptions_spelling(assumptions: [Formula], count: Int) -> [u8] {
+  formula = assumptions.get(count - 1) else return []
+  after = if count < assumptions.size { ", ".bytes } else { " ".bytes }
+  assumptions_spelling(assumptions, count - 1) + polish_spelling(formula) + after
 }
 
 spec fn is_laid_out(listed: [Text], lines: [Line], notes: [Text]?, widths: Widths) -> Bool {

@@ -8,7 +8,7 @@ import system
 import ./argument { Argument, Mistake }
 import ./listing
 import ./reader { read_arguments }
-import ./translate { Library, Stages, Translation }
+import ./translate { Library, Stage, Stages, Translation }
 
 // Turns a proof with assumptions into one from axioms alone, in Polish notation.
 data Options {
@@ -122,8 +122,31 @@ fn print_rows(rows: [Text]) {
   }
 }
 
+// Just the listings of the first `count` stages have been printed, in order, and each stage is
+// right.
+spec fn has_printed(stages: Stages, count: Int, explain: Bool) -> Bool {
+  calls = listing.stage_rows.calls
+  io.printed() == calls.flat_map(call => as_printed(call.result else []))
+    and calls.size == count
+    and every at, call in calls {
+      call.result is some(rows) and shows_stage(rows, stages, at, explain)
+    }
+}
+
+spec fn shows_stage(rows: [Text], stages: Stages, at: Int, explain: Bool) -> Bool {
+  any stage: Stage {
+    stages.headings().get(at) == stage.heading
+      and stage.is_right(stages.citable)
+      and listing.is_stage_listing(rows, at, stage, explain)
+  }
+}
+
 fn print_stages(stages: Stages, explain: Bool) {
+  claim if succeeds { has_printed(stages, stages.count(), explain) }
+
   for at in 0..stages.count() {
+    invariant has_printed(stages, at, explain)
+
     print_rows(listing.stage_rows(at, stages.stage(at), explain))
   }
 }
@@ -140,6 +163,18 @@ fn run(options: Options) {
             if options.explain { chosen.translation.notes } else { none },
           )
           and io.printed() == as_printed(rows)
+      }
+    }
+  }
+
+  // With --stages, it prints the chosen argument's stages, and nothing else.
+  claim if succeeds and options.stages {
+    any choose_proof(_, wanted) returned chosen {
+      any Library.stages(library, _) returned stages {
+        wanted == options.show
+          and identical(library, chosen.library)
+          and stages.are_of(chosen.argument)
+          and has_printed(stages, stages.count(), options.explain)
       }
     }
   }
