@@ -1,5 +1,5 @@
 // The axiomatic system, and the checker that every proof passes before it's used or printed.
-import ./formula { Formula, Variable, implies, negate }
+import ./formula { Bindings, Formula, Variable, implies, is_instance, negate, substituted }
 
 pub table Axiom  | label: Str | schema: Str {
   simplification | "A1"       | "CpCqp"
@@ -139,4 +139,25 @@ pub spec fn is_true(formula: Formula, truths: [Variable]) -> Bool {
 pub proof fn every_line_is_a_tautology(checked: Proof, truths: [Variable]) {
   claim every line in checked.lines { is_true(line.formula, truths) }
   claim is_true(checked.conclusion, truths)
+}
+
+// Nor is any instance of what has been proved.
+pub proof fn instances_are_tautologies(checked: Proof, formula: Formula, truths: [Variable]) {
+  require is_instance(formula, checked.conclusion)
+  claim is_true(formula, truths)
+
+  prove every bindings: Bindings { is_true(substituted(checked.conclusion, bindings), truths) } by {
+    substitution_keeps_truth(checked.conclusion, bindings, truths)
+    every_line_is_a_tautology(checked, made_true(bindings, truths))
+  }
+}
+
+// The variables that are replaced by true formulas, or are true and stay as they are.
+spec fn made_true(bindings: Bindings, truths: [Variable]) -> [Variable] {
+  (truths + bindings.keys()).filter(name => is_true(substituted(:variable(name), bindings), truths))
+}
+
+proof fn substitution_keeps_truth(pattern: Formula, bindings: Bindings, truths: [Variable]) {
+  claim is_true(substituted(pattern, bindings), truths)
+    == is_true(pattern, made_true(bindings, truths))
 }

@@ -176,3 +176,28 @@ fn Stages.notes_for(self, lines: [Line], last: Size) -> List<Text> {
 
   lines.map(line => @notes[sources[line.formula]])
 }
+
+// A stage never shows something false: wherever its assumptions are true, so is each of its lines.
+pub proof fn stages_keep_truth(
+  library: Library,
+  citable: Statements,
+  stage: Stage,
+  truths: [Variable],
+) {
+  require every thesis, statement in citable { library.states(thesis, statement) }
+  require stage.is_right(citable)
+  require every assumption in stage.heading.assumptions { is_true(assumption, truths) }
+  claim every line in stage.lines { is_true(line.formula, truths) }
+
+  prove every line in stage.lines {
+    if line.reason is :thesis(_) { is_true(line.formula, truths) }
+  } by {
+    if line.reason is :thesis(:lemma(name)) {
+      instances_are_tautologies(library.proofs[name], line.formula, truths)
+    }
+
+    if line.reason is :thesis(:law(name)) {
+      instances_are_tautologies(library.laws[name], line.formula, truths)
+    }
+  }
+}

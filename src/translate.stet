@@ -6,8 +6,8 @@ import ./derivation {
   marked,
 }
 import ./excerpt { detaches_rightly, excerpt, rests_on, support }
-import ./formula { Formula, implies, negate }
-import ./hilbert { Axiom, Line, Proof, Thesis, is_justified }
+import ./formula { Formula, Variable, implies, negate }
+import ./hilbert { Axiom, Line, Proof, Thesis, instances_are_tautologies, is_justified, is_true }
 import ./instance { add_instance, cite_instance }
 import ./reader { read_arguments, read_formula }
 
