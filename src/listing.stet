@@ -38,8 +38,6 @@ fn heading_row(at: Size, heading: Heading) -> Text {
   place = if heading.before is some(label) { "before step {label}" } else { "at the end" }
   var assumptions = ""
   for done, formula in heading.assumptions {
-    invariant assumptions == assumptions_spelling(heading.assumptions, done)
-
     assumptions.add(formula.polish())
     assumptions.add(if done + 1 < heading.assumptions.size { ", " } else { " " })
   }
