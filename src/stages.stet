@@ -152,7 +152,11 @@ fn Library.statements(self) -> Statements {
   statements
 }
 
-pub fn Stages.count(self) -> Size { @cuts.size }
+pub fn Stages.count(self) -> Size {
+  claim result == @headings().size
+
+  @cuts.size
+}
 
 pub fn Stages.stage(self, at: Size) -> Stage {
   require at < @count()

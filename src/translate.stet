@@ -253,6 +253,8 @@ fn Translator.take_step(edit self, step: Step, library: Library) {
     @open_positions = proof_only(@open_positions + [position])
   }
 
+  prove @work.is_within(position, @open_positions)
+  prove every outer in @open_positions { outer <= @open_positions[@open_positions.size - 1] }
   @taken[step.label] = Taken { position, end: @work.entries.size, inside: @open.last() }
 }
 
