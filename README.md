@@ -40,6 +40,37 @@ and the last one in the last file is printed, or the one that `--show` names. Th
 mistake in a proof or, without `--show`, a last file with no proof in it. It's 2 for a wrong option or
 a file that can't be read, and 3 if the output couldn't be written.
 
+## Showing it in stages
+
+`--stages` prints, in place of the proof, the derivation as it stands before each used `discharge` or
+`contradiction`, and then the theorem's. Here is the first of the syllogism's four:
+
+    $ out/unassume --stages --show syllogism examples/lemmas.proof
+    Stage 1, before step 6: Cpq, Cqr, p |- r
+    1. Cpq  Hyp
+    2. Cqr  Hyp
+    3. p    Hyp
+    4. q    MP 1, 3
+    5. r    MP 2, 4
+
+The heading has the used assumptions that are open, outermost first, and then the formula that the step
+puts under the innermost. A stage has only the rows that its last one rests on, and the first derivation
+of each formula. With `--explain`, a step that rests on an assumption names its row too.
+
+A lemma or a theorem isn't written out. The instance that a step needs is one row, marked `Lemma NAME`,
+and the premises are detached from it. A contradiction uses three laws in the same way:
+
+    Law explosion        CNpCpq
+    Law clavius          CCNppp
+    Law self_refutation  CCpNpNp
+
+Its stage derives the step's own formula from explosion. After the removal, self_refutation gives the
+step if it negates the assumption, and otherwise clavius does.
+
+Each stage repeats what it needs of the earlier ones, so together they can be much longer than the
+proof. 100 nested assumptions gave 1.4 million rows in 17 seconds. They're printed one stage at a time,
+which took 115 MB.
+
 ## Writing a proof
 
 A proof starts with `lemma NAME: FORMULA` or `theorem NAME: FORMULA`, which mean the same. Each step
@@ -77,7 +108,7 @@ step is translated twice, once to check it all and once without that step.
 The proofs start from the headings and steps as they were read, and end at the bytes that are written
 to standard output.
 
-Proved of what's printed:
+Proved of what's printed without `--stages`:
 - It's the listing of one proof and nothing else: that of the argument that `--show` names, or else
   of the last in the last file. If a line couldn't be read or a step was refused, nothing is printed.
 - The rows are the proof's lines in order, numbered from 1, each with its formula and its reason.
@@ -90,6 +121,17 @@ Proved of what's printed:
 - Different formulas are never spelled the same.
 - With `--explain`, every line has a note that names a used step of the argument. If the note is
   `step 3`, the line is that step's formula.
+
+Proved of what's printed with `--stages`:
+- It's the stages of that same argument and nothing else, and after a mistake it's nothing.
+- There's a stage for each used `discharge` or `contradiction`, in order, and then one for the stated
+  formula. A heading has the step's label, the used assumptions that are open before it, outermost
+  first, and the formula that it puts under the innermost.
+- Each row is one of its heading's assumptions, is an instance of the axiom that it names or of the
+  statement that's kept under its lemma's or law's name, or follows from the two earlier rows that it
+  cites. The last is the formula after `|-`.
+- No formula is in a stage's rows twice, and every row but the last is cited by a later one.
+- Wherever a stage's assumptions are true, so is each of its rows.
 
 Proved of each lemma and theorem that's accepted:
 - All of its steps have been checked, but its proof and its notes are what the used steps give by
@@ -117,9 +159,15 @@ Only tested:
   arguments, whose steps use some of their nested assumptions and not others.
 - Which step a note says that a line was added for, and why (test/check_notes.py), and the widths of
   the columns.
+- That an accepted argument's stages are made without a crash, and that the three laws are those above.
+- Which derivation a stage shows, the order of its rows, and their notes. test/check_stages.py compares
+  them with a plain model's.
+- That with no lemma and no contradiction, the last stage's rows are the proof that's printed without
+  `--stages`.
 - That a library of lemmas takes little memory.
 
 Checked at run time: a checker goes over every proof before it's used or printed. It's proved to
-accept just the right ones, and never to refuse one of the translator's.
+accept just the right ones, and never to refuse one of the translator's. The stages rely on
+their proofs alone.
 
 The scripts need python3, and read the printed text with a checker of their own, test/printed.py.
