@@ -51,7 +51,8 @@ pub spec fn Stages.are_of(self, argument: Argument) -> Bool {
 // The positions of those of the first `count` steps that end an assumption.
 spec fn endings(steps: [Step], count: Int) -> [Int] {
   step = steps.get(count - 1) else return []
-  endings(steps, count - 1) + if ends_assumption(step.rule) { [count - 1] } else { [] }
+  is_ending = step.rule is :discharge(_, _) | :contradiction(_, _, _)
+  endings(steps, count - 1) + if is_ending { [count - 1] } else { [] }
 }
 
 spec fn is_heading_before(heading: Heading, steps: [Step], at: Int) -> Bool {
