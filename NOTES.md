@@ -1,15 +1,17 @@
 # Notes
 
 ## Open questions about the spec
-- **In a stage, which note does a row get if it was added on the way to one step, and a later step
-  derives it again?** I name it for the later step, as a shared line is named without `--stages`. The
-  row keeps its first derivation, which may rest on other assumptions than that step does.
+- **What should `--subst` print if it makes two rows the same formula,** as `q/p` does to `CpCqp` and
+  `CpCpp`? Replacing row for row would break rule 4, so I keep that rule: the first of them stays, and
+  the proof gets shorter. It may then lose steps that the lecture showed. The other choices are to
+  allow the repeat, or to refuse such a list.
 
 ## Rules that must always hold
 1. Every line that's printed is an axiom instance, or follows from two earlier lines. Each stage can
    be checked by itself: a row is one of its heading's assumptions, is an instance of the axiom, lemma
-   or law that it names, or follows from two earlier rows of that stage.
-2. The last line is exactly the conclusion that I stated. A stage's last row is the formula after `|-`.
+   or law that it names, or follows from two earlier rows of that stage. That holds with `--subst` too.
+2. The last line is exactly the conclusion that I stated, with any replacements of `--subst` made. A
+   stage's last row is the formula after `|-`.
 3. A step that doesn't depend on an assumption is carried over unchanged until it's needed under
    that assumption.
 4. No formula is printed twice in a proof, or in the rows of one stage.
@@ -37,7 +39,8 @@
   shorter. That includes a line that was added for a lemma or a discharge.
 - `--explain` names a line for the first used step that proves it with no assumption, even if it was
   added for an earlier one. In a stage, a step that rests on an assumption names its row too. The step
-  may come after that stage.
+  may come after that stage. A row that a later step derives again is named for that step, though it
+  keeps its first derivation.
 - `--stages` prints a stage for each used `discharge` or `contradiction`, in order, and then one for the
   theorem. A heading lists every used assumption that's open, outermost first, even if the rows don't
   need it or another has the same formula.
@@ -49,6 +52,15 @@
 - A reason that's longer than its column widens the column for that stage. It's measured as a terminal
   shows it, so a combining mark takes no room and a Chinese character takes two places.
 - `--stages` changes no message and no exit code, and after a mistake no stage is printed.
+- `--subst` makes its replacements in the proof, or in each stage, that would be printed without it.
+  That includes a variable of the same name that only a lemma's steps mention.
+- Where the replacements make rows the same, the first is kept with its reason, and is cited in place
+  of the others. Rows that the last no longer rests on are left out. The kept row has the note of the
+  first of them that's named for a step, or else its own.
+- A mistake in the list of `--subst` is reported before any file is read, and the leftmost comes first.
+  A variable that isn't in the stated formula is reported after every other mistake.
+- In that list, a no-break space counts as a space, and `#` starts no comment. Each formula may be
+  nested as deep as one in a file, however deep the place that it goes in.
 - Without `--show`, the last file must have a lemma or a theorem, and so must standard input if it's
   read last. If it has none, the exit code is 1 and the message names it, but any other mistake is
   reported first. An earlier file may be empty, and with `--show` any file may be.
