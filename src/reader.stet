@@ -2,7 +2,7 @@
 import scan { Scanner }
 import unicode
 import ./argument { Argument, Label, Mistake, Rule, Step }
-import ./formula { Formula, Variable, implies, negate }
+import ./formula { Bindings, Formula, Variable, implies, negate }
 
 // Far more than anyone can write by hand, and far less than would overflow the stack.
 const max_nesting = 1000
@@ -138,7 +138,7 @@ fn read_implication(edit input: Scanner, depth: Int) -> Formula {
 }
 
 fn read_operand(edit input: Scanner, depth: Int) -> Formula {
-  next = input.skip_to_token()
+  _ = input.skip_to_token()
   if depth > max_nesting {
     fail input.error("the formula is nested more than {max_nesting} deep")
   }
@@ -158,13 +158,17 @@ fn read_operand(edit input: Scanner, depth: Int) -> Formula {
     return inner
   }
 
-  if next is not some('a'..='z') { fail input.error("expected a formula") }
+  :variable(read_variable(edit input, "a formula"))
+}
+
+fn read_variable(edit input: Scanner, expected: Str) -> Variable {
+  if input.skip_to_token() is not some('a'..='z') { fail input.error("expected {expected}") }
   start = input.offset()
   _ = input.next()
   input.skip_while(digits)
 
   // allow(slow-guard): it only reads the name once more.
-  :variable(Variable(input.text_since(start)))
+  Variable(input.text_since(start))
 }
 
 pub fn read_formula(text: Str) -> Formula {
@@ -172,4 +176,24 @@ pub fn read_formula(text: Str) -> Formula {
   formula = read_implication(edit input, 0)
   input.expect_end()
   formula
+}
+
+pub data WrongList { message: Text }
+
+// Reads a list such as `p/Na, q/b -> c`.
+pub fn read_replacements(text: Str) -> Bindings {
+  plain = text.replace(no_break_space, " ")
+  var input = scan.new(plain), bindings = Bindings()
+  {
+    loop {
+      name = read_variable(edit input, "a variable")
+      if bindings.has(name) { fail WrongList { message: "{name} is named twice" } }
+      input.expect_token("/")
+      bindings[name] = read_implication(edit input, 0)
+      if input.skip_to_token() is none { return bindings }
+      input.expect_token(",")
+    }
+  } catch scan.ParseError(e) {
+    fail WrongList { message: describe(e, plain) }
+  }
 }

@@ -193,3 +193,37 @@ test "a name or a label can be in any language" {
   expect argument.name == word and argument.steps[0].label == word
   expect argument.steps[0].rule == :lemma(word, [word])
 }
+
+test "a list of replacements is read in either notation, with any spaces" {
+  list = each("p/Na,q1/CbNc", " p / ~a , q1 / b -> ¬c ", "\u{a0}p\u{a0}/(Na),\tq1/\u{a0}b → Nc\n")
+  expect read_replacements(list)
+    == Map.of_pairs([(Variable("p"), read_formula("Na")), (Variable("q1"), read_formula("CbNc"))])
+}
+
+test "any replacements read back" (bindings: Bindings) {
+  if bindings.is_empty() { return }
+  expect read_replacements(bindings.map((name, to) => "{name}/{to.polish()}").join(",")) == bindings
+  expect read_replacements(bindings.map((name, to) => "{name}/{to.infix()}").join(", ")) == bindings
+}
+
+test "the leftmost mistake in a list of replacements is reported" {
+  (list, message): (Text, Text) = each(
+    ("", "column 1: expected a variable"),
+    ("  ", "column 3: expected a variable"),
+    (",p/a", "column 1: expected a variable"),
+    ("p/a,", "column 5: expected a variable"),
+    ("Np/a", "column 1: expected a variable"),
+    ("p", "column 2: expected `/`"),
+    ("pq/a", "column 2: expected `/`"),
+    ("p/", "column 3: expected a formula"),
+    ("p/Ca, p/b", "column 5: expected a formula"),
+    ("p/a q/b", "column 5: expected `,`"),
+    ("p/a/b", "column 4: expected `,`"),
+    ("p/a # Group 1", "column 5: expected `,`"),
+    ("p/\u{a0}¬\u{200b}a", "column 5: expected a formula (found U+200B)"),
+    ("p1/a, p/b, p1/a", "p1 is named twice"),
+    ("p/a, p/Cb", "p is named twice"),
+    ("p/{"N".repeat(1001)}a", "column 1004: the formula is nested more than 1000 deep"),
+  )
+  expect read_replacements(list) fails WrongList { message: found } and found == message
+}
