@@ -46,10 +46,12 @@ fn bind(edit bindings: Bindings, pattern: Formula, formula: Formula) {
 
 // A proof's lines have the same parts many times over, so each part's instance is built once and
 // shared. A long line then takes little more memory than a short one.
-type Substitution { bindings: Bindings, built: Map<Formula, Formula> = Map() }
+pub type Substitution { pub readonly bindings: Bindings, built: Map<Formula, Formula> = Map() }
   claim every pattern, formula in @built { formula == substituted(pattern, @bindings) }
 
-fn Substitution.apply(edit self, pattern: Formula) -> Formula {
+pub fn Substitution.new(take bindings: Bindings) -> Substitution { Substitution { bindings } }
+
+pub fn Substitution.apply(edit self, pattern: Formula) -> Formula {
   claim result == substituted(pattern, @bindings) and identical(@bindings, old @bindings)
 
   if @built.get(pattern) is some(earlier) { return earlier }

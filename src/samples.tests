@@ -4,7 +4,7 @@ import ./formula { Formula, implies, negate }
 // With so few formulas, the same ones often turn up again.
 pub type Small = p | q | not_p | p_to_q
 
-fn Small.formula(self) -> Formula {
+pub fn Small.formula(self) -> Formula {
   match self {
     :p => :variable("p")
     :q => :variable("q")

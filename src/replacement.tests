@@ -1,0 +1,101 @@
+import ./formula { Variable }
+import ./listing
+import ./reader { read_arguments, read_replacements }
+import ./samples { Move, Sample, Small }
+import ./translate { Library }
+
+fn translated(text: Str) -> Translation {
+  var library = Library.new()
+  translations = read_arguments(text).map(argument => library.add(argument))
+  translations[translations.size - 1]
+}
+
+fn explained(text: Str, list: Str) -> List<Text> {
+  replaced = in_proof(translated(text), read_replacements(list))
+  listing.rows(replaced.checked.lines, replaced.notes)
+}
+
+test "the replacements are made at once, and other variables stay" {
+  (list, formula): (Text, Text) =
+    each(("p/q, q/p", "CqCCpp1q"), ("p/Np", "CNpCCqp1Np"), ("p/q, q/p1, p1/a", "CqCCp1aq"))
+  expect explained("lemma t: CpCCqp1p\n1. CpCCqp1p by A1", list)
+    == ["1. {formula}  A1       # step 1"]
+}
+
+test "a variable that only a lemma's steps mention is replaced too" {
+  text = """
+    lemma identity: p -> p
+    1. p -> (q -> p) -> p by A1
+    2. p -> q -> p by A1
+    3. p -> p by A2 1, 2
+    theorem t: q -> r -> r
+    1. r -> r by identity
+    2. q -> r -> r by A1 1
+    """
+  expect explained(text, "q/a").all(row => not row.contains("q"))
+}
+
+// Its proof has nine lines. With q/p, the seventh, which is step 3, is the same as the fourth.
+const weakened = """
+  theorem t: r -> (p -> q -> p) -> p -> p
+  1. assume p
+  2. p -> p by discharge 1, 1
+  3. (p -> q -> p) -> p -> p by A1 2
+  4. r -> (p -> q -> p) -> p -> p by A1 3
+  """
+
+test "of two lines that become the same, the first is kept and is named for the step" {
+  expect explained(weakened, "q/p") == [
+    "1. CpCCppp                A1       # for step 2, to remove assumption 1",
+    "2. CCpCCpppCCpCppCpp      A2       # for step 2, to remove assumption 1",
+    "3. CCpCppCpp              MP 2, 1  # step 3",
+    "4. CCCpCppCppCrCCpCppCpp  A1       # for step 4, from A1",
+    "5. CrCCpCppCpp            MP 4, 3  # step 4",
+  ]
+}
+
+test "the proof ends at an earlier line that becomes the conclusion" {
+  text = """
+    theorem t: (p -> q -> p) -> p -> p
+    1. assume p
+    2. p -> p by discharge 1, 1
+    3. (p -> q -> p) -> p -> p by A1 2
+    """
+  expect explained(text, "q/p") == [
+    "1. CpCCppp            A1       # for step 2, to remove assumption 1",
+    "2. CCpCCpppCCpCppCpp  A2       # for step 2, to remove assumption 1",
+    "3. CCpCppCpp          MP 2, 1  # step 3",
+  ]
+}
+
+fn respelled(formula: Formula, p: Formula, q: Formula) -> Text {
+  formula.polish()
+    .char_list()
+    .map(c => match c {
+      'p' => p.polish()
+      'q' => q.polish()
+      else => "{c}"
+    })
+    .join("")
+}
+
+test "any proof keeps its lines, but for repeats and what only they need" (
+  moves: List<Move>,
+  p: Small,
+  q: Small,
+) {
+  set_time_limit(120s)
+  before = translated(Sample.of(moves).text("t"))
+  after =
+    in_proof(before, Map.of_pairs([(Variable("p"), p.formula()), (Variable("q"), q.formula())]))
+  wanted = before.checked.lines.map(line => respelled(line.formula, p.formula(), q.formula()))
+  found = after.checked.lines.map(line => line.formula.polish())
+  kept = Set.of(found)
+  expect found == Set.of(wanted).keys().filter(formula => kept.has(formula))
+  expect found.last() == wanted.last()
+  if Set.of(wanted).size == wanted.size {
+    expect after.checked.lines.map(line => line.reason)
+      == before.checked.lines.map(line => line.reason)
+    expect after.notes == before.notes
+  }
+}
