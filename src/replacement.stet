@@ -1,9 +1,9 @@
-// Puts other formulas in place of the variables of a finished proof, for --subst.
+// Puts other formulas in place of the variables of a finished proof or a stage, for --subst.
 import ./excerpt { detaches_rightly, excerpt }
 import ./formula { Bindings, Formula }
 import ./hilbert { Line, Proof }
 import ./instance { Substitution }
-import ./translate { Translation }
+import ./translate { Heading, Stage, Translation }
 
 pub fn in_proof(translation: Translation, bindings: Bindings) -> Translation {
   var substitution = Substitution.new(bindings)
@@ -12,6 +12,18 @@ pub fn in_proof(translation: Translation, bindings: Bindings) -> Translation {
     without_repeats(in_lines(translation.checked.lines, edit substitution), translation.notes)
   checked = Proof.check(lines, conclusion) else panic("an instance of a proof is a proof")
   Translation { checked, notes }
+}
+
+pub fn in_stage(stage: Stage, bindings: Bindings) -> Stage {
+  var substitution = Substitution.new(bindings)
+  heading = Heading {
+    before: stage.heading.before,
+    assumptions: stage.heading.assumptions.map(formula => substitution.apply(formula)),
+    formula: substitution.apply(stage.heading.formula),
+  }
+
+  (lines, notes) = without_repeats(in_lines(stage.lines, edit substitution), stage.notes)
+  Stage { heading, lines, notes }
 }
 
 fn in_lines(lines: [Line], edit substitution: Substitution) -> List<Line> {

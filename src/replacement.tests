@@ -99,3 +99,58 @@ test "any proof keeps its lines, but for repeats and what only they need" (
     expect after.notes == before.notes
   }
 }
+
+// The rows of the last argument's first stage.
+fn first_stage(text: Str, list: Str) -> List<Text> {
+  var library = Library.new()
+  arguments = read_arguments(text)
+  for argument in arguments { _ = library.add(argument) }
+  stage = library.stages(arguments[arguments.size - 1]).stage(0)
+  listing.stage_rows(0, in_stage(stage, read_replacements(list)), true)
+}
+
+const syllogism = """
+  theorem syllogism: (p -> q) -> (q -> r) -> p -> r
+  1. assume p -> q
+  2.   assume q -> r
+  3.     assume p
+  4.       q by mp 1, 3
+  5.       r by mp 2, 4
+  6.     p -> r by discharge 3, 5
+  7.   (q -> r) -> p -> r by discharge 2, 6
+  8. (p -> q) -> (q -> r) -> p -> r by discharge 1, 7
+  """
+
+test "a stage's heading gets the replacements too" {
+  expect first_stage(syllogism, "p/Na, r/b -> c") == [
+    "Stage 1, before step 6: CNaq, CqCbc, Na |- Cbc",
+    "1. CNaq   Hyp      # step 1",
+    "2. CqCbc  Hyp      # step 2",
+    "3. Na     Hyp      # step 3",
+    "4. q      MP 1, 3  # step 4",
+    "5. Cbc    MP 2, 4  # step 5",
+  ]
+}
+
+test "a heading keeps every assumption, though the rows that become the same are one" {
+  expect first_stage(syllogism, "q/p") == [
+    "Stage 1, before step 6: Cpp, Cpr, p |- r",
+    "1. Cpr  Hyp      # step 2",
+    "2. p    Hyp      # step 3",
+    "3. r    MP 1, 2  # step 5",
+  ]
+  expect first_stage(syllogism, "q/p, r/p")
+    == ["Stage 1, before step 6: Cpp, Cpp, p |- p", "1. p  Hyp      # step 3"]
+}
+
+test "an instance of a law is still one row" {
+  text = """
+    theorem twice: p -> ~~p
+    h. assume p
+    n.   assume ~p
+    c.   ~~p by contradiction n, h, n
+    d. p -> ~~p by discharge h, c
+    """
+  expect first_stage(text, "p/Cab")[3]
+    == "3. CNCabCCabNNCab  Law explosion  # for step c, to refute assumption n"
+}
