@@ -19,6 +19,23 @@ pub fn implies(antecedent: Formula, consequent: Formula) -> Formula {
 
 pub fn negate(formula: Formula) -> Formula { :negation(Frozen.of(formula)) }
 
+pub fn Formula.variables(self) -> Set<Variable> {
+  var names = Set<Variable>()
+  add_variables(edit names, self)
+  names
+}
+
+fn add_variables(edit names: Set<Variable>, formula: Formula) {
+  match formula {
+    :variable(name) => _ = names.add(name)
+    :negation(inner) => add_variables(edit names, inner)
+    :implication(left, right) => {
+      add_variables(edit names, left)
+      add_variables(edit names, right)
+    }
+  }
+}
+
 pub type Bindings = Map<Variable, Formula>
 
 // A variable that isn't bound, since only a lemma's steps mention it, stays as it is.

@@ -8,3 +8,8 @@ test "a formula is written with operators first, or with only the brackets that 
 
 expect is_variable("p") and is_variable("z007")
 expect not is_variable(each("", "N", "1", "pq", "p1q", "ą"))
+
+test "a formula's variables are found on both sides and under a negation" {
+  formula = implies(negate(:variable("p1")), implies(:variable("q"), :variable("p1")))
+  expect formula.variables().keys() == ["p1", "q"]
+}

@@ -6,8 +6,10 @@ import cli
 import io
 import system
 import ./argument { Argument, Mistake }
+import ./formula { Bindings }
 import ./listing
-import ./reader { read_arguments }
+import ./reader { read_arguments, read_replacements }
+import ./replacement
 import ./translate { Library, Stage, Stages, Translation }
 
 // Turns a proof with assumptions into one from axioms alone, in Polish notation.
@@ -16,13 +18,35 @@ data Options {
   show: Text?,                  // the lemma or theorem to print, in place of the last one
   explain: Bool,                // say which step each line comes from
   stages: Bool,                 // print the derivation before each assumption is removed
+  subst: Text?,                 // put formulas in place of variables, as in 'p/Na, q/b -> c'
 }
 
 Options is cli.Cli {
-  files as "FILE", show as "-s --show NAME", explain as "-e --explain", stages as "--stages"
+  files as "FILE",
+  show as "-s --show NAME",
+  explain as "-e --explain",
+  stages as "--stages",
+  subst as "--subst LIST"
 }
 
 data Failure { exit_code: u8, message: Text }
+
+fn read_subst(subst: Text?) -> Bindings? {
+  read_replacements(try subst) catch e {
+    fail Failure { exit_code: 2, message: "--subst: {e.message}" }
+  }
+}
+
+fn check_variables(argument: Argument, replacements: Bindings?) {
+  bindings = replacements else return
+  stated = argument.statement.variables()
+  for name, _ in bindings {
+    if not stated.has(name) {
+      message = "--subst: {name} isn't in {argument.name}, `{argument.statement.infix()}`"
+      fail Failure { exit_code: 2, message }
+    }
+  }
+}
 
 data Source { name: Text, text: Text }
 
@@ -141,13 +165,15 @@ spec fn shows_stage(rows: [Text], stages: Stages, at: Int, explain: Bool) -> Boo
   }
 }
 
-fn print_stages(stages: Stages, explain: Bool) {
+fn print_stages(stages: Stages, replacements: Bindings?, explain: Bool) {
   claim if succeeds { has_printed(stages, stages.count(), explain) }
 
   for at in 0..stages.count() {
     invariant has_printed(stages, at, explain)
 
-    print_rows(listing.stage_rows(at, stages.stage(at), explain))
+    var stage = stages.stage(at)
+    if replacements is some(bindings) { stage = replacement.in_stage(stage, bindings) }
+    print_rows(listing.stage_rows(at, stage, explain))
   }
 }
 
@@ -182,16 +208,17 @@ fn run(options: Options) {
   // After a mistake, it prints nothing.
   claim if not choose_proof returned _ { io.printed() == [] }
 
+  replacements = read_subst(options.subst)
   var sources = options.files.map(file => read_source(file.file()))
   if sources.is_empty() { sources.push(read_source(none)) }
+  chosen = choose_proof(sources, options.show)
+  check_variables(chosen.argument, replacements)
   if options.stages {
-    chosen = choose_proof(sources, options.show)
-    print_stages(chosen.library.stages(chosen.argument), options.explain)
+    print_stages(chosen.library.stages(chosen.argument), replacements, options.explain)
   } else {
-    chosen = choose_proof(sources, options.show).translation
-    print_rows(
-      listing.rows(chosen.checked.lines, if options.explain { chosen.notes } else { none })
-    )
+    var shown = take chosen.translation
+    if replacements is some(bindings) { shown = replacement.in_proof(shown, bindings) }
+    print_rows(listing.rows(shown.checked.lines, if options.explain { shown.notes } else { none }))
   }
 }
 

@@ -635,3 +635,118 @@ test "--show chooses the argument whose stages are printed" with scenarios {
     expect run_command("--stages --show middle --explain course.proof") == CommandResult { stdout }
   })
 }
+
+const weak = "theorem weak: p -> p1 -> p\n  1. p -> p1 -> p by A1\n"
+
+const carried = """
+  theorem carried: r -> p -> q -> p
+    1. assume r
+    2.   p -> q -> p      by A1
+    3. r -> p -> q -> p   by discharge 1, 2
+
+  """
+
+test "--subst replaces a variable once, and leaves the others" with scenarios {
+  with_tool(() => {
+    expect run_command("--subst p/Np", input: weak) == CommandResult { stdout: "1. CNpCp1Np  A1\n" }
+  })
+}
+
+test "--subst makes all its replacements at once, and keeps the notes" with scenarios {
+  input = carried
+  stdout = """
+    1. CqCpq             A1       # step 2
+    2. CCqCpqCCNabCqCpq  A1       # for step 3, to remove assumption 1
+    3. CCNabCqCpq        MP 2, 1  # step 3
+
+    """
+  with_tool(() => {
+    expect run_command("--explain --subst 'p/q,q/p , r / ~a -> b'", input)
+      == CommandResult { stdout }
+  })
+}
+
+test "--subst reaches the lines from a lemma" with scenarios {
+  input = """
+    lemma identity: p -> p
+      1. assume p
+      2. p -> p by discharge 1, 1
+    theorem use: q -> p -> p
+      1. p -> p        by identity
+      2. q -> p -> p   by A1 1
+    """
+  stdout = """
+    1. CNaCCNaNaNa                 A1       # for step 1, from identity
+    2. CNaCNaNa                    A1       # for step 1, from identity
+    3. CCNaCCNaNaNaCCNaCNaNaCNaNa  A2       # for step 1, from identity
+    4. CCNaCNaNaCNaNa              MP 3, 1  # for step 1, from identity
+    5. CNaNa                       MP 4, 2  # step 1
+    6. CCNaNaCqCNaNa               A1       # for step 2, from A1
+    7. CqCNaNa                     MP 6, 5  # step 2
+
+    """
+  with_tool(() => {
+    expect run_command("--explain --subst p/Na", input) == CommandResult { stdout }
+  })
+}
+
+test "--subst works with --show and --stages" with scenarios {
+  input = carried + weak
+  stdout = """
+    Stage 1, before step 3: Cab |- CNcCqNc
+    1. CNcCqNc  A1       # step 2
+
+    Stage 2, at the end: |- CCabCNcCqNc
+    1. CNcCqNc              A1       # step 2
+    2. CCNcCqNcCCabCNcCqNc  A1       # for step 3, to remove assumption 1
+    3. CCabCNcCqNc          MP 2, 1  # step 3
+
+    """
+  with_tool(() => {
+    expect run_command("--stages --explain --show carried --subst 'r/Cab, p/¬c'", input)
+      == CommandResult { stdout }
+  })
+}
+
+test "a wrong step is refused even if --subst would make it right" with scenarios {
+  input = "theorem t: p -> q -> ~r\n  1. p -> q -> ~r by A1\n"
+  with_tool(() => {
+    expect run_command("--subst p/Nr", input)
+      == refusal(1, "<stdin>:2: step 1: `p -> q -> ~r` isn't an instance of A1, `p -> q -> p`")
+  })
+}
+
+test "a mistake in the list of --subst is refused before any file is read" with scenarios {
+  rest = each("", "--stages", "missing", "wrong")
+  with_tool(() => {
+    write_file("wrong", "lemma a: p")
+    expect run_command("--subst p/Ca {rest}", input: weak)
+      == refusal(2, "--subst: column 5: expected a formula")
+    expect run_command("--subst '' {rest}", input: weak)
+      == refusal(2, "--subst: column 1: expected a variable")
+    expect run_command("--subst 'p1/a, p1/b' {rest}", input: weak)
+      == refusal(2, "--subst: p1 is named twice")
+  })
+}
+
+test "--subst refuses a variable that isn't in the chosen theorem's statement" with scenarios {
+  mode = each("", "--stages")
+  only_in_steps = "lemma t: p -> p\n1. p -> q -> p by A1\n2. CpCCqpp by A1\n3. p -> p by A2 2, 1"
+  with_tool(() => {
+    expect run_command("{mode} --subst 'p/a, q7/b'", input: weak)
+      == refusal(2, "--subst: q7 isn't in weak, `p -> p1 -> p`")
+    expect run_command("{mode} --subst 'p/q, q/a'", input: only_in_steps)
+      == refusal(2, "--subst: q isn't in t, `p -> p`")
+    expect run_command("{mode} --subst q/a --show identity lemmas lecture")
+      == refusal(2, "--subst: q isn't in identity, `p -> p`")
+  })
+}
+
+test "any other mistake is reported before a variable that isn't in the statement" with scenarios {
+  with_tool(() => {
+    expect run_command("--subst z/a --show identity lemmas -", input: "lemma later: p")
+      == refusal(1, "<stdin>:1: later has no steps")
+    expect run_command("--subst z/a --show other lemmas")
+      == refusal(2, "no lemma or theorem is named other")
+  })
+}
