@@ -1,0 +1,115 @@
+#!/usr/bin/env python3
+"""Checks what --subst prints by itself, and compares it with a model that edits the plain output."""
+import random
+import re
+from collections import Counter
+
+from arguments import check_each
+from printed import check, check_stages, run_program
+
+VARIABLE = re.compile(r"[a-z]\d*")
+ROW = re.compile(r" *\d+\. (\w+) +(.+?) +# (.+)")
+seen = Counter()
+
+
+def replaced(text, values):
+    return VARIABLE.sub(lambda name: values.get(name[0], name[0]), text)
+
+
+def option(values):
+    return ["--subst", ", ".join(f"{name}/{formula}" for name, formula in values.items())]
+
+
+def premises(reason):
+    return [int(number) - 1 for number in re.findall(r"\d+", reason)] if reason[:2] == "MP" else []
+
+
+def model_rows(plain_rows, values):
+    formulas, reasons, notes = zip(*(ROW.fullmatch(row).groups() for row in plain_rows))
+    formulas = [replaced(formula, values) for formula in formulas]
+    same = {}
+    for at, formula in enumerate(formulas):
+        same.setdefault(formula, []).append(at)
+    first = [same[formula][0] for formula in formulas]
+    needed = {first[-1]}
+    for at in reversed(range(len(formulas))):
+        if at in needed:
+            needed.update(first[cited] for cited in premises(reasons[at]))
+    numbers = {at: number for number, at in enumerate(sorted(needed), 1)}
+    seen["merged" if len(same) < len(formulas) else "row for row"] += 1
+    seen["left out"] += len(needed) < len(same)
+    seen["ends early"] += first[-1] < len(formulas) - 1
+
+    digits = len(str(len(needed)))
+    width = max((len(formulas[at]) for at in needed if len(formulas[at]) <= 60), default=0)
+    named = [len(reasons[at]) for at in needed if not premises(reasons[at])]
+    reason_width = max(5 + 2 * digits, *named)
+    for at, number in numbers.items():
+        cited = ", ".join(str(numbers[first[each]]) for each in premises(reasons[at]))
+        reason = f"MP {cited}" if cited else reasons[at]
+        steps = [notes[each] for each in same[formulas[at]] if notes[each].startswith("step")]
+        note = steps[0] if steps else notes[at]
+        seen["renamed"] += note != notes[at]
+        seen["two steps"] += len(steps) > 1
+        yield f"{number:>{digits}}. {formulas[at]:<{width}}  {reason:<{reason_width}}  # {note}\n"
+
+
+def model(plain, values):
+    rows = plain.splitlines()
+    if not rows[0].startswith("Stage"):
+        return "".join(model_rows(rows, values))
+    place, sequent = rows[0].split(":")
+    return f"{place}:{replaced(sequent, values)}\n" + "".join(model_rows(rows[1:], values))
+
+
+def check_values(argument, values):
+    subst, source = option(values), argument.source
+    conclusion = replaced(argument.statement, values)
+    check(conclusion, subst, source)
+    check_stages(conclusion, subst, source, lemmas={"both": "CpCqCCpCqrr"})
+    for mode in [], ["--stages"]:
+        plain = run_program([*mode, "--explain"], source).stdout
+        explained = run_program([*mode, "--explain", *subst], source).stdout
+        assert explained == "\n".join(model(part, values) for part in plain.split("\n\n")), subst
+        assert run_program([*mode, *subst], source).stdout == re.sub(" +# .*", "", explained), subst
+
+
+def check_argument(argument):
+    draw = random.Random(argument.source)
+    names = sorted(set(VARIABLE.findall(argument.statement)))
+    some = draw.sample(names, draw.randint(1, len(names)))
+    forms = ["{}", "N{}", "C{}a", "CNa1{}"]
+    check_values(argument, {name: draw.choice(forms).format(draw.choice(names)) for name in some})
+    # With so few formulas, rows often become the same.
+    check_values(argument, {name: draw.choice(["p", "p", "p", "Np", "Cpp"]) for name in names})
+
+
+def deepest():
+    """A formula at the limit of nesting goes in a place that's at that limit too."""
+    deep = "N" * 998 + "p"
+    source = f"theorem t: C{deep}Cq{deep}\n1. C{deep}Cq{deep} by A1"
+    values = {"p": "Ca" * 1000 + "a"}
+    check(replaced(f"C{deep}Cq{deep}", values), option(values), source)
+
+
+def many_variables(count):
+    """The steps are joined in pairs, since a chain of them would be nested too deep."""
+    names = [f"q{at}" for at in range(count)]
+    formulas = [f"C{name}C{name}{name}" for name in names]
+    steps = [f"{at}. {formula} by A1" for at, formula in enumerate(formulas)]
+    for at in range(0, 2 * count - 2, 2):
+        formulas.append(f"CN{formulas[at]}{formulas[at + 1]}")
+        steps.append(f"{len(steps)}. {formulas[-1]} by second {at}, {at + 1}")
+    statement = formulas[-1]
+    lemma = "lemma second: CpCqCNpq\n1. CqCNpq by A1\n2. CpCqCNpq by A1 1"
+    source = "\n".join([lemma, f"theorem t: {statement}", *steps])
+    size = len(check(statement, source=source))
+    apart, alike = {name: f"N{name}" for name in names}, {name: "p" for name in names}
+    assert len(check(replaced(statement, apart), option(apart), source)) == size
+    assert len(check(replaced(statement, alike), option(alike), source)) < 100
+
+
+check_each(250, check_argument)
+assert len(seen) == 6 and min(seen.values()) >= 10, seen
+deepest()
+many_variables(4096)
