@@ -1,4 +1,5 @@
 // Formulas of implication and negation, and how they're written out.
+part proofs/formula
 
 // A small letter, which digits may follow, as in p or q12.
 pub type Variable = Text where is_variable(it)
@@ -19,13 +20,27 @@ pub fn implies(antecedent: Formula, consequent: Formula) -> Formula {
 
 pub fn negate(formula: Formula) -> Formula { :negation(Frozen.of(formula)) }
 
+pub spec fn mentions(formula: Formula, name: Variable) -> Bool {
+  match formula {
+    :variable(own) => own == name
+    :negation(inner) => mentions(inner, name)
+    :implication(left, right) => mentions(left, name) or mentions(right, name)
+  }
+}
+
 pub fn Formula.variables(self) -> Set<Variable> {
+  claim every name: Variable { result.has(name) == mentions(self, name) }
+
   var names = Set<Variable>()
   add_variables(edit names, self)
   names
 }
 
 fn add_variables(edit names: Set<Variable>, formula: Formula) {
+  claim every name: Variable {
+    names.has(name) == ((old names).has(name) or mentions(formula, name))
+  }
+
   match formula {
     :variable(name) => _ = names.add(name)
     :negation(inner) => add_variables(edit names, inner)
@@ -38,17 +53,36 @@ fn add_variables(edit names: Set<Variable>, formula: Formula) {
 
 pub type Bindings = Map<Variable, Formula>
 
-// A variable that isn't bound, since only a lemma's steps mention it, stays as it is.
+// The same, as claims see them. Two Maps' entries together might not fit in a third.
+pub type Values = SpecMap<Variable, Formula>
+
 pub spec fn substituted(pattern: Formula, bindings: Bindings) -> Formula {
+  with_values(pattern, SpecMap.of(bindings))
+}
+
+// A variable that isn't bound, since only a lemma's steps mention it, stays as it is.
+pub spec fn with_values(pattern: Formula, values: Values) -> Formula {
   match pattern {
-    :variable(name) => bindings.get(name) else pattern
-    :negation(inner) => negate(substituted(inner, bindings))
-    :implication(left, right) => implies(substituted(left, bindings), substituted(right, bindings))
+    :variable(name) => values.get(name) else pattern
+    :negation(inner) => negate(with_values(inner, values))
+    :implication(left, right) => implies(with_values(left, values), with_values(right, values))
   }
 }
 
 pub spec fn is_instance(formula: Formula, pattern: Formula) -> Bool {
-  any bindings: Bindings { formula == substituted(pattern, bindings) }
+  any values: Values { formula == with_values(pattern, values) }
+}
+
+// An instance of an instance is an instance.
+pub proof fn stays_an_instance(formula: Formula, pattern: Formula, second: Values) {
+  require is_instance(formula, pattern)
+  claim is_instance(with_values(formula, second), pattern)
+
+  prove every first: Values {
+    is_instance(with_values(with_values(pattern, first), second), pattern)
+  } by {
+    substitutions_compose(pattern, first, second, composed(pattern, first, second, Values()))
+  }
 }
 
 // Polish notation puts each operator before its operands: N for negation and C for implication.

@@ -1,5 +1,5 @@
 // The axiomatic system, and the checker that every proof passes before it's used or printed.
-import ./formula { Bindings, Formula, Variable, implies, is_instance, negate, substituted }
+import ./formula { Values, Formula, Variable, implies, is_instance, negate, with_values }
 
 pub table Axiom  | label: Str | schema: Str {
   simplification | "A1"       | "CpCqp"
@@ -146,18 +146,17 @@ pub proof fn instances_are_tautologies(checked: Proof, formula: Formula, truths:
   require is_instance(formula, checked.conclusion)
   claim is_true(formula, truths)
 
-  prove every bindings: Bindings { is_true(substituted(checked.conclusion, bindings), truths) } by {
-    substitution_keeps_truth(checked.conclusion, bindings, truths)
-    every_line_is_a_tautology(checked, made_true(bindings, truths))
+  prove every values: Values { is_true(with_values(checked.conclusion, values), truths) } by {
+    substitution_keeps_truth(checked.conclusion, values, truths)
+    every_line_is_a_tautology(checked, made_true(values, truths))
   }
 }
 
 // The variables that are replaced by true formulas, or are true and stay as they are.
-spec fn made_true(bindings: Bindings, truths: [Variable]) -> [Variable] {
-  (truths + bindings.keys()).filter(name => is_true(substituted(:variable(name), bindings), truths))
+spec fn made_true(values: Values, truths: [Variable]) -> [Variable] {
+  (truths + values.keys()).filter(name => is_true(with_values(:variable(name), values), truths))
 }
 
-proof fn substitution_keeps_truth(pattern: Formula, bindings: Bindings, truths: [Variable]) {
-  claim is_true(substituted(pattern, bindings), truths)
-    == is_true(pattern, made_true(bindings, truths))
+proof fn substitution_keeps_truth(pattern: Formula, values: Values, truths: [Variable]) {
+  claim is_true(with_values(pattern, values), truths) == is_true(pattern, made_true(values, truths))
 }

@@ -6,7 +6,8 @@ import cli
 import io
 import system
 import ./argument { Argument, Mistake }
-import ./formula { Bindings }
+import ./derivation { has_no_spare_lines }
+import ./formula { Bindings, mentions }
 import ./listing
 import ./reader { read_arguments, read_replacements }
 import ./replacement
@@ -32,12 +33,25 @@ Options is cli.Cli {
 data Failure { exit_code: u8, message: Text }
 
 fn read_subst(subst: Text?) -> Bindings? {
+  claim if succeeds { is_read_from(result, subst) }
+
   read_replacements(try subst) catch e {
     fail Failure { exit_code: 2, message: "--subst: {e.message}" }
   }
 }
 
+spec fn is_read_from(replacements: Bindings?, subst: Text?) -> Bool {
+  opaque
+
+  list = subst else return replacements is none
+  replacements is some(bindings)
+    and read_replacements(list) returns written
+    and identical(bindings, written)
+}
+
 fn check_variables(argument: Argument, replacements: Bindings?) {
+  claim succeeds == fits(replacements, argument)
+
   bindings = replacements else return
   stated = argument.statement.variables()
   for name, _ in bindings {
@@ -46,6 +60,12 @@ fn check_variables(argument: Argument, replacements: Bindings?) {
       fail Failure { exit_code: 2, message }
     }
   }
+}
+
+// Each variable that's replaced is in the stated formula.
+spec fn fits(replacements: Bindings?, argument: Argument) -> Bool {
+  bindings = replacements else return true
+  every name, _ in bindings { mentions(argument.statement, name) }
 }
 
 data Source { name: Text, text: Text }
@@ -146,30 +166,90 @@ fn print_rows(rows: [Text]) {
   }
 }
 
+// Just the proof's listing has been printed, with any replacements made.
+spec fn has_printed_proof(
+  translation: Translation,
+  replacements: Bindings?,
+  explain: Bool,
+) -> Bool {
+  any listing.rows(_, _) returned rows {
+    shows_proof(rows, translation, replacements, explain) and io.printed() == as_printed(rows)
+  }
+}
+
+spec fn shows_proof(
+  rows: [Text],
+  translation: Translation,
+  replacements: Bindings?,
+  explain: Bool,
+) -> Bool {
+  opaque
+
+  if replacements is some(bindings) {
+    any shown: Translation {
+      replacement.is_proof_with(shown, translation, bindings)
+        and listing.is_listing(rows, shown.checked.lines, if explain { shown.notes } else { none })
+    }
+  } else {
+    listing.is_listing(
+      rows,
+      translation.checked.lines,
+      if explain { translation.notes } else { none },
+    )
+  }
+}
+
+fn print_proof(take translation: Translation, replacements: Bindings?, explain: Bool) {
+  proved require translation.notes.size == translation.checked.lines.size
+  proved require has_no_spare_lines(translation.checked.lines)
+  claim if succeeds { has_printed_proof(old translation, replacements, explain) }
+
+  if replacements is some(bindings) { translation = replacement.in_proof(translation, bindings) }
+  print_rows(
+    listing.rows(translation.checked.lines, if explain { translation.notes } else { none })
+  )
+}
+
 // Just the listings of the first `count` stages have been printed, in order, and each stage is
 // right.
-spec fn has_printed(stages: Stages, count: Int, explain: Bool) -> Bool {
+spec fn has_printed(stages: Stages, replacements: Bindings?, count: Int, explain: Bool) -> Bool {
   calls = listing.stage_rows.calls
   io.printed() == calls.flat_map(call => as_printed(call.result else []))
     and calls.size == count
     and every at, call in calls {
-      call.result is some(rows) and shows_stage(rows, stages, at, explain)
+      call.result is some(rows) and shows_stage(rows, stages, replacements, at, explain)
     }
 }
 
-spec fn shows_stage(rows: [Text], stages: Stages, at: Int, explain: Bool) -> Bool {
+spec fn shows_stage(
+  rows: [Text],
+  stages: Stages,
+  replacements: Bindings?,
+  at: Int,
+  explain: Bool,
+) -> Bool {
+  opaque
+
   any stage: Stage {
     stages.headings().get(at) == stage.heading
       and stage.is_right(stages.citable)
-      and listing.is_stage_listing(rows, at, stage, explain)
+      and if replacements is some(bindings) {
+        any shown: Stage {
+          replacement.is_stage_with(shown, stage, bindings)
+            and shown.is_right(stages.citable)
+            and listing.is_stage_listing(rows, at, shown, explain)
+        }
+      } else {
+        listing.is_stage_listing(rows, at, stage, explain)
+      }
   }
 }
 
 fn print_stages(stages: Stages, replacements: Bindings?, explain: Bool) {
-  claim if succeeds { has_printed(stages, stages.count(), explain) }
+  claim if succeeds { has_printed(stages, replacements, stages.count(), explain) }
 
   for at in 0..stages.count() {
-    invariant has_printed(stages, at, explain)
+    invariant has_printed(stages, replacements, at, explain)
 
     var stage = stages.stage(at)
     if replacements is some(bindings) { stage = replacement.in_stage(stage, bindings) }
@@ -181,14 +261,11 @@ fn run(options: Options) {
   // It prints the listing of the chosen proof, and nothing else.
   claim if succeeds and not options.stages {
     any choose_proof(_, wanted) returned chosen {
-      any listing.rows(_, _) returned rows {
+      any read_subst(_) returned replacements {
         wanted == options.show
-          and listing.is_listing(
-            rows,
-            chosen.translation.checked.lines,
-            if options.explain { chosen.translation.notes } else { none },
-          )
-          and io.printed() == as_printed(rows)
+          and is_read_from(replacements, options.subst)
+          and fits(replacements, chosen.argument)
+          and has_printed_proof(chosen.translation, replacements, options.explain)
       }
     }
   }
@@ -197,16 +274,24 @@ fn run(options: Options) {
   claim if succeeds and options.stages {
     any choose_proof(_, wanted) returned chosen {
       any Library.stages(library, _) returned stages {
-        wanted == options.show
-          and identical(library, chosen.library)
-          and stages.are_of(chosen.argument)
-          and has_printed(stages, stages.count(), options.explain)
+        any read_subst(_) returned replacements {
+          wanted == options.show
+            and is_read_from(replacements, options.subst)
+            and fits(replacements, chosen.argument)
+            and identical(library, chosen.library)
+            and stages.are_of(chosen.argument)
+            and has_printed(stages, replacements, stages.count(), options.explain)
+        }
       }
     }
   }
 
+  // A mistake in the list doesn't wait for the files.
+  claim before read_source(_) { read_subst returned _ }
+
   // After a mistake, it prints nothing.
   claim if not choose_proof returned _ { io.printed() == [] }
+  claim if not read_subst returned _ or not check_variables returned _ { io.printed() == [] }
 
   replacements = read_subst(options.subst)
   var sources = options.files.map(file => read_source(file.file()))
@@ -214,11 +299,15 @@ fn run(options: Options) {
   chosen = choose_proof(sources, options.show)
   check_variables(chosen.argument, replacements)
   if options.stages {
-    print_stages(chosen.library.stages(chosen.argument), replacements, options.explain)
+    stages = chosen.library.stages(chosen.argument)
+    print_stages(stages, replacements, options.explain)
+
+    // Without this step, the search for the claims above gives up.
+    prove has_printed(stages, replacements, stages.count(), options.explain)
   } else {
-    var shown = take chosen.translation
-    if replacements is some(bindings) { shown = replacement.in_proof(shown, bindings) }
-    print_rows(listing.rows(shown.checked.lines, if options.explain { shown.notes } else { none }))
+    spec translation = chosen.translation
+    print_proof(chosen.translation, replacements, options.explain)
+    prove has_printed_proof(translation, replacements, options.explain)  // As above.
   }
 }
 
