@@ -59,7 +59,8 @@
   first of them that's named for a step, or else its own.
 - A mistake in the list of `--subst` is reported before any file is read, and the leftmost comes first.
   A variable that isn't in the stated formula is reported after every other mistake.
-- In that list, a no-break space counts as a space, and `#` starts no comment. Each formula may be
+- If `--subst` is given twice, only the last list counts, as with `--show`.
+- In the list, a no-break space counts as a space, and `#` starts no comment. Each formula may be
   nested as deep as one in a file, however deep the place that it goes in.
 - Without `--show`, the last file must have a lemma or a theorem, and so must standard input if it's
   read last. If it has none, the exit code is 1 and the message names it, but any other mistake is

@@ -71,6 +71,26 @@ Each stage repeats what it needs of the earlier ones, so together they can be mu
 proof. 100 nested assumptions gave 1.4 million rows in 17 seconds. They're printed one stage at a time,
 which took 115 MB.
 
+## Putting other formulas in it
+
+`--subst` prints the same proof, or the same stages, with formulas in place of the theorem's variables:
+
+    $ out/unassume --subst 'p/Na, r/b -> c' --stages --show syllogism examples/lemmas.proof
+    Stage 1, before step 6: CNaq, CqCbc, Na |- Cbc
+    1. CNaq   Hyp
+    2. CqCbc  Hyp
+    3. Na     Hyp
+    4. q      MP 1, 3
+    5. Cbc    MP 2, 4
+
+The list has one or more `VARIABLE/FORMULA`, with commas between. They're all made at once, so
+`p/q, q/p` swaps the two. Your files are checked as you wrote them. The exit code is 2 if the list can't
+be read, or names a variable twice, or one that isn't in the stated formula.
+
+Reasons and notes carry over. But no formula is printed twice, so if a list such as `q/p` makes rows the
+same, only the first is kept, and rows that are no longer needed are left out. Every row stays if each
+formula in the list has a new variable of its own.
+
 ## Writing a proof
 
 A proof starts with `lemma NAME: FORMULA` or `theorem NAME: FORMULA`, which mean the same. Each step
@@ -108,7 +128,7 @@ step is translated twice, once to check it all and once without that step.
 The proofs start from the headings and steps as they were read, and end at the bytes that are written
 to standard output.
 
-Proved of what's printed without `--stages`:
+Proved of what's printed without `--stages` or `--subst`:
 - It's the listing of one proof and nothing else: that of the argument that `--show` names, or else
   of the last in the last file. If a line couldn't be read or a step was refused, nothing is printed.
 - The rows are the proof's lines in order, numbered from 1, each with its formula and its reason.
@@ -122,7 +142,7 @@ Proved of what's printed without `--stages`:
 - With `--explain`, every line has a note that names a used step of the argument. If the note is
   `step 3`, the line is that step's formula.
 
-Proved of what's printed with `--stages`:
+Proved of what's printed with `--stages`, and without `--subst`:
 - It's the stages of that same argument and nothing else, and after a mistake it's nothing.
 - There's a stage for each used `discharge` or `contradiction`, in order, and then one for the stated
   formula. A heading has the step's label, the used assumptions that are open before it, outermost
@@ -132,6 +152,18 @@ Proved of what's printed with `--stages`:
   cites. The last is the formula after `|-`.
 - No formula is in a stage's rows twice, and every row but the last is cited by a later one.
 - Wherever a stage's assumptions are true, so is each of its rows.
+
+Proved of what's printed with `--subst`, starting from the list as it was read:
+- It's the listing of one proof, or of the same stages, and nothing else. Nothing is printed if the list
+  is refused, or names a variable that isn't in the stated formula.
+- The last line is exactly the stated formula with the replacements made, all at once. So is each
+  formula in a stage's heading.
+- Every row's reason is still right, in the senses above. No formula is there twice, and every row but
+  the last is cited by a later one.
+- Unless the replacements make two of its rows the same, a proof has the same rows with the replacements
+  made, in the same order and with the same reasons and notes. If they do, each row is still one of
+  those formulas, and has the note of a row that became it. The same holds between a stage and one
+  that's right as above, but that it's the very one that's printed without `--subst` is only tested.
 
 Proved of each lemma and theorem that's accepted:
 - All of its steps have been checked, but its proof and its notes are what the used steps give by
@@ -164,6 +196,9 @@ Only tested:
   them with a plain model's.
 - That with no lemma and no contradiction, the last stage's rows are the proof that's printed without
   `--stages`.
+- Reading the list of `--subst`, and that making the replacements doesn't crash. Where rows become the
+  same, which derivation and which note are kept. test/check_subst.py compares the whole output with a
+  model that edits what's printed without `--subst`.
 - That a library of lemmas takes little memory.
 
 Checked at run time: a checker goes over every proof before it's used or printed. It's proved to
