@@ -147,29 +147,30 @@ Proved of what's printed with `--stages`, and without `--subst`:
 - There's a stage for each used `discharge` or `contradiction`, in order, and then one for the stated
   formula. A heading has the step's label, the used assumptions that are open before it, outermost
   first, and the formula that it puts under the innermost.
-- Each row is one of its heading's assumptions, is an instance of the axiom that it names or of the
-  statement that's kept under its lemma's or law's name, or follows from the two earlier rows that it
-  cites. The last is the formula after `|-`.
+- Each row is one of its heading's assumptions, is an instance of the axiom, lemma or law that it names,
+  or follows from the two earlier rows that it cites. The last is the formula after `|-`. A lemma's or a
+  law's name always stands for a tautology, but that it's the one stated under that name is only tested.
 - No formula is in a stage's rows twice, and every row but the last is cited by a later one.
 - Wherever a stage's assumptions are true, so is each of its rows.
 
 Proved of what's printed with `--subst`, starting from the list as it was read:
-- It's the listing of one proof, or of the same stages, and nothing else. Nothing is printed if the list
-  is refused, or names a variable that isn't in the stated formula.
+- It's one proof, or with `--stages` a stage for each of the same steps, and nothing else. Nothing is
+  printed if the list is refused, or names a variable that isn't in the stated formula.
 - The last line is exactly the stated formula with the replacements made, all at once. So is each
   formula in a stage's heading.
-- Every row's reason is still right, in the senses above. No formula is there twice, and every row but
-  the last is cited by a later one.
+- Every row's reason is still right. No formula is in a proof or a stage twice, and every row but the
+  last is cited by a later one.
 - Unless the replacements make two of its rows the same, a proof has the same rows with the replacements
   made, in the same order and with the same reasons and notes. If they do, each row is still one of
-  those formulas, and has the note of a row that became it. The same holds between a stage and one
-  that's right as above, but that it's the very one that's printed without `--subst` is only tested.
+  those formulas, and has the note of a row that became it. For a stage, this rule is only tested.
 
 Proved of each lemma and theorem that's accepted:
-- All of its steps have been checked, but its proof and its notes are what the used steps give by
-  themselves. That's also the proof that's kept for later ones to cite.
+- It passed the checks with its unused steps in it. That those checks refuse every wrong step is only
+  tested.
+- Its proof and its notes are what the used steps give by themselves. That's also the proof that's kept
+  for later ones to cite.
 
-Proved of the working proof, from which the lines that the conclusion needs are then printed:
+Proved of the draft that's built step by step, before the lines that the conclusion needs are picked out:
 - Each step is put in with the formula that it was written with, and later steps don't change it.
   Unless it's an assumption, it depends only on assumptions that its premises depend on.
 - Discharging A from B gives A -> B, which doesn't depend on A. Only what's needed is put under A: B,
@@ -201,8 +202,8 @@ Only tested:
   model that edits what's printed without `--subst`.
 - That a library of lemmas takes little memory.
 
-Checked at run time: a checker goes over every proof before it's used or printed. It's proved to
-accept just the right ones, and never to refuse one of the translator's. The stages rely on
-their proofs alone.
+Checked at run time: a checker goes over every finished proof before it's used or printed. It's proved
+to accept just the right ones, and never to refuse one of the translator's. It isn't run on the stages,
+whose rows are proved right as above.
 
 The scripts need python3, and read the printed text with a checker of their own, test/printed.py.
