@@ -1,5 +1,50 @@
 # Reviews
 
+## 2027-01-07, of 06416b6
+
+I found no bug. I looked where the review below didn't, and used the release build.
+
+### For the owner to decide
+- **Should a lemma still be translated when none of its lines is printed?** This adds to the question
+  below. The cost comes from long formulas as well as from many rows, so a tiny file can have it. With
+  `l0` a proof of `Cpp`, and `l1` to `l24` each built on the one before as shown here, the file is 2 KB.
+  `--show l1` takes 30 s to print 11 rows, and each further lemma doubles that. I made this file to be
+  slow, so I don't count it as a bug. A more natural one, which proves `CpNNp`, `CpNNNNp` and so on, each
+  from the one before, took 2.5 s for 100 lemmas and 17 s for 200.
+
+      lemma l1: Cpp
+      1. CCppCpp by l0
+      2. CpCCppCpp by A1 1
+      3. CpCCCppCppp by A1
+      4. Cpp by A2 3, 2
+
+### Noticed, and not counted as bugs
+- If a Polish formula lacks its last operand, the `b` of `by` is read as that operand. `1. CpCq by A1`
+  is refused on the right line, but with "column 10: expected `->`, or `by` and a reason", which points
+  at the `y`.
+- A formula of more than 60 characters pushes its own reason out of the column. That's deliberate and
+  tested, but neither README.md nor NOTES.md says so.
+- The tests' checker, test/printed.py, reads a lemma's statement a character at a time. If that has a
+  variable such as `p10`, it refuses a right stage or crashes. I used a matcher of my own.
+
+### Tried, with no bug found
+- 6,000 drawn libraries of two to six arguments that may cite earlier ones, in up to three files, with
+  `--show`. They mixed notations and line endings, and had lemmas named like the laws, labels such as
+  `by` and `A1`, and variables such as `b`, `p1` and `p01`. Every proof and stage was right, with
+  `--subst` too. Deleting the unused steps and lemmas changed nothing, and a list with a new variable
+  in each formula kept every row.
+- 24,000 changes to those libraries, such as a step deleted or moved, a wrong citation, or two lemmas
+  swapped. Each verdict, and the file and line of each of the 18,621 refusals, matched my own checker's.
+- The ticket's rule that nothing changes without `--subst`. On six large runs, the output was the same
+  as that of 9b0ff4e, and so was the time, within noise. The 24 given cases pass.
+- Input that pauses for two minutes, a reader that waits as long, input from a terminal, pipes that
+  don't block, `/dev/stdin`, closed input, closed or full standard error, and a limit on the output
+  file's size. Also 5,000 files with only 64 allowed open, and arguments that aren't UTF-8.
+- 400 nested contradictions, 4,000 small subproofs inside ten assumptions, one lemma cited 3,000 times,
+  and 40 ever longer syllogisms, each from the one before. The slowest took 7 s.
+- 300 nested assumptions took 12 s and 3 GB, for 1 GB of output. Lemmas that build formulas 40,000 deep
+  took 34 s, and didn't overflow the stack.
+
 ## 2027-01-07, of c24acbf
 
 I found no bug.
