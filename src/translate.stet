@@ -84,6 +84,9 @@ pub fn Library.add(edit self, argument: Argument) -> Translation {
   // That's also the proof that later arguments get.
   claim if succeeds { @proofs.get(argument.name) == result.checked }
 
+  // No lemma is written out, and no assumption is removed, just to check an argument.
+  claim add_instance never called and deduction.discharge never called
+
   // Any argument is either translated or refused, unless it's too large for the machine.
   claim never panics except [Library.law, "deep recursion", "deep values"]
 

@@ -32,9 +32,9 @@ def is_instance(schema, formula):
     return at == len(formula)
 
 
-def run_program(arguments, source):
+def run_program(arguments, source, seconds=120):
     command = [os.environ["PROGRAM"], *arguments]
-    return subprocess.run(command, input=source, capture_output=True, text=True, timeout=120)
+    return subprocess.run(command, input=source, capture_output=True, text=True, timeout=seconds)
 
 
 def check(conclusion, arguments=(), source=""):
