@@ -17,8 +17,8 @@
 4. No formula is printed twice in a proof, or in the rows of one stage.
 5. A printed formula can be read in only one way.
 6. My students are never shown a proof of something false.
-7. A correct argument is translated. A wrong one is refused, with the line that's at fault, and no
-   proof is printed.
+7. A correct argument is translated. A wrong one, whether or not it would be printed, is refused with
+   the line that's at fault, and no proof is printed.
 8. Adding or deleting a correct step that I don't use never changes what's printed.
 9. Without `--show`, the proof that's printed is the last one in the last file that I named.
 10. Typing a no-break space in place of a space changes neither the output nor the line and column of
@@ -30,7 +30,8 @@
 - The axioms are Łukasiewicz's `CpCqp`, `CCpCqrCCpqCpr` and `CCNpNqCqp`.
 - A proof, or a stage, has only the lines that its last line rests on.
 - A theorem has no premises. They're stated as the antecedents of an implication.
-- Every lemma is checked, and may be translated, whether or not it's printed.
+- Every lemma is checked, whether or not it's printed. Its written-out size costs nothing unless the
+  printed proof uses it, directly or through others, by used steps. With `--stages` it never matters.
 - A step is used if it's the last of its proof, or if a used step cites it, under any rule. The output,
   with or without `--explain` and `--stages`, is what it would be if the unused steps were deleted from
   every lemma and theorem, even where one would have made the proof shorter. An unused step is still

@@ -118,10 +118,10 @@ A step is used if it's the last, or if a used step cites it. The others are chec
 on what's printed, so you can leave a first try above a better one.
 
 A lemma is written out in full for each different instance, so lemmas that build on each other can
-make a proof grow exponentially. Every lemma is translated, even if the printed proof doesn't use it.
-A file of 143 theses, each derived from earlier ones, took 2 to 7 seconds and under 100 MB. Nesting
-costs much less: 100 nested assumptions gave 41,000 lines in under a second. An argument with an unused
-step is translated twice, once to check it all and once without that step.
+make a proof grow exponentially. But only those that the printed proof's used steps lead to are written
+out, and with `--stages` none is. The rest are checked from the statements that they cite, so a library
+of 250 theses adds a few milliseconds. Nesting costs much less than lemmas do: 100 nested assumptions
+gave 41,000 lines in under a second.
 
 ## What's proved, and what's only tested
 

@@ -22,6 +22,10 @@ pub fn cite_instance(edit work: Derivation, thesis: Thesis, wanted: Formula) -> 
   work.add_thesis(thesis, wanted)
 }
 
+pub fn has_instance(pattern: Formula, wanted: Formula) -> Bool {
+  Substitution.between(pattern, wanted) is not none
+}
+
 fn Substitution.between(pattern: Formula, wanted: Formula) -> Substitution? {
   claim if result is some(found) { wanted == substituted(pattern, found.bindings) }
 

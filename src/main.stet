@@ -81,15 +81,15 @@ fn read_source(file: cli.File?) -> Source {
   Source { name, text }
 }
 
-data Choice { argument: Argument, translation: Translation, library: Library }
+data Choice { argument: Argument, library: Library }
 
 // Checks every argument, and returns the one that's asked for, or else the last one in the last
-// source, with its proof.
+// source.
 fn choose_proof(sources: [Source], wanted: Text?) -> Choice {
   proved require sources.size > 0
   claim if succeeds {
     last_wanted(sources, wanted, sources.size) == result.argument
-      and result.translation.is_of(result.argument)
+      and result.library.has(result.argument)
   }
 
   // An earlier file's lemma is never passed off as the last file's theorem.
@@ -101,30 +101,30 @@ fn choose_proof(sources: [Source], wanted: Text?) -> Choice {
   // No mistake is passed over, even in an argument that isn't printed.
   claim if succeeds { read_arguments never failed and Library.add never failed }
 
-  var library = Library.new(), chosen: (Argument, Translation)? = none
+  var library = Library.new(), chosen: Argument? = none
   for at, source in sources {
-    invariant is_choice(chosen, last_wanted(sources, wanted, at))
+    invariant chosen == last_wanted(sources, wanted, at)
+    invariant if chosen is some(own) { library.has(own) }
 
     if wanted is none { chosen = none }
     {
       arguments = read_arguments(source.text)
       spec in_source = arguments
       for done, argument in take arguments {
-        invariant is_choice(
-          chosen,
-          in_source[..done].last_where(each_one => is_wanted(each_one, wanted))
-            else if wanted is none { none } else { last_wanted(sources, wanted, at) },
-        )
+        invariant chosen
+          == (in_source[..done].last_where(each_one => is_wanted(each_one, wanted))
+            else if wanted is none { none } else { last_wanted(sources, wanted, at) })
+        invariant if chosen is some(own) { library.has(own) }
 
-        translation = library.add(argument)
-        if wanted is none or wanted == argument.name { chosen = (argument, translation) }
+        library.add(argument)
+        if wanted is none or wanted == argument.name { chosen = argument }
       }
     } catch Mistake(e) {
       fail Failure { exit_code: 1, message: "{source.name}:{e.line_number}: {e.message}" }
     }
   }
 
-  (argument, translation) = take chosen
+  argument = take chosen
     else fail if wanted is some(name) {
       Failure { exit_code: 2, message: "no lemma or theorem is named {name}" }
     } else {
@@ -132,7 +132,7 @@ fn choose_proof(sources: [Source], wanted: Text?) -> Choice {
       Failure { exit_code: 1, message: "{last.name}: there's no lemma or theorem to translate" }
     }
 
-  Choice { argument, translation, library }
+  Choice { argument, library }
 }
 
 spec fn is_wanted(argument: Argument, wanted: Text?) -> Bool {
@@ -149,11 +149,6 @@ spec fn last_wanted(sources: [Source], wanted: Text?, count: Int) -> Argument? {
   } else {
     none
   }
-}
-
-spec fn is_choice(chosen: (Argument, Translation)?, wanted: Argument?) -> Bool {
-  argument = wanted else return chosen is none
-  chosen is some((own, translation)) and own == argument and translation.is_of(argument)
 }
 
 spec fn as_printed(rows: [Text]) -> [u8] { rows.flat_map(row => "{row}\n".bytes) }
@@ -261,11 +256,15 @@ fn run(options: Options) {
   // It prints the listing of the chosen proof, and nothing else.
   claim if succeeds and not options.stages {
     any choose_proof(_, wanted) returned chosen {
-      any read_subst(_) returned replacements {
-        wanted == options.show
-          and is_read_from(replacements, options.subst)
-          and fits(replacements, chosen.argument)
-          and has_printed_proof(chosen.translation, replacements, options.explain)
+      any Library.translate(library, _) returned translation {
+        any read_subst(_) returned replacements {
+          wanted == options.show
+            and is_read_from(replacements, options.subst)
+            and fits(replacements, chosen.argument)
+            and identical(library, chosen.library)
+            and translation.is_of(chosen.argument)
+            and has_printed_proof(translation, replacements, options.explain)
+        }
       }
     }
   }
@@ -286,6 +285,9 @@ fn run(options: Options) {
     }
   }
 
+  // The stages don't wait for any lemma to be written out.
+  claim if options.stages { Library.translate never called }
+
   // A mistake in the list doesn't wait for the files.
   claim before read_source(_) { read_subst returned _ }
 
@@ -305,9 +307,10 @@ fn run(options: Options) {
     // Without this step, the search for the claims above gives up.
     prove has_printed(stages, replacements, stages.count(), options.explain)
   } else {
-    spec translation = chosen.translation
-    print_proof(chosen.translation, replacements, options.explain)
-    prove has_printed_proof(translation, replacements, options.explain)  // As above.
+    translation = chosen.library.translate(chosen.argument)
+    spec original = translation
+    print_proof(translation, replacements, options.explain)
+    prove has_printed_proof(original, replacements, options.explain)  // As above.
   }
 }
 

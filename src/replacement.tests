@@ -6,8 +6,9 @@ import ./translate { Library }
 
 fn translated(text: Str) -> Translation {
   var library = Library.new()
-  translations = read_arguments(text).map(argument => library.add(argument))
-  translations[translations.size - 1]
+  arguments = read_arguments(text)
+  for argument in arguments { library.add(argument) }
+  library.translate(arguments[arguments.size - 1])
 }
 
 fn explained(text: Str, list: Str) -> List<Text> {
@@ -104,7 +105,7 @@ test "any proof keeps its lines, but for repeats and what only they need" (
 fn first_stage(text: Str, list: Str) -> List<Text> {
   var library = Library.new()
   arguments = read_arguments(text)
-  for argument in arguments { _ = library.add(argument) }
+  for argument in arguments { library.add(argument) }
   stage = library.stages(arguments[arguments.size - 1]).stage(0)
   listing.stage_rows(0, in_stage(stage, read_replacements(list)), true)
 }

@@ -87,11 +87,12 @@ data Cut { heading: Heading, last: Size }
 
 // Translates the used steps of an argument that has been added, citing each lemma and law by name.
 pub fn Library.stages(self, argument: Argument) -> Stages {
+  proved require @has(argument)
   claim result.are_of(argument)
   claim every thesis, statement in result.citable { @states(thesis, statement) }
 
-  used = Argument { ..argument, steps: used_steps(argument.steps) }
-  var translator = Translator { work: Derivation.new(@statements()) }
+  used = @arguments[argument.name].argument
+  var translator = Translator { work: Derivation.new(@citable()) }
   var cuts = List<Cut>(), assumptions = List<Formula>()
   for at, step in used.steps {
     invariant translator.has_taken(used.steps, at)
@@ -108,7 +109,7 @@ pub fn Library.stages(self, argument: Argument) -> Stages {
 
     invariant every cut in cuts { is_cut_in(cut, translator.work.entries) }
 
-    translator.take_step(step, self) catch _ { panic("the argument has been checked") }
+    translator.take_step(step, @basis) catch _ { panic("the argument has been checked") }
     if step.rule is :assumption { assumptions.push(step.formula) }
     if ends_assumption(step.rule) {
       formula = translator.formula_at(translator.put_under)
@@ -133,23 +134,18 @@ fn ends_assumption(rule: Rule) -> Bool { rule is :discharge(_, _) | :contradicti
 
 pub spec fn Library.states(self, thesis: Thesis, statement: Formula) -> Bool {
   match thesis {
-    :lemma(name) => @proofs.get(name) is some(lemma) and lemma.conclusion == statement
-    :law(name) => @laws.get(name) is some(law) and law.conclusion == statement
+    :lemma(name) => @statements.get(name) == statement
+    :law(name) => @basis.laws.get(name) is some(law) and law.conclusion == statement
   }
 }
 
 // The axioms are left out, so that they keep their own reasons.
-fn Library.statements(self) -> Statements {
+fn Library.citable(self) -> Statements {
   claim every thesis, statement in result { @states(thesis, statement) }
 
   var statements = Statements()
-  for name, lemma in @proofs {
-    if not Axiom.all.any(axiom => axiom.label == name) {
-      statements[:lemma(name)] = lemma.conclusion
-    }
-  }
-
-  for name, law in @laws { statements[:law(name)] = law.conclusion }
+  for name, lemma in @arguments { statements[:lemma(name)] = lemma.argument.statement }
+  for name, law in @basis.laws { statements[:law(name)] = law.conclusion }
   statements
 }
 
@@ -197,12 +193,8 @@ pub proof fn stages_keep_truth(
   prove every line in stage.lines {
     if line.reason is :thesis(_) { is_true(line.formula, truths) }
   } by {
-    if line.reason is :thesis(:lemma(name)) {
-      instances_are_tautologies(library.proofs[name], line.formula, truths)
-    }
-
     if line.reason is :thesis(:law(name)) {
-      instances_are_tautologies(library.laws[name], line.formula, truths)
+      instances_are_tautologies(library.basis.laws[name], line.formula, truths)
     }
   }
 }

@@ -5,9 +5,10 @@ import ./samples { Move, Sample }
 fn staged(text: Str) -> (Translation, List<Stage>) {
   var library = Library.new()
   arguments = read_arguments(text)
-  translations = arguments.map(argument => library.add(argument))
-  stages = library.stages(arguments[arguments.size - 1])
-  (translations[arguments.size - 1], List.filled_by(stages.count(), at => stages.stage(at)))
+  for argument in arguments { library.add(argument) }
+  last = arguments[arguments.size - 1]
+  stages = library.stages(last)
+  (library.translate(last), List.filled_by(stages.count(), at => stages.stage(at)))
 }
 
 // Each stage's assumptions and formula, and then the formulas of its lines.

@@ -1,5 +1,7 @@
-// Checks a natural argument one step at a time, and builds its axiomatic proof on the way.
+// Keeps the arguments that have been checked, and builds the axiomatic proof of one when it's
+// asked.
 import ./argument { Argument, Label, Mistake, Rule, Step, has_unused, used_steps, without_unused }
+import ./checker { Checked, check }
 import ./deduction
 import ./derivation {
   Derivation, Entry, Statements, adds_at_most, has_no_repeats, has_no_spare_lines, is_rightly_cited,
@@ -17,25 +19,34 @@ const laws_source: [u8] = embed "laws.proof"
 
 pub type Library {
   // What a step can cite by name: the axioms, and the arguments that came before its own.
-  proofs: Map<Text, Proof>,
+  statements: Map<Text, Formula>,
+  arguments: Map<Text, Checked> = Map(),  // Each has only its used steps.
+  basis: Proofs,                          // The axioms and the laws.
+}
+
+// What a translation can write out.
+data Proofs {
+  lemmas: Map<Text, Proof>,
   // These are kept apart, so that a lecturer can prove the same laws under the same names.
-  laws: Map<Text, Proof>,
+  laws: Map<Text, Proof> = Map(),
 }
 
 pub fn Library.new() -> Library {
   axioms = Map.of(Axiom.all, axiom => (Text(axiom.label), axiom_proof(axiom)))
-  var basis = Library { proofs: axioms, laws: Map() }
+  var laws = Proofs { lemmas: axioms }
   {
-    for law in read_arguments(laws_source.utf8_lossy()) { _ = basis.add(law) }
+    for law in read_arguments(laws_source.utf8_lossy()) {
+      laws.lemmas[law.name] = laws.translate(check(law, statements_of(laws.lemmas))).checked
+    }
   } catch e {
     panic("line {e.line_number} of laws.proof is wrong")
   }
 
-  Library { proofs: axioms, laws: basis.proofs }
+  Library { statements: statements_of(axioms), basis: Proofs { lemmas: axioms, laws: laws.lemmas } }
 }
 
-fn Library.law(self, name: Str) -> read Proof {
-  @laws.get(name) else panic("laws.proof proves {name}")
+fn statements_of(proofs: Map<Text, Proof>) -> Map<Text, Formula> {
+  Map.of_pairs(proofs.map((name, lemma) => (name, lemma.conclusion)))
 }
 
 fn axiom_proof(axiom: Axiom) -> Proof {
@@ -65,51 +76,74 @@ spec fn Translation.is_from(self, statement: Formula, steps: [Step]) -> Bool {
     and every at, line in @checked.lines { is_note_for(@notes[at], line.formula, steps) }
 }
 
-// Checks the argument, translates the steps that it uses, and keeps the proof for later ones to
-// cite.
-pub fn Library.add(edit self, argument: Argument) -> Translation {
-  claim if succeeds { result.is_of(argument) }
+// The argument has been added, and its used steps are kept.
+pub spec fn Library.has(self, argument: Argument) -> Bool {
+  @arguments.get(argument.name) is some(kept)
+    and kept.argument.statement == argument.statement
+    and kept.argument.steps == without_unused(argument.steps, 0)
+}
 
-  // Every step is checked, but the proof and its notes are made from the used steps alone.
-  claim if succeeds { (old self).translate(argument) returns _ }
-  claim if succeeds and has_unused(argument.steps) {
-    (old self).translate(Argument { ..argument, steps: used_steps(argument.steps) }) returns alone
-      and result == alone
-  }
-
-  claim if succeeds and not has_unused(argument.steps) {
-    (old self).translate(argument) returns whole and result == whole
-  }
-
-  // That's also the proof that later arguments get.
-  claim if succeeds { @proofs.get(argument.name) == result.checked }
+// Checks the argument, and keeps the steps that it uses for it to be translated or cited.
+pub fn Library.add(edit self, argument: Argument) {
+  claim if succeeds { @has(argument) }
 
   // No lemma is written out, and no assumption is removed, just to check an argument.
   claim add_instance never called and deduction.discharge never called
 
-  // Any argument is either translated or refused, unless it's too large for the machine.
-  claim never panics except [Library.law, "deep recursion", "deep values"]
+  // Any argument is either accepted or refused, unless it's too large for the machine.
+  claim never panics except ["deep recursion", "deep values"]
 
-  if @proofs.has(argument.name) {
+  if @statements.has(argument.name) {
     fail Mistake { line_number: argument.line_number, message: "the name {argument.name} is taken" }
   }
 
   // An unused step is checked with the rest, but mustn't lend its lines or its label to the proof.
-  // So if there's one, the argument is translated again without it.
-  var translation = @translate(argument)
+  // So if there's one, the argument is checked again without it.
+  var checked = check(argument, @statements)
   if has_unused(argument.steps) {
-    translation = @translate(Argument { ..argument, steps: used_steps(argument.steps) })
+    checked = check(Argument { ..argument, steps: used_steps(argument.steps) }, @statements)
   }
 
-  @proofs[argument.name] = translation.checked
-  translation
+  @statements[argument.name] = argument.statement
+  @arguments[argument.name] = checked
 }
 
-// Checks every step, and builds the proof from the first derivation of each formula.
-fn Library.translate(self, argument: Argument) -> Translation {
-  claim if succeeds { result.is_from(argument.statement, argument.steps) }
-  claim never panics except [Library.law, "deep recursion", "deep values"]
+// Translates an argument, after just those lemmas that its used steps lead to.
+pub fn Library.translate(self, argument: Argument) -> Translation {
+  proved require @has(argument)
+  claim result.is_of(argument)
 
+  // A chain of lemmas can be too long for recursion.
+  var proofs = copy @basis, waiting = proofs.missing_for(@arguments[argument.name])
+  while waiting.pop() is some(name) {
+    if proofs.lemmas.has(name) { continue }
+    missing = proofs.missing_for(@arguments[name])
+    if missing.is_empty() {
+      proofs.lemmas[name] = proofs.translate(@arguments[name]).checked
+    } else {
+      waiting.push(name)
+      waiting.append(missing)
+    }
+  }
+
+  proofs.translate(@arguments[argument.name])
+}
+
+// The lemmas that the argument cites, and that haven't been translated yet.
+fn Proofs.missing_for(self, checked: Checked) -> List<Text> {
+  var missing = List<Text>()
+  for inference in checked.inferences {
+    if inference is :lemma(name, _, _) and not @lemmas.has(name) { missing.push(name) }
+  }
+
+  missing
+}
+
+// Builds the proof from the first derivation of each formula.
+fn Proofs.translate(self, checked: Checked) -> Translation {
+  claim result.is_from(checked.argument.statement, checked.argument.steps)
+
+  argument = checked.argument
   var translator = Translator {}
   for at, step in argument.steps {
     invariant translator.has_taken(argument.steps, at)
@@ -118,14 +152,12 @@ fn Library.translate(self, argument: Argument) -> Translation {
         and latest.inside == translator.open.last()
     }
 
-    translator.take_step(step, self) catch e {
-      fail Mistake { line_number: step.line_number, message: "step {step.label}: {e.reason}" }
-    }
+    translator.take_step(step, self) catch _ { panic("the argument has been checked") }
   }
 
-  last = translator.conclusion(argument)
-  checked = translator.work.proof_of(last)
-  Translation { checked, notes: translator.notes(argument.steps, translator.work.needed_for(last)) }
+  last = translator.conclusion(argument) catch _ { panic("the argument has been checked") }
+  notes = translator.notes(argument.steps, translator.work.needed_for(last))
+  Translation { checked: translator.work.proof_of(last), notes }
 }
 
 // A step that has been checked.
@@ -193,9 +225,9 @@ spec fn premises_of(rule: Rule) -> [Label] {
 
 data WrongStep { reason: Text }
 
-fn Translator.take_step(edit self, step: Step, library: Library) {
+fn Translator.take_step(edit self, step: Step, proofs: Proofs) {
   // Whatever the step says, it can't break what the derivation and the deduction theorem require.
-  claim never panics except [Library.law, "deep recursion", "deep values"]
+  claim never panics except ["deep recursion", "deep values"]
 
   // The step is carried over as it's written, under no assumption but those of the steps it cites.
   claim if succeeds {
@@ -238,12 +270,9 @@ fn Translator.take_step(edit self, step: Step, library: Library) {
     :modus_ponens(first, second) => @modus_ponens(@cite(first), @cite(second))
     :discharge(assumption, last) => @discharge(assumption, @cite(last))
     :contradiction(assumption, first, second) =>
-      @contradiction(assumption, @cite(first), @cite(second), step.formula, library)
-    :lemma(name, premises) => {
-      lemma = library.proofs.get(name)
-        else fail WrongStep { reason: "{name} isn't a rule, an axiom or an earlier lemma" }
-      @apply(:lemma(name), lemma, premises.map(label => @cite(label)), step.formula)
-    }
+      @contradiction(assumption, @cite(first), @cite(second), step.formula, proofs)
+    :lemma(name, premises) =>
+      @apply(:lemma(name), proofs.lemmas, premises.map(label => @cite(label)), step.formula)
   }
 
   derived = @formula_at(position)
@@ -346,7 +375,7 @@ fn Translator.contradiction(
   first: Size,
   second: Size,
   goal: Formula,
-  library: Library,
+  proofs: Proofs,
 ) -> Size {
   proved require @work.is_within(first, @open_positions)
     and @work.is_within(second, @open_positions)
@@ -377,14 +406,14 @@ fn Translator.contradiction(
     fail WrongStep { reason: "contradiction needs A and ~A, but has {both}" }
   }
 
-  inside = @apply(:law("explosion"), library.law("explosion"), clash, goal)
+  inside = @apply(:law("explosion"), proofs.laws, clash, goal)
   prove @work.is_within(inside, @work.assumptions(first) + @work.assumptions(second))
   prove @work.is_within(inside, old @open_positions)
   @put_under = inside
   outside = deduction.discharge(edit @work, position, inside)
   prove @work.is_within(outside, @work.assumptions(first) + @work.assumptions(second))
   prove @work.is_within(outside, @open_positions)
-  refuted = @apply(:law(law), library.law(law), [outside], goal)
+  refuted = @apply(:law(law), proofs.laws, [outside], goal)
   prove @work.is_within(refuted, @work.assumptions(outside))
   refuted
 }
@@ -393,7 +422,7 @@ fn Translator.contradiction(
 fn Translator.apply(
   edit self,
   thesis: Thesis,
-  lemma: Proof,
+  proofs: Map<Text, Proof>,
   premises: [Size],
   goal: Formula,
 ) -> Size {
@@ -413,16 +442,10 @@ fn Translator.apply(
   instance = if @work.citable.has(thesis) {
     cite_instance(edit @work, thesis, wanted)
   } else {
-    add_instance(edit @work, lemma, wanted)
+    add_instance(edit @work, proofs[thesis.name()], wanted)
   }
 
-  var position = instance else {
-    statement = lemma.conclusion.infix()
-    fail WrongStep {
-      reason: "`{wanted.infix()}` isn't an instance of {thesis.name()}, `{statement}`",
-    }
-  }
-
+  var position = instance else fail WrongStep { reason: "it isn't an instance" }
   for at, premise in premises {
     invariant @extends(old self)
     invariant @work.has(position, chained(old @work.entries, premises, at, goal))

@@ -8,8 +8,8 @@ import ./samples { Move, Sample }
 fn outcome(text: Str) -> Text {
   var library = Library.new(), spelled = ""
   for argument in read_arguments(text) {
-    translation = library.add(argument) catch e { return "{e.line_number}: {e.message}" }
-    spelled = translation.checked.lines.map(line => line.formula.polish()).join(" ")
+    library.add(argument) catch e { return "{e.line_number}: {e.message}" }
+    spelled = library.translate(argument).checked.lines.map(line => line.formula.polish()).join(" ")
   }
 
   spelled
@@ -110,7 +110,8 @@ test "an unused step is passed over, even if it would make the proof shorter" {
 fn translations(text: Str) -> List<(List<Line>, List<Text>)> {
   var library = Library.new()
   read_arguments(text).map(argument => {
-    translation = library.add(argument)
+    library.add(argument)
+    translation = library.translate(argument)
     (translation.checked.lines, translation.notes)
   })
 }
@@ -267,7 +268,9 @@ test "each step is carried over unchanged, under no assumption but its own" (mov
   sample = Sample.of(moves)
   library = Library.new()
   var translator = Translator {}
-  for step in read_arguments(sample.text("sample"))[0].steps { translator.take_step(step, library) }
+  for step in read_arguments(sample.text("sample"))[0].steps {
+    translator.take_step(step, library.basis)
+  }
 
   used = assumptions_used(translator.work)
   for label, step in sample.steps {
@@ -303,7 +306,10 @@ fn bytes_to_translate(first: [Move], second: [Move], letters: Size) -> Int {
   sample = Sample.of(second, lemma.statement())
   arguments = read_arguments(lemma.text("previous") + sample.text("sample"))
   var library = Library.new()
-  sim.bytes_allocated(() => for argument in arguments { _ = library.add(argument) })
+  sim.bytes_allocated(() => {
+    for argument in arguments { library.add(argument) }
+    _ = library.translate(arguments[1])
+  })
 }
 
 fn expect_letters_paid_once(first: [Move], second: [Move]) {
