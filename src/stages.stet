@@ -91,25 +91,20 @@ pub fn Library.stages(self, argument: Argument) -> Stages {
   claim result.are_of(argument)
   claim every thesis, statement in result.citable { @states(thesis, statement) }
 
-  used = @arguments[argument.name].argument
+  used = @arguments[argument.name]
+  steps = used.argument.steps
   var translator = Translator { work: Derivation.new(@citable()) }
   var cuts = List<Cut>(), assumptions = List<Formula>()
-  for at, step in used.steps {
-    invariant translator.has_taken(used.steps, at)
-    invariant if at > 0 {
-      translator.taken.get(used.steps[at - 1].label) is some(latest)
-        and latest.inside == translator.open.last()
+  for at, step in steps {
+    invariant translator.has_taken(steps, at)
+    invariant assumptions == open_after(steps, at)
+    invariant cuts.size == endings(steps, at).size and every number, end in endings(steps, at) {
+      is_heading_before(cuts[number].heading, steps, end)
     }
-
-    invariant translator.has_open(assumptions) and assumptions == open_after(used.steps, at)
-    invariant cuts.size == endings(used.steps, at).size
-      and every number, end in endings(used.steps, at) {
-        is_heading_before(cuts[number].heading, used.steps, end)
-      }
 
     invariant every cut in cuts { is_cut_in(cut, translator.work.entries) }
 
-    translator.take_step(step, @basis) catch _ { panic("the argument has been checked") }
+    translator.take_step(step, used.inferences[at], @basis)
     if step.rule is :assumption { assumptions.push(step.formula) }
     if ends_assumption(step.rule) {
       formula = translator.formula_at(translator.put_under)
@@ -119,14 +114,14 @@ pub fn Library.stages(self, argument: Argument) -> Stages {
     }
   }
 
-  last = translator.conclusion(used) catch _ { panic("the argument has been checked") }
+  last = translator.position_of(steps.size - 1)
   heading = Heading { before: none, assumptions: [], formula: argument.statement }
   cuts.push(Cut { heading, last })
   lines =
     translator.work.entries.map(entry => Line { formula: entry.formula, reason: entry.reason })
   prove every cut in cuts { is_cut_of(cut, lines) } by { cut_holds(translator.work, lines, cut) }
-  notes = translator.notes(used.steps, List.filled(lines.size, true))
-  step_lines = Set.of(translator.taken.map((_, taken) => taken.position))
+  notes = translator.notes(steps, List.filled(lines.size, true))
+  step_lines = Set.of(translator.taken.map(taken => taken.position))
   Stages { lines, notes, step_lines, cuts, citable: translator.work.citable }
 }
 

@@ -1,7 +1,7 @@
 // Keeps the arguments that have been checked, and builds the axiomatic proof of one when it's
 // asked.
 import ./argument { Argument, Label, Mistake, Rule, Step, has_unused, used_steps, without_unused }
-import ./checker { Checked, check }
+import ./checker { Checked, Inference, check }
 import ./deduction
 import ./derivation {
   Derivation, Entry, Statements, adds_at_most, has_no_repeats, has_no_spare_lines, is_rightly_cited,
@@ -143,345 +143,90 @@ fn Proofs.missing_for(self, checked: Checked) -> List<Text> {
 fn Proofs.translate(self, checked: Checked) -> Translation {
   claim result.is_from(checked.argument.statement, checked.argument.steps)
 
-  argument = checked.argument
+  steps = checked.argument.steps
   var translator = Translator {}
-  for at, step in argument.steps {
-    invariant translator.has_taken(argument.steps, at)
-    invariant if at > 0 {
-      translator.taken.get(argument.steps[at - 1].label) is some(latest)
-        and latest.inside == translator.open.last()
-    }
+  for at, step in steps { translator.take_step(step, checked.inferences[at], self) }
 
-    translator.take_step(step, self) catch _ { panic("the argument has been checked") }
-  }
-
-  last = translator.conclusion(argument) catch _ { panic("the argument has been checked") }
-  notes = translator.notes(argument.steps, translator.work.needed_for(last))
+  last = translator.taken[steps.size - 1].position
+  notes = translator.notes(steps, translator.work.needed_for(last))
   Translation { checked: translator.work.proof_of(last), notes }
 }
 
-// A step that has been checked.
+// A step that has been translated.
 data Taken {
   position: Size,  // Where its formula is in the derivation.
   end: Size,       // The size of the derivation after this step.
-  inside: Label?,  // The innermost assumption that was open, which may be the step itself.
 }
 
 type Translator {
   work: Derivation = Derivation.new(),
-  taken: Map<Label, Taken> = Map(),
-  open: List<Label> = [],  // The innermost assumption is last.
-  discharged: Set<Label> = Set(),
+  taken: List<Taken> = [],
   put_under: Size = 0,  // Where the formula is that was last put under an assumption, to remove it.
-  open_positions: ProofOnly<List<Size>> = proof_only([]),
-}
-  claim every _, step in @taken { step.position < @work.entries.size }
-  claim every label in @discharged { @taken.has(label) }
-  // The open assumptions are in the derivation at `open_positions`, from the outermost in.
-  claim @open_positions.size == @open.size and every at, label in @open {
-    @taken.get(label) is some(step)
-      and step.position == @open_positions[at]
-      and @work.is_assumption(step.position)
-      and not @discharged.has(label)
-  }
-  claim every inner in 0..@open_positions.size {
-    every outer in 0..inner { @open_positions[outer] < @open_positions[inner] }
-  }
-  claim every _, step in @taken {
-    if step.inside is some(label) { @open.has(label) or @discharged.has(label) }
-  }
-  // A step that can still be cited depends only on assumptions that are open, and that it's inside.
-  claim every _, step in @taken {
-    if @is_in_scope(step) { @work.is_within(step.position, @open_positions) }
-  }
-  claim every _, step in @taken {
-    if @is_in_scope(step) {
-      every used in @work.assumptions(step.position) {
-        step.inside is some(label)
-          and @taken.get(label) is some(assumed)
-          and used <= assumed.position
-      }
-    }
-  }
-
-// The entry depends on no assumption but those that these steps depend on.
-spec fn Translator.is_within_cited(self, position: Int, labels: [Label]) -> Bool {
-  every used in @work.assumptions(position) {
-    any label in labels {
-      @taken.get(label) is some(cited) and @work.assumptions(cited.position).has(used)
-    }
-  }
 }
 
-// The assumption that a step ends isn't one of its premises.
-spec fn premises_of(rule: Rule) -> [Label] {
-  match rule {
-    :assumption => []
-    :repeat(label) | :discharge(_, label) => [label]
-    :modus_ponens(first, second) | :contradiction(_, first, second) => [first, second]
-    :lemma(_, premises) => premises
-  }
-}
-
-data WrongStep { reason: Text }
-
-fn Translator.take_step(edit self, step: Step, proofs: Proofs) {
-  // Whatever the step says, it can't break what the derivation and the deduction theorem require.
-  claim never panics except ["deep recursion", "deep values"]
-
-  // The step is carried over as it's written, under no assumption but those of the steps it cites.
-  claim if succeeds {
-    @taken.get(step.label) is some(added)
-      and @work.has(added.position, step.formula)
-      and (step.rule is :assumption or @is_within_cited(added.position, premises_of(step.rule)))
-  }
-
-  // The conclusion and the notes rely on these.
-  claim if succeeds {
-    @taken.get(step.label) is some(added)
-      and added.inside == @open.last()
-      and added.end == @work.entries.size
-      and (has_purpose(step.rule) or adds_at_most(old @work.entries, @work.entries, added.position))
-  }
-
-  // The stages rely on these.
-  claim if succeeds {
-    if step.rule is :assumption {
-      @open_positions == old @open_positions + [@taken[step.label].position]
-    } else if ends_assumption(step.rule) {
-      @has_ended_one(old self) and is_put_under(@formula_at(@put_under), step)
-    } else {
-      @open_positions == old @open_positions
-    }
-  }
-
-  // The earlier steps stay as they were.
-  claim (old @work.entries).is_prefix_of(@work.entries)
-  claim every label, earlier in old @taken { @taken.get(label) == earlier }
-  claim every label, _ in @taken { label == step.label or (old @taken).has(label) }
-
-  if @taken.has(step.label) {
-    fail WrongStep { reason: "an earlier step has the same label" }
-  }
-
-  position = match step.rule {
+fn Translator.take_step(edit self, step: Step, inference: Inference, proofs: Proofs) {
+  position = match inference {
     :assumption => @work.assume(step.formula)
-    :repeat(label) => @cite(label)
-    :modus_ponens(first, second) => @modus_ponens(@cite(first), @cite(second))
-    :discharge(assumption, last) => @discharge(assumption, @cite(last))
-    :contradiction(assumption, first, second) =>
-      @contradiction(assumption, @cite(first), @cite(second), step.formula, proofs)
-    :lemma(name, premises) =>
-      @apply(:lemma(name), proofs.lemmas, premises.map(label => @cite(label)), step.formula)
+    :repeat(cited) => @position_of(cited)
+    :modus_ponens(major, minor) => @work.detach(@position_of(major), @position_of(minor))
+    :discharge(assumption, last) => @discharge(@position_of(assumption), @position_of(last))
+    :contradiction(assumption, denial, fact) => {
+      clash = [@position_of(denial), @position_of(fact)]
+      @contradiction(@position_of(assumption), clash, step.formula, proofs.laws)
+    }
+    :lemma(name, _, premises) => {
+      positions = premises.map(premise => @position_of(premise))
+      @apply(:lemma(name), proofs.lemmas, positions, step.formula) else never
+    }
   }
 
-  derived = @formula_at(position)
-  if derived != step.formula {
-    fail WrongStep { reason: "this gives `{derived.infix()}`, not `{step.formula.infix()}`" }
-  }
-
-  if step.rule is :assumption {
-    @open.push(step.label)
-    @open_positions = proof_only(@open_positions + [position])
-  }
-
-  prove @work.is_within(position, @open_positions)
-  prove every outer in @open_positions { outer <= @open_positions[@open_positions.size - 1] }
-  @taken[step.label] = Taken { position, end: @work.entries.size, inside: @open.last() }
+  @taken.push(Taken { position, end: @work.entries.size })
 }
+
+fn Translator.position_of(self, step: Size) -> Size { @taken[step].position }
 
 fn Translator.formula_at(self, position: Size) -> Formula { @work.entries[position].formula }
 
-fn Translator.cite(self, label: Label) -> Size {
-  claim if succeeds { @taken.get(label) is some(step) and result == step.position }
-  claim if succeeds { @work.is_within(result, @open_positions) }
-
-  cited = @taken.get(label) else fail WrongStep { reason: "there's no step {label} above this one" }
-  if cited.inside is some(assumption) and @discharged.has(assumption) {
-    fail WrongStep {
-      reason: "step {label} can't be used once assumption {assumption} is discharged",
-    }
-  }
-
-  cited.position
-}
-
-// The premises may come in either order, since a formula can't be its own antecedent's antecedent.
-fn Translator.modus_ponens(edit self, first: Size, second: Size) -> Size {
-  proved require first < @work.entries.size and second < @work.entries.size
-  claim @extends(old self) and @open_positions == old @open_positions
-  claim if succeeds { adds_at_most(old @work.entries, @work.entries, result) }
-  claim if succeeds {
-    @work.is_within(result, @work.assumptions(first) + @work.assumptions(second))
-  }
-
-  for (major, minor) in [(first, second), (second, first)] {
-    if @formula_at(major) is :implication(left, _) and left.value == @formula_at(minor) {
-      return @work.detach(major, minor)
-    }
-  }
-
-  both = "`{@formula_at(first).infix()}` and `{@formula_at(second).infix()}`"
-  fail WrongStep { reason: "mp needs A -> B and A, but has {both}" }
-}
-
-// Ends the assumption's scope, and returns its position.
-fn Translator.close(edit self, assumption: Label) -> Size {
-  claim identical(@taken, old @taken) and identical(@work, old @work)
-  claim if succeeds {
-    old @open_positions == @open_positions + [result]
-      and @work.is_assumption(result)
-      and every outer in @open_positions { outer < result }
-  }
-
-  position = @cite(assumption)
-  if not @open.has(assumption) {
-    fail WrongStep { reason: "step {assumption} isn't an assumption" }
-  }
-
-  if @open.last() is some(innermost) and innermost != assumption {
-    fail WrongStep { reason: "assumption {innermost} has to be discharged before {assumption}" }
-  }
-
-  _ = @open.pop()
-  @open_positions = proof_only(@open_positions[..@open.size])
-  @discharged.add(assumption)
-  position
-}
-
-fn Translator.discharge(edit self, assumption: Label, last: Size) -> Size {
-  proved require @work.is_within(last, @open_positions)
-  claim @extends(old self)
-  claim if succeeds {
-    @work.is_within(result, @open_positions) and @work.is_within(result, @work.assumptions(last))
-  }
-
-  claim if succeeds {
-    @has_ended_one(old self)
-      and @formula_at(result) is :implication(_, consequent)
-      and @work.has(@put_under, consequent.value)
-  }
-
-  position = @close(assumption)
+fn Translator.discharge(edit self, assumption: Size, last: Size) -> Size {
   @put_under = last
-  deduction.discharge(edit @work, position, last)
+  deduction.discharge(edit @work, assumption, last)
 }
 
 // Anything follows from a contradiction, so the assumption implies the goal, which is its opposite.
 // And what its own opposite implies is true.
 fn Translator.contradiction(
   edit self,
-  assumption: Label,
-  first: Size,
-  second: Size,
+  assumption: Size,
+  clash: [Size],
   goal: Formula,
-  proofs: Proofs,
+  laws: Map<Text, Proof>,
 ) -> Size {
-  proved require @work.is_within(first, @open_positions)
-    and @work.is_within(second, @open_positions)
-  claim @extends(old self)
-  claim if succeeds {
-    @work.is_within(result, @open_positions)
-      and @work.is_within(result, @work.assumptions(first) + @work.assumptions(second))
-  }
-
-  claim if succeeds { @has_ended_one(old self) and @work.has(@put_under, goal) }
-
-  position = @close(assumption)
-  supposed = @formula_at(position)
-  law = if goal == negate(supposed) {
-    "self_refutation"
-  } else if supposed == negate(goal) {
-    "clavius"
-  } else {
-    fail WrongStep { reason: "`{goal.infix()}` isn't the opposite of `{supposed.infix()}`" }
-  }
-
-  clash = if @formula_at(first) == negate(@formula_at(second)) {
-    [first, second]
-  } else if @formula_at(second) == negate(@formula_at(first)) {
-    [second, first]
-  } else {
-    both = "`{@formula_at(first).infix()}` and `{@formula_at(second).infix()}`"
-    fail WrongStep { reason: "contradiction needs A and ~A, but has {both}" }
-  }
-
-  inside = @apply(:law("explosion"), proofs.laws, clash, goal)
-  prove @work.is_within(inside, @work.assumptions(first) + @work.assumptions(second))
-  prove @work.is_within(inside, old @open_positions)
-  @put_under = inside
-  outside = deduction.discharge(edit @work, position, inside)
-  prove @work.is_within(outside, @work.assumptions(first) + @work.assumptions(second))
-  prove @work.is_within(outside, @open_positions)
-  refuted = @apply(:law(law), proofs.laws, [outside], goal)
-  prove @work.is_within(refuted, @work.assumptions(outside))
-  refuted
+  law = if goal == negate(@formula_at(assumption)) { "self_refutation" } else { "clavius" }
+  inside = @apply(:law("explosion"), laws, clash, goal) else lacks_law("explosion")
+  outside = @discharge(assumption, inside)
+  @apply(:law(law), laws, [outside], goal) else lacks_law(law)
 }
 
-// Derives the goal from premises A and B by the lemma's instance A -> B -> goal.
+fn lacks_law(name: Str) -> never { panic("laws.proof proves {name}") }
+
+// Derives the goal from premises A and B, if A -> B -> goal is an instance of the thesis.
 fn Translator.apply(
   edit self,
   thesis: Thesis,
   proofs: Map<Text, Proof>,
   premises: [Size],
   goal: Formula,
-) -> Size {
-  proved require every premise in premises { premise < @work.entries.size }
-  claim @extends(old self) and @open_positions == old @open_positions
-  claim if succeeds {
-    @work.has(result, goal) and @work.is_within_those_of(result, premises)
-  }
-
+) -> Size? {
   var wanted = goal
-  for at, premise in reverse premises {
-    invariant wanted == chained(@work.entries, premises, at, goal)
+  for premise in reverse premises { wanted = implies(@formula_at(premise), wanted) }
 
-    wanted = implies(@formula_at(premise), wanted)
-  }
-
-  instance = if @work.citable.has(thesis) {
-    cite_instance(edit @work, thesis, wanted)
+  var position = if @work.citable.has(thesis) {
+    try cite_instance(edit @work, thesis, wanted)
   } else {
-    add_instance(edit @work, proofs[thesis.name()], wanted)
+    try add_instance(edit @work, try proofs.get(thesis.name()), wanted)
   }
 
-  var position = instance else fail WrongStep { reason: "it isn't an instance" }
-  for at, premise in premises {
-    invariant @extends(old self)
-    invariant @work.has(position, chained(old @work.entries, premises, at, goal))
-    invariant @work.is_within_those_of(position, premises)
-
-    position = @work.detach(position, premise)
-  }
-
-  position
-}
-
-// Returns the position of the last step, which has to be the statement, with no assumption open.
-fn Translator.conclusion(self, argument: Argument) -> Size {
-  proved require @has_taken(argument.steps, argument.steps.size)
-  proved require if argument.steps.last() is some(step) {
-    @taken.get(step.label) is some(latest) and latest.inside == @open.last()
-  }
-
-  claim if succeeds { @work.has(result, argument.statement) }
-  claim if succeeds { @work.entries[result].depends_on is none }
-
-  last = argument.steps.last()
-    else fail Mistake { line_number: argument.line_number, message: "{argument.name} has no steps" }
-  if @open.last() is some(label) {
-    assumption = argument.steps.first_where(step => step.label == label) else never
-    message = "step {label}: the assumption is never discharged"
-    fail Mistake { line_number: assumption.line_number, message }
-  }
-
-  position = @taken[last.label].position
-  if @formula_at(position) != argument.statement {
-    stated = argument.statement.infix()
-    message = "{argument.name} states `{stated}`, but ends with `{last.formula.infix()}`"
-    fail Mistake { line_number: last.line_number, message }
-  }
-
+  for premise in premises { position = @work.detach(position, premise) }
   position
 }
 
@@ -493,31 +238,32 @@ fn Translator.notes(self, steps: [Step], needed: [Bool]) -> List<Text> {
   claim @are_notes_for(result, marked(needed, needed.size), steps)
   claim never panics
 
-  var labels = Map<Size, Label>()
-  for label, taken in @taken {
-    invariant every position, first in labels {
-      @taken.get(first) is some(own) and own.position == position
-    }
+  var owners = Map<Size, Size>()
+  for at, taken in @taken {
+    invariant every position, first in owners { first < at and @taken[first].position == position }
+    invariant every done in 0..at { owners.has(@taken[done].position) }
 
-    invariant every done, own in @taken { _rest.has(done) or labels.has(own.position) }
-
-    _ = labels.get_or_insert(taken.position, label)
+    _ = owners.get_or_insert(taken.position, at)
   }
 
   var notes = List<Text>(), current = 0
   for position, is_needed in needed {
-    invariant 0 <= current < steps.size and @size_after(steps, current) <= position
+    invariant 0 <= current < steps.size and @size_after(current) <= position
     invariant @are_notes_for(notes, marked(needed, position), steps)
 
     if not is_needed { continue }
-    while @taken[steps[current].label].end <= position {
-      invariant 0 <= current < steps.size and @size_after(steps, current) <= position
+    while @taken[current].end <= position {
+      invariant 0 <= current < steps.size and @size_after(current) <= position
 
       current += 1
     }
 
     notes.push(
-      if labels.get(position) is some(label) { "step {label}" } else { purpose(steps[current]) }
+      if owners.get(position) is some(at) {
+        "step {steps[at].label}"
+      } else {
+        purpose(steps[current])
+      }
     )
   }
 

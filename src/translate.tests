@@ -268,15 +268,16 @@ test "each step is carried over unchanged, under no assumption but its own" (mov
   sample = Sample.of(moves)
   library = Library.new()
   var translator = Translator {}
-  for step in read_arguments(sample.text("sample"))[0].steps {
-    translator.take_step(step, library.basis)
+  checked = check(read_arguments(sample.text("sample"))[0], library.statements)
+  for at, step in checked.argument.steps {
+    translator.take_step(step, checked.inferences[at], library.basis)
   }
 
   used = assumptions_used(translator.work)
   for label, step in sample.steps {
-    position = translator.taken["{label}"].position
+    position = translator.position_of(label)
     expect translator.formula_at(position) == step.formula
-    allowed = Set.of(step.needs.map(assumption => Int(translator.taken["{assumption}"].position)))
+    allowed = Set.of(step.needs.map(assumption => Int(translator.position_of(assumption))))
     expect allowed.has_all(used[position])
   }
 }

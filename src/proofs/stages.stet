@@ -1,18 +1,6 @@
 // Terms and lemmas that only the proofs about stages use.
 part of translate
 
-// The innermost assumption has been removed, from a formula that depended only on open ones.
-spec fn Translator.has_ended_one(self, before: Translator) -> Bool {
-  @open_positions.size + 1 == before.open_positions.size
-    and @open_positions.is_prefix_of(before.open_positions)
-    and @work.is_within(@put_under, before.open_positions)
-}
-
-spec fn Translator.has_open(self, assumptions: [Formula]) -> Bool {
-  assumptions.size == @open_positions.size
-    and every at, position in @open_positions { @work.has(position, assumptions[at]) }
-}
-
 spec fn is_rightly_named(line: Line, citable: Statements) -> Bool {
   is_rightly_cited(line.formula, line.reason, citable)
     and if line.reason is :axiom(axiom) { axiom.has_instance(line.formula) }
