@@ -31,9 +31,26 @@ fn Substitution.between(pattern: Formula, wanted: Formula) -> Substitution? {
 
   var bindings = Bindings()
   bind(edit bindings, pattern, wanted)
-  var substitution = Substitution { bindings }
-  if substitution.apply(pattern) != wanted { return none }
-  substitution
+  if not agrees(bindings, pattern, wanted) { return none }
+  Substitution { bindings }
+}
+
+// It builds no formula, since every step that cites a lemma is matched when it's checked, and again
+// if it's translated.
+fn agrees(bindings: Bindings, pattern: Formula, formula: Formula) -> Bool {
+  claim result == (formula == substituted(pattern, bindings))
+
+  match pattern {
+    :variable(name) => if bindings.get(name) is some(value) {
+      formula == value
+    } else {
+      formula == pattern
+    }
+    :negation(inner) => formula is :negation(part) and agrees(bindings, inner, part)
+    :implication(left, right) => formula is :implication(left_part, right_part)
+      and agrees(bindings, left, left_part)
+      and agrees(bindings, right, right_part)
+  }
 }
 
 // Binds each variable to a part of `formula` that's in its place. The caller tests that all agree.
