@@ -165,10 +165,13 @@ Proved of what's printed with `--subst`, starting from the list as it was read:
   those formulas, and has the note of a row that became it. For a stage, this rule is only tested.
 
 Proved of each lemma and theorem that's accepted:
-- It passed the checks with its unused steps in it. That those checks refuse every wrong step is only
-  tested.
-- Its proof and its notes are what the used steps give by themselves. That's also the proof that's kept
-  for later ones to cite.
+- Every step, used or not, follows by its own rule from steps above it that it may cite, as the table
+  says. No label is used twice, no assumption is left open, and the last step is the stated formula.
+- Its statement is a tautology, whether or not it's ever written out.
+- Checking it writes out no lemma and removes no assumption. With `--stages`, no proof of yours is
+  translated to the axioms at all.
+- Only its used steps are kept, so its proof and its notes are made from those alone, whether it's
+  printed or cited.
 
 Proved of the draft that's built step by step, before the lines that the conclusion needs are picked out:
 - Each step is put in with the formula that it was written with, and later steps don't change it.
@@ -176,17 +179,17 @@ Proved of the draft that's built step by step, before the lines that the conclus
 - Discharging A from B gives A -> B, which doesn't depend on A. Only what's needed is put under A: B,
   and the premises of each needed line that depends on A. If B doesn't depend on A, at most two lines
   are added.
-- No argument, right or wrong, can crash the translation, short of running out of memory or stack.
-  This takes for granted that src/laws.proof has the three laws that `contradiction` uses, which is
-  tested.
+- No argument, right or wrong, can crash the checks or the translation, short of running out of memory
+  or stack. This takes for granted that src/laws.proof has the three laws that `contradiction` uses,
+  which is tested.
 
 Only tested:
 - Reading the options, the files and their text, and that every argument is checked even if it isn't
   printed. So are the messages and the exit codes, and that reading and printing don't crash.
 - That a no-break space changes neither the output nor the place of a mistake.
 - That deleting the unused steps from a file, which also moves its lines, changes nothing that's printed.
-- That every correct argument is translated, and that a wrong one is refused at the line that's at
-  fault. test/check_verdicts.py compares the verdicts on spoiled arguments with a plain checker's.
+- That every correct argument is accepted, and that a refusal names the line that's at fault.
+  test/check_verdicts.py compares the verdicts on spoiled arguments with a plain checker's.
 - That the printed proof follows your steps, and puts a step under an assumption only where it's
   needed. The claims are about one step or one discharge at a time. test/check_carried.py draws whole
   arguments, whose steps use some of their nested assumptions and not others.
@@ -200,9 +203,10 @@ Only tested:
 - Reading the list of `--subst`, and that making the replacements doesn't crash. Where rows become the
   same, which derivation and which note are kept. test/check_subst.py compares the whole output with a
   model that edits what's printed without `--subst`.
-- That a library of lemmas takes little memory.
+- That only the lemmas that the printed proof's used steps lead to are written out
+  (test/check_library.py), and that they take little memory.
 
-Checked at run time: a checker goes over every finished proof before it's used or printed. It's proved
+Checked at run time: a second checker goes over every finished proof before it's used or printed. It's proved
 to accept just the right ones, and never to refuse one of the translator's. It isn't run on the stages,
 whose rows are proved right as above.
 

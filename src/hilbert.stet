@@ -134,6 +134,13 @@ pub spec fn is_true(formula: Formula, truths: [Variable]) -> Bool {
   }
 }
 
+// In a spec type, the list can be of any length.
+pub spec data Valuation { truths: List<Variable> }
+
+pub spec fn is_tautology(formula: Formula) -> Bool {
+  every valuation: Valuation { is_true(formula, valuation.truths) }
+}
+
 // No line of a proof is ever false, whatever its variables stand for. The proof is by induction on
 // the lines: each axiom instance is true, and modus ponens leads from truths only to truths.
 pub proof fn every_line_is_a_tautology(checked: Proof, truths: [Variable]) {
@@ -141,15 +148,27 @@ pub proof fn every_line_is_a_tautology(checked: Proof, truths: [Variable]) {
   claim is_true(checked.conclusion, truths)
 }
 
-// Nor is any instance of what has been proved.
-pub proof fn instances_are_tautologies(checked: Proof, formula: Formula, truths: [Variable]) {
-  require is_instance(formula, checked.conclusion)
+pub proof fn only_tautologies_are_proved(checked: Proof) {
+  claim is_tautology(checked.conclusion)
+
+  prove every valuation: Valuation { is_true(checked.conclusion, valuation.truths) } by {
+    every_line_is_a_tautology(checked, valuation.truths)
+  }
+}
+
+pub proof fn instances_are_tautologies(statement: Formula, formula: Formula, truths: [Variable]) {
+  require is_tautology(statement) and is_instance(formula, statement)
   claim is_true(formula, truths)
 
-  prove every values: Values { is_true(with_values(checked.conclusion, values), truths) } by {
-    substitution_keeps_truth(checked.conclusion, values, truths)
-    every_line_is_a_tautology(checked, made_true(values, truths))
+  prove every values: Values { is_true(with_values(statement, values), truths) } by {
+    substitution_keeps_truth(statement, values, truths)
+    tautologies_are_true(statement, Valuation { truths: made_true(values, truths) })
   }
+}
+
+proof fn tautologies_are_true(statement: Formula, valuation: Valuation) {
+  require is_tautology(statement)
+  claim is_true(statement, valuation.truths)
 }
 
 // The variables that are replaced by true formulas, or are true and stay as they are.

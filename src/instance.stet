@@ -1,12 +1,16 @@
 // Reuses a finished proof, with formulas in place of its variables.
 import ./derivation { Derivation }
-import ./formula { Bindings, Formula, implies, negate, substituted }
+import ./formula {
+  Bindings, Formula, Values, Variable, implies, is_instance, mentions, negate, substituted,
+  with_values,
+}
 import ./hilbert { Axiom, Proof, Thesis, is_justified }
 
 // Adds a proof of `wanted`, if that's an instance of the lemma, and returns its position.
 pub fn add_instance(edit work: Derivation, lemma: Proof, wanted: Formula) -> Size? {
   claim (old work.entries).is_prefix_of(work.entries)
   claim if result is some(at) { work.has(at, wanted) and work.entries[at].depends_on is none }
+  claim if is_instance(wanted, lemma.conclusion) { result is not none }
 
   var substitution = try Substitution.between(lemma.conclusion, wanted)
   replay(edit work, lemma, edit substitution)
@@ -17,20 +21,30 @@ pub fn cite_instance(edit work: Derivation, thesis: Thesis, wanted: Formula) -> 
   proved require work.citable.has(thesis)
   claim (old work.entries).is_prefix_of(work.entries)
   claim if result is some(at) { work.has(at, wanted) and work.entries[at].depends_on is none }
+  claim if is_instance(wanted, work.citable[thesis]) { result is not none }
 
   _ = try Substitution.between(work.citable[thesis], wanted)
   work.add_thesis(thesis, wanted)
 }
 
-pub fn has_instance(pattern: Formula, wanted: Formula) -> Bool {
+pub fn matches(pattern: Formula, wanted: Formula) -> Bool {
+  claim result == is_instance(wanted, pattern)
+
   Substitution.between(pattern, wanted) is not none
 }
 
 fn Substitution.between(pattern: Formula, wanted: Formula) -> Substitution? {
   claim if result is some(found) { wanted == substituted(pattern, found.bindings) }
+  claim if is_instance(wanted, pattern) { result is not none }
 
   var bindings = Bindings()
   bind(edit bindings, pattern, wanted)
+  prove every values: Values {
+    if wanted == with_values(pattern, values) { wanted == substituted(pattern, bindings) }
+  } by {
+    same_values(pattern, values, SpecMap.of(bindings))
+  }
+
   if not agrees(bindings, pattern, wanted) { return none }
   Substitution { bindings }
 }
@@ -55,6 +69,19 @@ fn agrees(bindings: Bindings, pattern: Formula, formula: Formula) -> Bool {
 
 // Binds each variable to a part of `formula` that's in its place. The caller tests that all agree.
 fn bind(edit bindings: Bindings, pattern: Formula, formula: Formula) {
+  claim every values: Values {
+    if formula == with_values(pattern, values) {
+      every name: Variable {
+        bindings.get(name)
+          == if mentions(pattern, name) {
+            with_values(:variable(name), values)
+          } else {
+            (old bindings).get(name)
+          }
+      }
+    }
+  }
+
   match pattern {
     :variable(name) => bindings[name] = formula
     :negation(inner) => if formula is :negation(part) { bind(edit bindings, inner, part) }
@@ -63,6 +90,15 @@ fn bind(edit bindings: Bindings, pattern: Formula, formula: Formula) {
       bind(edit bindings, right, right_part)
     }
   }
+}
+
+// An instance depends only on what becomes of the pattern's own variables.
+proof fn same_values(pattern: Formula, first: Values, second: Values) {
+  require every name: Variable {
+    if mentions(pattern, name) { second.get(name) == with_values(:variable(name), first) }
+  }
+
+  claim with_values(pattern, first) == with_values(pattern, second)
 }
 
 // A proof's lines have the same parts many times over, so each part's instance is built once and

@@ -96,15 +96,15 @@ pub fn Library.stages(self, argument: Argument) -> Stages {
   var translator = Translator { work: Derivation.new(@citable()) }
   var cuts = List<Cut>(), assumptions = List<Formula>()
   for at, step in steps {
-    invariant translator.has_taken(steps, at)
-    invariant assumptions == open_after(steps, at)
+    invariant translator.has_taken(steps, at) and translator.keeps_scopes(steps)
+    invariant are_open(assumptions, steps, at) and assumptions == open_after(steps, at)
     invariant cuts.size == endings(steps, at).size and every number, end in endings(steps, at) {
       is_heading_before(cuts[number].heading, steps, end)
     }
 
     invariant every cut in cuts { is_cut_in(cut, translator.work.entries) }
 
-    translator.take_step(step, used.inferences[at], @basis)
+    translator.take_step(steps, at, used.inferences[at], @basis)
     if step.rule is :assumption { assumptions.push(step.formula) }
     if ends_assumption(step.rule) {
       formula = translator.formula_at(translator.put_under)
@@ -137,6 +137,7 @@ pub spec fn Library.states(self, thesis: Thesis, statement: Formula) -> Bool {
 // The axioms are left out, so that they keep their own reasons.
 fn Library.citable(self) -> Statements {
   claim every thesis, statement in result { @states(thesis, statement) }
+  claim every name, _ in @arguments { result.has(:lemma(name)) }
 
   var statements = Statements()
   for name, lemma in @arguments { statements[:lemma(name)] = lemma.argument.statement }
@@ -188,8 +189,9 @@ pub proof fn stages_keep_truth(
   prove every line in stage.lines {
     if line.reason is :thesis(_) { is_true(line.formula, truths) }
   } by {
-    if line.reason is :thesis(:law(name)) {
-      instances_are_tautologies(library.basis.laws[name], line.formula, truths)
+    if line.reason is :thesis(thesis) {
+      if thesis.value is :law(name) { only_tautologies_are_proved(library.basis.laws[name]) }
+      instances_are_tautologies(citable[thesis.value], line.formula, truths)
     }
   }
 }

@@ -1,15 +1,21 @@
 // Keeps the arguments that have been checked, and builds the axiomatic proof of one when it's
 // asked.
 import ./argument { Argument, Label, Mistake, Rule, Step, has_unused, used_steps, without_unused }
-import ./checker { Checked, Inference, check }
+import ./checker {
+  Checked, Inference, chained, check, cites_from, conclusion_is_a_tautology, formulas_at, is_right,
+  open_positions,
+}
 import ./deduction
 import ./derivation {
   Derivation, Entry, Statements, adds_at_most, has_no_repeats, has_no_spare_lines, is_rightly_cited,
   marked,
 }
 import ./excerpt { detaches_rightly, excerpt, rests_on, support }
-import ./formula { Formula, Variable, implies, negate }
-import ./hilbert { Axiom, Line, Proof, Thesis, instances_are_tautologies, is_justified, is_true }
+import ./formula { Formula, Variable, implies, is_instance, negate }
+import ./hilbert {
+  Axiom, Line, Proof, Thesis, instances_are_tautologies, is_justified, is_tautology, is_true,
+  only_tautologies_are_proved,
+}
 import ./instance { add_instance, cite_instance }
 import ./reader { read_arguments, read_formula }
 
@@ -23,6 +29,14 @@ pub type Library {
   arguments: Map<Text, Checked> = Map(),  // Each has only its used steps.
   basis: Proofs,                          // The axioms and the laws.
 }
+  // Nothing false can be cited, though no lemma has been written out.
+  claim every _, statement in @statements { is_tautology(statement) }
+  claim every name, _ in @statements { @arguments.has(name) or @basis.lemmas.has(name) }
+  claim @basis.agree_with(@statements)
+  claim every name, kept in @arguments {
+    @statements.get(name) == kept.argument.statement
+      and every inference in kept.inferences { cites_from(inference, @statements) }
+  }
 
 // What a translation can write out.
 data Proofs {
@@ -32,7 +46,8 @@ data Proofs {
 }
 
 pub fn Library.new() -> Library {
-  axioms = Map.of(Axiom.all, axiom => (Text(axiom.label), axiom_proof(axiom)))
+  var axioms = Map<Text, Proof>()
+  for axiom in Axiom.all { axioms[axiom.label] = axiom_proof(axiom) }
   var laws = Proofs { lemmas: axioms }
   {
     for law in read_arguments(laws_source.utf8_lossy()) {
@@ -42,11 +57,19 @@ pub fn Library.new() -> Library {
     panic("line {e.line_number} of laws.proof is wrong")
   }
 
+  prove every _, axiom in axioms { is_tautology(axiom.conclusion) } by {
+    only_tautologies_are_proved(axiom)
+  }
+
   Library { statements: statements_of(axioms), basis: Proofs { lemmas: axioms, laws: laws.lemmas } }
 }
 
 fn statements_of(proofs: Map<Text, Proof>) -> Map<Text, Formula> {
-  Map.of_pairs(proofs.map((name, lemma) => (name, lemma.conclusion)))
+  claim every name: Text { result.get(name) == proofs.get(name)?.conclusion }
+
+  var statements = Map<Text, Formula>()
+  for name, lemma in proofs { statements[name] = lemma.conclusion }
+  statements
 }
 
 fn axiom_proof(axiom: Axiom) -> Proof {
@@ -85,7 +108,13 @@ pub spec fn Library.has(self, argument: Argument) -> Bool {
 
 // Checks the argument, and keeps the steps that it uses for it to be translated or cited.
 pub fn Library.add(edit self, argument: Argument) {
-  claim if succeeds { @has(argument) }
+  // Every step is checked, against the statements that came before, which stay as they were.
+  claim if succeeds {
+    check(argument, old @statements) returns _ and @has(argument)
+  }
+
+  claim every name, statement in old @statements { @statements.get(name) == statement }
+  claim every name, kept in old @arguments { @arguments.get(name) == kept }
 
   // No lemma is written out, and no assumption is removed, just to check an argument.
   claim add_instance never called and deduction.discharge never called
@@ -104,6 +133,7 @@ pub fn Library.add(edit self, argument: Argument) {
     checked = check(Argument { ..argument, steps: used_steps(argument.steps) }, @statements)
   }
 
+  proof conclusion_is_a_tautology(checked, @statements)
   @statements[argument.name] = argument.statement
   @arguments[argument.name] = checked
 }
@@ -113,9 +143,24 @@ pub fn Library.translate(self, argument: Argument) -> Translation {
   proved require @has(argument)
   claim result.is_of(argument)
 
+  // Its proof, and each lemma's, is made from the used steps that were kept.
+  claim before Proofs.translate(_, checked) {
+    any _, kept in @arguments { kept == checked }
+  }
+
+  // Any argument that has been accepted is translated, unless it's too large for the machine.
+  claim never panics except [lacks_law, "deep recursion", "deep values"]
+
   // A chain of lemmas can be too long for recursion.
   var proofs = copy @basis, waiting = proofs.missing_for(@arguments[argument.name])
   while waiting.pop() is some(name) {
+    invariant proofs.agree_with(@statements)
+    invariant every cited, _ in @basis.lemmas { proofs.lemmas.has(cited) }
+    invariant every cited in waiting { @statements.has(cited) }
+    invariant every inference in @arguments[argument.name].inferences {
+      if inference is :lemma(cited, _, _) { proofs.lemmas.has(cited) or waiting.has(cited) }
+    }
+
     if proofs.lemmas.has(name) { continue }
     missing = proofs.missing_for(@arguments[name])
     if missing.is_empty() {
@@ -131,6 +176,14 @@ pub fn Library.translate(self, argument: Argument) -> Translation {
 
 // The lemmas that the argument cites, and that haven't been translated yet.
 fn Proofs.missing_for(self, checked: Checked) -> List<Text> {
+  claim every inference in checked.inferences {
+    if inference is :lemma(name, _, _) { @lemmas.has(name) or result.has(name) }
+  }
+
+  claim every name in result {
+    any inference in checked.inferences { inference is :lemma(cited, _, _) and cited == name }
+  }
+
   var missing = List<Text>()
   for inference in checked.inferences {
     if inference is :lemma(name, _, _) and not @lemmas.has(name) { missing.push(name) }
@@ -141,11 +194,17 @@ fn Proofs.missing_for(self, checked: Checked) -> List<Text> {
 
 // Builds the proof from the first derivation of each formula.
 fn Proofs.translate(self, checked: Checked) -> Translation {
+  proved require every inference in checked.inferences { @can_supply(inference) }
   claim result.is_from(checked.argument.statement, checked.argument.steps)
+  claim never panics except [lacks_law, "deep recursion", "deep values"]
 
   steps = checked.argument.steps
   var translator = Translator {}
-  for at, step in steps { translator.take_step(step, checked.inferences[at], self) }
+  for at in 0..steps.size {
+    invariant translator.has_taken(steps, at) and translator.keeps_scopes(steps)
+
+    translator.take_step(steps, at, checked.inferences[at], self)
+  }
 
   last = translator.taken[steps.size - 1].position
   notes = translator.notes(steps, translator.work.needed_for(last))
@@ -164,7 +223,49 @@ type Translator {
   put_under: Size = 0,  // Where the formula is that was last put under an assumption, to remove it.
 }
 
-fn Translator.take_step(edit self, step: Step, inference: Inference, proofs: Proofs) {
+// The entry depends on no assumption but those that these steps depend on.
+spec fn Translator.is_within_cited(self, position: Int, premises: [Size]) -> Bool {
+  every used in @work.assumptions(position) {
+    any premise in premises {
+      @taken.get(premise) is some(cited) and @work.assumptions(cited.position).has(used)
+    }
+  }
+}
+
+// The assumption that a step ends isn't one of its premises.
+spec fn premises_of(inference: Inference) -> [Size] {
+  match inference {
+    :assumption => []
+    :repeat(cited) | :discharge(_, cited) => [cited]
+    :modus_ponens(first, second) | :contradiction(_, first, second) => [first, second]
+    :lemma(_, _, premises) => premises
+  }
+}
+
+fn Translator.take_step(edit self, steps: [Step], at: Size, inference: Inference, proofs: Proofs) {
+  proved require @has_taken(steps, at) and @keeps_scopes(steps) and is_right(steps, at, inference)
+  proved require if inference is :lemma(name, statement, _) {
+    @can_cite(:lemma(name), proofs.lemmas, statement)
+  }
+
+  // A right step can't break what the derivation and the deduction theorem require.
+  claim never panics except [lacks_law, "deep recursion", "deep values"]
+
+  // The step is carried over as it's written, under no assumption but those of the steps it cites.
+  claim @taken.size == at + 1 and @work.has(@taken[at].position, steps[at].formula)
+  claim inference is :assumption or @is_within_cited(@taken[at].position, premises_of(inference))
+
+  // The earlier steps stay as they were.
+  claim (old @work.entries).is_prefix_of(@work.entries) and (old @taken).is_prefix_of(@taken)
+
+  // The conclusion, the notes and the stages rely on these.
+  claim @has_taken(steps, at + 1) and @keeps_scopes(steps)
+  claim if ends_assumption(steps[at].rule) {
+    @is_inside(@put_under, open_positions(steps, at))
+      and is_put_under(@formula_at(@put_under), steps[at])
+  }
+
+  step = steps[at]
   position = match inference {
     :assumption => @work.assume(step.formula)
     :repeat(cited) => @position_of(cited)
@@ -180,7 +281,22 @@ fn Translator.take_step(edit self, step: Step, inference: Inference, proofs: Pro
     }
   }
 
+  spec open = open_positions(steps, at)
+  prove every premise in premises_of(inference) {
+    premise < at and (old self).is_inside(@taken[premise].position, open)
+  }
+
+  prove inference is :assumption or @is_inside(position, open)
+  prove if ends_assumption(step.rule) { @is_inside(@put_under, open) }
+  prove inference is :assumption or @is_inside(position, open_positions(steps, at + 1))
   @taken.push(Taken { position, end: @work.entries.size })
+  prove every done in 0..at {
+    @is_inside(@taken[done].position, open_positions(steps, done + 1))
+  } by {
+    stays_inside(old self, self, @taken[done].position, open_positions(steps, done + 1))
+  }
+
+  prove @is_inside(position, open_positions(steps, at + 1))
 }
 
 fn Translator.position_of(self, step: Size) -> Size { @taken[step].position }
@@ -188,6 +304,12 @@ fn Translator.position_of(self, step: Size) -> Size { @taken[step].position }
 fn Translator.formula_at(self, position: Size) -> Formula { @work.entries[position].formula }
 
 fn Translator.discharge(edit self, assumption: Size, last: Size) -> Size {
+  proved require @work.is_assumption(assumption) and @needs_none_after(last, assumption)
+  claim @extends(old self) and @put_under == last
+  claim @work.has(result, implies(@formula_at(assumption), @formula_at(last)))
+  claim @work.is_within(result, @work.assumptions(last))
+  claim not @work.assumptions(result).has(assumption)
+
   @put_under = last
   deduction.discharge(edit @work, assumption, last)
 }
@@ -201,10 +323,18 @@ fn Translator.contradiction(
   goal: Formula,
   laws: Map<Text, Proof>,
 ) -> Size {
+  proved require @work.is_assumption(assumption)
+  proved require every premise in clash { @needs_none_after(premise, assumption) }
+  claim @extends(old self) and @work.has(result, goal) and @work.has(@put_under, goal)
+  claim @work.is_within_those_of(result, clash) and @work.is_within_those_of(@put_under, clash)
+  claim not @work.assumptions(result).has(assumption)
+
   law = if goal == negate(@formula_at(assumption)) { "self_refutation" } else { "clavius" }
   inside = @apply(:law("explosion"), laws, clash, goal) else lacks_law("explosion")
   outside = @discharge(assumption, inside)
-  @apply(:law(law), laws, [outside], goal) else lacks_law(law)
+  refuted = @apply(:law(law), laws, [outside], goal) else lacks_law(law)
+  prove @work.is_within(refuted, @work.assumptions(outside))
+  refuted
 }
 
 fn lacks_law(name: Str) -> never { panic("laws.proof proves {name}") }
@@ -217,8 +347,26 @@ fn Translator.apply(
   premises: [Size],
   goal: Formula,
 ) -> Size? {
+  proved require every premise in premises { premise < @work.entries.size }
+  claim @extends(old self)
+  claim if result is some(at) {
+    @work.has(at, goal) and @work.is_within_those_of(at, premises)
+  }
+
+  claim every statement: Formula {
+    if (old self).can_cite(thesis, proofs, statement)
+        and is_instance(chained((old self).formulas(premises), 0, goal), statement) {
+      result is not none
+    }
+  }
+
+  spec formulas = @formulas(premises)
   var wanted = goal
-  for premise in reverse premises { wanted = implies(@formula_at(premise), wanted) }
+  for at, premise in reverse premises {
+    invariant wanted == chained(formulas, at, goal)
+
+    wanted = implies(@formula_at(premise), wanted)
+  }
 
   var position = if @work.citable.has(thesis) {
     try cite_instance(edit @work, thesis, wanted)
@@ -226,7 +374,14 @@ fn Translator.apply(
     try add_instance(edit @work, try proofs.get(thesis.name()), wanted)
   }
 
-  for premise in premises { position = @work.detach(position, premise) }
+  for at, premise in premises {
+    invariant @extends(old self)
+    invariant @work.has(position, chained(formulas, at, goal))
+    invariant @work.is_within_those_of(position, premises)
+
+    position = @work.detach(position, premise)
+  }
+
   position
 }
 

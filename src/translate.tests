@@ -269,8 +269,8 @@ test "each step is carried over unchanged, under no assumption but its own" (mov
   library = Library.new()
   var translator = Translator {}
   checked = check(read_arguments(sample.text("sample"))[0], library.statements)
-  for at, step in checked.argument.steps {
-    translator.take_step(step, checked.inferences[at], library.basis)
+  for at, inference in checked.inferences {
+    translator.take_step(checked.argument.steps, at, inference, library.basis)
   }
 
   used = assumptions_used(translator.work)
