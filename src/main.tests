@@ -825,3 +825,34 @@ test "250 theses are checked without being written out" with scenarios {
     expect run_command("--show t1 theses").stdout.lines().size == 15
   })
 }
+
+test "a second --subst is added to the first" with scenarios {
+  with_tool(() => {
+    expect run_command("--subst p/a --subst q/b", input: "theorem t: CpCqp\n1. CpCqp by A1")
+      == CommandResult { stdout: "1. CaCba  A1\n" }
+    expect run_command("--subst p/p1 --subst p1/Np", input: weak)
+      == CommandResult { stdout: "1. Cp1CNpp1  A1\n" }
+  })
+}
+
+test "each list is read by itself, and the leftmost mistake in them is reported" with scenarios {
+  (lists, message) = each(
+    ("--subst p1/a --subst 'p/b, p1/c'", "p1 is named twice"),
+    ("--subst p/a --subst p/Cb", "p is named twice"),
+    ("--subst p/Ca --subst p/b", "column 5: expected a formula"),
+    ("--subst p/a --subst p1/", "column 4: expected a formula"),
+    ("--subst p/a, --subst p1/b", "column 5: expected a variable"),
+    ("--subst '' --subst p1/b", "column 1: expected a variable"),
+    ("--subst z/a --subst p1/b --subst y/c", "z isn't in weak, `p -> p1 -> p`"),
+  )
+  with_tool(() => {
+    expect run_command(lists, input: weak) == refusal(2, "--subst: {message}")
+  })
+}
+
+test "of two --show, the last counts" with scenarios {
+  with_tool(() => {
+    expect run_command("--show other --show identity lemmas lecture")
+      == CommandResult { stdout: identity_listing }
+  })
+}
