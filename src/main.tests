@@ -1,5 +1,6 @@
 // These tests run the real main on a simulated machine.
 import server/scenarios { CommandResult, run_command, start_command, write_file }
+import ./samples { Small }
 
 const identity = """
   lemma identity: p -> p
@@ -847,6 +848,33 @@ test "each list is read by itself, and the leftmost mistake in them is reported"
   )
   with_tool(() => {
     expect run_command(lists, input: weak) == refusal(2, "--subst: {message}")
+  })
+}
+
+table Target | typed: Str {
+  p          | "p"
+  q          | "q"
+  r          | "r"
+  absent     | "z"
+}
+
+data Item { target: Target, value: Small, starts_list: Bool }
+type FewItems = List<Item> where 1 <= it.size <= 4
+
+test "however replacements are shared out among lists, they count as one" (
+  items: FewItems,
+  stages: Bool,
+) with scenarios {
+  var apart = "", together = ""
+  for at, item in items {
+    typed = "{item.target.typed}/{item.value.formula().polish()}"
+    apart.add(if at == 0 or item.starts_list { " --subst {typed}" } else { ",{typed}" })
+    together.add(if at == 0 { " --subst {typed}" } else { ",{typed}" })
+  }
+
+  mode = if stages { "--stages" } else { "" }
+  with_tool(() => {
+    expect run_command(mode + apart, input: carried) == run_command(mode + together, input: carried)
   })
 }
 
