@@ -25,6 +25,7 @@
     a mistake.
 11. If my used steps cite no lemma and have no contradiction, the last stage's rows are exactly the
     proof that's printed without `--stages`.
+12. No list that I give to `--subst` is ignored.
 
 ## Other rules
 - The axioms are Łukasiewicz's `CpCqp`, `CCpCqrCCpqCpr` and `CCNpNqCqp`.
@@ -58,9 +59,10 @@
 - Where the replacements make rows the same, the first is kept with its reason, and is cited in place
   of the others. Rows that the last no longer rests on are left out. The kept row has the note of the
   first of them that's named for a step, or else its own.
-- A mistake in the list of `--subst` is reported before any file is read, and the leftmost comes first.
+- A mistake in a list of `--subst` is reported before any file is read, and the leftmost comes first.
   A variable that isn't in the stated formula is reported after every other mistake.
-- If `--subst` is given twice, only the last list counts, as with `--show`.
+- Several lists of `--subst` count as one, so a variable that's in two is named twice. Each has to be
+  readable by itself, and a column is counted in its own list. Of several `--show`, the last counts.
 - In the list, a no-break space counts as a space, and `#` starts no comment. Each formula may be
   nested as deep as one in a file, however deep the place that it goes in.
 - Without `--show`, the last file must have a lemma or a theorem, and so must standard input if it's

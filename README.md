@@ -84,8 +84,9 @@ which took 115 MB.
     5. Cbc    MP 2, 4
 
 The list has one or more `VARIABLE/FORMULA`, with commas between. They're all made at once, so
-`p/q, q/p` swaps the two. Your files are checked as you wrote them. The exit code is 2 if the list can't
-be read, or names a variable twice, or one that isn't in the stated formula.
+`p/q, q/p` swaps the two. If you give `--subst` more than once, the lists count as one. Your files are
+checked as you wrote them. The exit code is 2 if a list can't be read, or if a variable is named twice
+or isn't in the stated formula.
 
 Reasons and notes carry over. But no formula is printed twice, so if a list such as `q/p` makes rows the
 same, only the first is kept, and rows that are no longer needed are left out. Every row stays if each
@@ -153,9 +154,10 @@ Proved of what's printed with `--stages`, and without `--subst`:
 - No formula is in a stage's rows twice, and every row but the last is cited by a later one.
 - Wherever a stage's assumptions are true, so is each of its rows.
 
-Proved of what's printed with `--subst`, starting from the list as it was read:
+Proved of what's printed with `--subst`, starting from the lists as they were read:
+- Every list is read, and none of its replacements is lost to a later list.
 - It's one proof, or with `--stages` a stage for each of the same steps, and nothing else. Nothing is
-  printed if the list is refused, or names a variable that isn't in the stated formula.
+  printed if a list is refused, or names a variable that isn't in the stated formula.
 - The last line is exactly the stated formula with the replacements made, all at once. So is each
   formula in a stage's heading.
 - Every row's reason is still right. No formula is in a proof or a stage twice, and every row but the
@@ -200,7 +202,7 @@ Only tested:
   them with a plain model's.
 - That with no lemma and no contradiction, the last stage's rows are the proof that's printed without
   `--stages`.
-- Reading the list of `--subst`, and that making the replacements doesn't crash. Where rows become the
+- Reading a list of `--subst`, and that making the replacements doesn't crash. Where rows become the
   same, which derivation and which note are kept. test/check_subst.py compares the whole output with a
   model that edits what's printed without `--subst`.
 - That only the lemmas that the printed proof's used steps lead to are written out

@@ -19,7 +19,7 @@ data Options {
   show: Text?,                  // the lemma or theorem to print, in place of the last one
   explain: Bool,                // say which step each line comes from
   stages: Bool,                 // print the derivation before each assumption is removed
-  subst: Text?,                 // put formulas in place of variables, as in 'p/Na, q/b -> c'
+  subst: List<Text>,            // put formulas in place of variables, as in 'p/Na, q/b -> c'
 }
 
 Options is cli.Cli {
@@ -32,21 +32,44 @@ Options is cli.Cli {
 
 data Failure { exit_code: u8, message: Text }
 
-fn read_subst(subst: Text?) -> Bindings? {
-  claim if succeeds { is_read_from(result, subst) }
+fn read_subst(lists: [Text]) -> Bindings? {
+  claim if succeeds { is_read_from(result, lists) }
 
-  read_replacements(try subst) catch e {
+  if lists.is_empty() { return none }
+  read_lists(lists) catch e {
     fail Failure { exit_code: 2, message: "--subst: {e.message}" }
   }
 }
 
-spec fn is_read_from(replacements: Bindings?, subst: Text?) -> Bool {
+spec fn is_read_from(replacements: Bindings?, lists: [Text]) -> Bool {
   opaque
 
-  list = subst else return replacements is none
+  if lists.size == 0 { return replacements is none }
   replacements is some(bindings)
-    and read_replacements(list) returns written
+    and read_lists(lists) returns written
     and identical(bindings, written)
+}
+
+fn read_lists(lists: [Text]) -> Bindings {
+  // Each list is read, and none of its replacements is lost to a later one.
+  claim if succeeds { has_read(lists, result) }
+
+  var bindings = Bindings()
+  for at, list in lists {
+    invariant has_read(lists[..at], bindings)
+
+    bindings = read_replacements(list, bindings)
+  }
+
+  bindings
+}
+
+spec fn has_read(lists: [Text], bindings: Bindings) -> Bool {
+  every list in lists {
+    any read_replacements(text, _) returned own {
+      text == list and every name, formula in own { bindings.get(name) == formula }
+    }
+  }
 }
 
 fn check_variables(argument: Argument, replacements: Bindings?) {

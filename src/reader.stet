@@ -180,10 +180,14 @@ pub fn read_formula(text: Str) -> Formula {
 
 pub data WrongList { message: Text }
 
-// Reads a list such as `p/Na, q/b -> c`.
-pub fn read_replacements(text: Str) -> Bindings {
+// Reads a list such as `p/Na, q/b -> c`, and adds it to those of any earlier lists.
+pub fn read_replacements(text: Str, take earlier: Bindings = Map()) -> Bindings {
+  claim if succeeds {
+    every name, formula in old earlier { result.get(name) == formula }
+  }
+
   plain = text.replace(no_break_space, " ")
-  var input = scan.new(plain), bindings = Bindings()
+  var input = scan.new(plain), bindings = earlier
   {
     loop {
       name = read_variable(edit input, "a variable")
