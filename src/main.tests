@@ -884,3 +884,37 @@ test "of two --show, the last counts" with scenarios {
       == CommandResult { stdout: identity_listing }
   })
 }
+
+const syllogism = """
+  lemma syllogism: (p -> q) -> (q -> r) -> p -> r
+    1. assume p -> q
+    2.   assume q -> r
+    3.     assume p
+    4.       q                           by mp 1, 3
+    5.       r                           by mp 2, 4
+    6.     p -> r                        by discharge 3, 5
+    7.   (q -> r) -> p -> r              by discharge 2, 6
+    8. (p -> q) -> (q -> r) -> p -> r    by discharge 1, 7
+  """
+
+fn warning(counts: Str) -> Text {
+  "unassume: --subst makes some rows the same, which leaves {counts} rows\n"
+}
+
+test "--subst says so if it leaves fewer rows, and otherwise says nothing" with scenarios {
+  with_tool(() => {
+    expect run_command("--subst r/q", input: syllogism)
+      == CommandResult { stdout: "1. CCpqCCqqCpq  A1\n", stderr: warning("1 of 15") }
+    expect run_command("--subst r/Nq", input: syllogism).stderr == ""
+  })
+}
+
+// Without --subst, the stages have 5, 7, 13 and 15 rows.
+test "with --stages, the counts are totals without the headings" with scenarios {
+  with_tool(() => {
+    shortened = run_command("--stages --subst r/q", input: syllogism)
+    expect shortened.stdout.split_text("\n\n").map(stage => stage.lines().size - 1) == [3, 1, 3, 1]
+    expect shortened.exit_code == 0 and shortened.stderr == warning("8 of 40")
+    expect run_command("--stages --subst r/Nq", input: syllogism).stderr == ""
+  })
+}
