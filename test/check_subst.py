@@ -1,8 +1,11 @@
 #!/usr/bin/env python3
 """Checks what --subst prints by itself, and compares it with a model that edits the plain output."""
+import os
 import random
 import re
+import subprocess
 from collections import Counter
+from pathlib import Path
 
 from arguments import check_each
 from printed import check, check_stages, run_program
@@ -62,16 +65,27 @@ def model(plain, values):
     return f"{place}:{replaced(sequent, values)}\n" + "".join(model_rows(rows[1:], values))
 
 
+def warning(plain, shown):
+    """What standard error has to say, given the output without --subst and with it."""
+    before, after = (len(re.findall(r"(?m)^ *\d+\. ", text)) for text in (plain, shown))
+    seen["fewer rows" if after < before else "every row"] += 1
+    line = f"unassume: --subst makes some rows the same, which leaves {after} of {before} rows\n"
+    return line if after < before else ""
+
+
 def check_values(argument, values):
     subst, source = option(values), argument.source
     conclusion = replaced(argument.statement, values)
-    check(conclusion, subst, source)
-    check_stages(conclusion, subst, source, lemmas={"both": "CpCqCCpCqrr"})
     for mode in [], ["--stages"]:
         plain = run_program([*mode, "--explain"], source).stdout
         explained = run_program([*mode, "--explain", *subst], source).stdout
         assert explained == "\n".join(model(part, values) for part in plain.split("\n\n")), subst
         assert run_program([*mode, *subst], source).stdout == re.sub(" +# .*", "", explained), subst
+        stderr = warning(plain, explained)
+        if mode:
+            check_stages(conclusion, subst, source, {"both": "CpCqCCpCqrr"}, stderr)
+        else:
+            check(conclusion, subst, source, stderr)
 
 
 def check_argument(argument):
@@ -106,10 +120,27 @@ def many_variables(count):
     size = len(check(statement, source=source))
     apart, alike = {name: f"N{name}" for name in names}, {name: "p" for name in names}
     assert len(check(replaced(statement, apart), option(apart), source)) == size
-    assert len(check(replaced(statement, alike), option(alike), source)) < 100
+    stderr = warning(*(run_program(subst, source).stdout for subst in ([], option(alike))))
+    assert len(check(replaced(statement, alike), option(alike), source, stderr)) < 100
+
+
+def reader_goes_away(mode):
+    """After `| head`, the rows that were shown may be fewer, so that has been said already."""
+    source = (Path(__file__).resolve().parent.parent / "examples" / "lemmas.proof").read_text()
+    arguments = [*mode, "--show", "syllogism", "--subst", "r/q"]
+    whole = run_program(arguments, source)
+    assert " of " in whole.stderr, whole
+    reader, writer = os.pipe()
+    os.close(reader)
+    command = [os.environ["PROGRAM"], *arguments]
+    cut = subprocess.run(command, input=source, stdout=writer, stderr=subprocess.PIPE, text=True)
+    os.close(writer)
+    assert cut.stderr == whole.stderr, cut
 
 
 check_each(250, check_argument)
-assert len(seen) == 6 and min(seen.values()) >= 10, seen
+assert len(seen) == 8 and min(seen.values()) >= 10, seen
 deepest()
 many_variables(4096)
+reader_goes_away([])
+reader_goes_away(["--stages"])

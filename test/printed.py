@@ -37,10 +37,10 @@ def run_program(arguments, source, seconds=120):
     return subprocess.run(command, input=source, capture_output=True, text=True, timeout=seconds)
 
 
-def check(conclusion, arguments=(), source=""):
+def check(conclusion, arguments=(), source="", stderr=""):
     """Runs the program, checks its proof, and returns that proof's formulas."""
     run = run_program(arguments, source)
-    assert run.returncode == 0 and run.stderr == "", run.stderr
+    assert run.returncode == 0 and run.stderr == stderr, run.stderr
     formulas, unused = [], set()
     for number, row in enumerate(run.stdout.splitlines(), 1):
         printed_number, formula, axiom, major, minor, _ = ROW.fullmatch(row).groups()
@@ -60,10 +60,10 @@ def check(conclusion, arguments=(), source=""):
     return formulas
 
 
-def check_stages(conclusion, arguments=(), source="", lemmas={}):
+def check_stages(conclusion, arguments=(), source="", lemmas={}, stderr=""):
     """Runs the program, checks each stage by itself, and returns each one's number of rows."""
     run = run_program(["--stages", *arguments], source)
-    assert run.returncode == 0 and run.stderr == "", run.stderr
+    assert run.returncode == 0 and run.stderr == stderr, run.stderr
     schemas = dict(AXIOMS)
     schemas.update({f"Law {name}": law for name, law in LAWS.items()})
     schemas.update({f"Lemma {name}": lemma for name, lemma in lemmas.items()})
