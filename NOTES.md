@@ -1,10 +1,7 @@
 # Notes
 
 ## Open questions about the spec
-- **What should `--subst` print if it makes two rows the same formula,** as `q/p` does to `CpCqp` and
-  `CpCpp`? Replacing row for row would break rule 4, so I keep that rule: the first of them stays, and
-  the proof gets shorter. It may then lose steps that the lecture showed. The other choices are to
-  allow the repeat, or to refuse such a list.
+None.
 
 ## Rules that must always hold
 1. Every line that's printed is an axiom instance, or follows from two earlier lines. Each stage can
@@ -25,7 +22,7 @@
     a mistake.
 11. If my used steps cite no lemma and have no contradiction, the last stage's rows are exactly the
     proof that's printed without `--stages`.
-12. No list that I give to `--subst` is ignored.
+12. No list that I give to `--subst` is ignored, and it never drops a row without telling me.
 
 ## Other rules
 - The axioms are Łukasiewicz's `CpCqp`, `CCpCqrCCpqCpr` and `CCNpNqCqp`.
@@ -59,6 +56,8 @@
 - Where the replacements make rows the same, the first is kept with its reason, and is cited in place
   of the others. Rows that the last no longer rests on are left out. The kept row has the note of the
   first of them that's named for a step, or else its own.
+- The line that says how many rows are left comes before the proof, or before the first stage that
+  loses a row. So it's there even if the output is then cut short, and it counts the whole.
 - A mistake in a list of `--subst` is reported before any file is read, and the leftmost comes first.
   A variable that isn't in the stated formula is reported after every other mistake.
 - Several lists of `--subst` count as one, so a variable that's in two is named twice. Each has to be

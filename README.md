@@ -90,7 +90,13 @@ or isn't in the stated formula.
 
 Reasons and notes carry over. But no formula is printed twice, so if a list such as `q/p` makes rows the
 same, only the first is kept, and rows that are no longer needed are left out. Every row stays if each
-formula in the list has a new variable of its own.
+formula in the list has a new variable of its own. If any is lost, the exit code is still 0, but standard
+error has one line with the counts. With `--stages`, they're totals without the headings, and counting
+them takes about as long as printing.
+
+    $ out/unassume --subst r/q --show syllogism examples/lemmas.proof
+    unassume: --subst makes some rows the same, which leaves 1 of 15 rows
+    1. CCpqCCqqCpq  A1
 
 ## Writing a proof
 
@@ -165,6 +171,8 @@ Proved of what's printed with `--subst`, starting from the lists as they were re
 - Unless the replacements make two of its rows the same, a proof has the same rows with the replacements
   made, in the same order and with the same reasons and notes. If they do, each row is still one of
   those formulas, and has the note of a row that became it. For a stage, this rule is only tested.
+- Before a proof or a stage that has lost a row is printed, a warning is written to standard error. Its
+  wording and its counts, and that it comes only once and only then, are only tested.
 
 Proved of each lemma and theorem that's accepted:
 - Every step, used or not, follows by its own rule from steps above it that it may cite, as the table

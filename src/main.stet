@@ -184,6 +184,13 @@ fn print_rows(rows: [Text]) {
   }
 }
 
+// This comes before the rows that it's about, since a reader such as `head` may end the run there.
+fn warn_of_fewer_rows(left: Int, total: Int) {
+  claim Log.line called
+
+  Log.line("unassume: --subst makes some rows the same, which leaves {left} of {total} rows")
+}
+
 // Just the proof's listing has been printed, with any replacements made.
 spec fn has_printed_proof(
   translation: Translation,
@@ -222,10 +229,24 @@ fn print_proof(take translation: Translation, replacements: Bindings?, explain: 
   proved require has_no_spare_lines(translation.checked.lines)
   claim if succeeds { has_printed_proof(old translation, replacements, explain) }
 
-  if replacements is some(bindings) { translation = replacement.in_proof(translation, bindings) }
-  print_rows(
-    listing.rows(translation.checked.lines, if explain { translation.notes } else { none })
-  )
+  // No row is dropped without a word.
+  claim before print_rows(rows) {
+    rows.size >= (old translation).checked.lines.size
+      or any warn_of_fewer_rows(left, total) returned _ {
+        left == rows.size and total == (old translation).checked.lines.size
+      }
+  }
+
+  if replacements is some(bindings) {
+    total = translation.checked.lines.size
+    translation = replacement.in_proof(translation, bindings)
+    left = translation.checked.lines.size
+    if left < total { warn_of_fewer_rows(left, total) }
+  }
+
+  rows = listing.rows(translation.checked.lines, if explain { translation.notes } else { none })
+  prove shows_proof(rows, old translation, replacements, explain)
+  print_rows(rows)
 }
 
 // Just the listings of the first `count` stages have been printed, in order, and each stage is
@@ -266,13 +287,44 @@ spec fn shows_stage(
 fn print_stages(stages: Stages, replacements: Bindings?, explain: Bool) {
   claim if succeeds { has_printed(stages, replacements, stages.count(), explain) }
 
+  // No row is dropped without a word.
+  claim before print_rows(_) {
+    warn_of_fewer_rows called or every replacement.in_stage(stage, _) returned shown {
+      shown.lines.size >= stage.lines.size
+    }
+  }
+
+  var has_warned = false
   for at in 0..stages.count() {
     invariant has_printed(stages, replacements, at, explain)
+    invariant if has_warned { warn_of_fewer_rows called }
 
     var stage = stages.stage(at)
-    if replacements is some(bindings) { stage = replacement.in_stage(stage, bindings) }
+    if replacements is some(bindings) {
+      size = stage.lines.size
+      stage = replacement.in_stage(stage, bindings)
+      if stage.lines.size < size and not has_warned {
+        (left, total) = count_rows(stages, bindings)
+        warn_of_fewer_rows(left, total)
+        has_warned = true
+      }
+    }
+
     print_rows(listing.stage_rows(at, stage, explain))
   }
+}
+
+// The rows of all the stages, with the replacements and without. The stages are too long to keep,
+// so they're made just to be counted.
+fn count_rows(stages: Stages, bindings: Bindings) -> (Int, Int) {
+  var left = 0, total = 0
+  for at in 0..stages.count() {
+    stage = stages.stage(at)
+    left += replacement.in_stage(stage, bindings).lines.size
+    total += stage.lines.size
+  }
+
+  (left, total)
 }
 
 fn run(options: Options) {
