@@ -87,6 +87,37 @@ test "a line that can't be read is reported with its place" {
   expect complaint("lemma a: p\n1. assume p by A1").starts_with("2: column 13: ")
 }
 
+test "an operand that's missing before `by` is reported there" {
+  (step, column) = each(
+    ("CpCq by A1", 9),
+    ("CpC by A1", 8),
+    ("p -> q -> by A1", 14),
+    ("by A1", 4),
+    ("¬\u{a0}by\tA1", 6),
+    ("assume Cp by A1", 14),
+    ("C by by mp 1", 6),
+  )
+  expect complaint("lemma a: p\n1. {step}") == "2: column {column}: expected a formula"
+  expect complaint("lemma a: p\n by . Cp by A1") == "2: column 10: expected a formula"
+}
+
+test "any other mistake in a step with `by` keeps its own message" {
+  (step, message) = each(
+    ("(p by A1", "column 7: expected `)`"),
+    ("C? by A1", "column 5: expected a formula"),
+    ("CpCqby A1", "column 9: expected `->`, or `by` and a reason"),
+    ("CpCq by", "column 10: expected `->`, or `by` and a reason"),
+    ("Cby by mp 1 by 2", "column 16: expected `,`"),
+  )
+  expect complaint("lemma a: p\n1. {step}") == "2: {message}"
+  expect complaint("lemma a: C by A1").starts_with("1: column 15: ")
+}
+
+test "b and y are still variables" {
+  step = each("C by by A1", "C b y by A1", "assume C by ")
+  expect read_arguments("lemma a: p\n1. {step}")[0].steps[0].formula.polish() == "Cby"
+}
+
 test "a character outside ASCII at the reported column is given by its code" {
   expect complaint("lemma ż: ¬p → \u{feff}p") == "1: column 15: expected a formula (found U+FEFF)"
   expect complaint("\u{feff}lemma a: ż") == "1: column 10: expected a formula (found U+017C)"
