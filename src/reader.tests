@@ -101,6 +101,27 @@ test "an operand that's missing before `by` is reported there" {
   expect complaint("lemma a: p\n by . Cp by A1") == "2: column 10: expected a formula"
 }
 
+test "wherever a step's formula stops short of an operand, that's reported at `by`" (
+  formula: Formula,
+  is_polish: Bool,
+  choice: u8,
+) {
+  spelled = if is_polish { formula.polish() } else { formula.infix() }
+  operands = List
+    .filled_by(spelled.size, at => at)
+    .filter(at => spelled[at] is 'a'..='z' | 'C' | 'N' | '~' | '(')
+  start = each("1. ", "ż. assume ") + spelled[..operands[choice % operands.size]] + " "
+  reason = each("A1", "mp 1, 2", "discharge h, 2", "syllogism a, b", "Clavius by 1")
+  expect complaint("lemma a: p\n{start}by {reason}")
+    == "2: column {start.char_count() + 1}: expected a formula"
+}
+
+test "a whole formula is read, even if ` by ` is part of it" (before: Formula, after: Formula) {
+  [argument] = read_arguments("lemma a: p\n1. C{before.polish()}CC by {after.polish()} by A1")
+    else panic("there's one")
+  expect argument.steps[0].formula == implies(before, implies(read_formula("Cby"), after))
+}
+
 test "any other mistake in a step with `by` keeps its own message" {
   (step, message) = each(
     ("(p by A1", "column 7: expected `)`"),
