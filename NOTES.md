@@ -69,6 +69,9 @@ None.
   reported first. An earlier file may be empty, and with `--show` any file may be.
 - Only the first mistake is reported. In each file, a line that can't be read comes before any
   wrong step.
+- If a step can't be read, and its formula still needs an operand at the first `by` with a space on each
+  side, the message is "expected a formula" at that `by`. A tab counts as a space there, and the step's
+  label isn't such a `by`. In a step that can be read, `b` and `y` are variables.
 - A name can be used once in all the files, and a label once in each proof. Both have letters of any
   language with their marks, digits and `_`. They're compared as typed, so `ż` isn't `z` and a
   combining dot.

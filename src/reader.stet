@@ -53,14 +53,41 @@ fn read_line(edit input: Scanner, edit arguments: List<Argument>, line_number: I
 
     input.expect_token(":")
     statement = read_implication(edit input, 0)
+    input.expect_end()
     arguments.push(Argument { name, statement, steps: [], line_number })
   } else {
     edit current = arguments.last() else fail input.error_at(0, "expected `lemma` or `theorem`")
     input.expect_token(".")
-    current.steps.push(read_step(edit input, word, line_number))
+    start = input.offset()
+    {
+      current.steps.push(read_step(edit input, word, line_number))
+      input.expect_end()
+    } catch e {
+      at = early_by(input.text, start) else fail e
+      fail input.error_at(at, "expected a formula")
+    }
+  }
+}
+
+// Where the first `by` with a space on each side is, if the step that's at `start` still needs an
+// operand there. Since b and y are variables, this is only asked of a step that can't be read.
+fn early_by(line: Str, start: Size) -> Size? {
+  for at in start + 1..line.size - 2 {
+    if line[at - 1].is_space() and line.bytes[at..].starts_with("by") and line[at + 2].is_space() {
+      return if lacks_operand(line[start..at]) { at } else { none }
+    }
   }
 
-  input.expect_end()
+  none
+}
+
+fn lacks_operand(step: Str) -> Bool {
+  var input = scan.new(step)
+  _ = read_step(edit input, "", 0) catch e {
+    return e.offset == step.size and e.message == "expected a formula"
+  }
+
+  false
 }
 
 fn read_step(edit input: Scanner, label: Label, line_number: Int) -> Step {
