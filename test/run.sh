@@ -33,6 +33,24 @@ expect_text err 'no such file or folder'
 expect_exit 2 "$PROGRAM" --unknown in
 test ! -s out
 
+# A terminal that isn't set to UTF-8 sends ¬ as the byte AC, which is 254 in octal. The others are
+# an earlier mistake, a character that's cut short, and a surrogate.
+for list in 'p/\254a' '?\254' 'p/a\302' 'p/\355\240\200'; do
+  expect_exit 2 "$PROGRAM" --subst "$(printf "$list")" missing
+  expect_text err "unassume: --subst: it isn't UTF-8 text"
+  test ! -s out
+done
+
+# The lists are taken in order.
+expect_exit 2 "$PROGRAM" --subst p/a --subst "$(printf 'p/\254a')" in
+expect_text err "--subst: it isn't UTF-8 text"
+expect_exit 2 "$PROGRAM" --subst p/ --subst "$(printf 'q/\254a')" in
+expect_text err '--subst: column 3: expected a formula'
+
+# U+10FEAC is named if it really was typed.
+expect_exit 2 "$PROGRAM" --subst "$(printf 'p/\364\217\272\254a')" in
+expect_text err '--subst: column 3: expected a formula (found U+10FEAC)'
+
 # Not every system has a device that's always full.
 if [ -w /dev/full ]; then
   expect_exit 3 sh -c '"$PROGRAM" in > /dev/full'
