@@ -78,7 +78,8 @@ None.
 - A rule's or an axiom's name can't be a lemma's, and `lemma` and `theorem` can't be labels.
 - Capitals don't matter in the rules, which are `assume`, `repeat`, `mp`, `discharge` and
   `contradiction`. They matter in every other word, so `MP` is `mp`, but `a1` isn't `A1`.
-- Input is UTF-8. A line ends with LF, CR LF or CR. `-` names standard input.
+- Input is UTF-8, and so is each list of `--subst`. In a list that isn't, no other mistake is reported.
+  A line ends with LF, CR LF or CR. `-` names standard input.
 - A no-break space (U+00A0) counts as an ordinary space. Any line may start with any number of
   byte-order marks, which take up no column. One that's later in the line is refused. A comment may
   hold anything.

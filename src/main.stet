@@ -9,7 +9,7 @@ import ./argument { Argument, Mistake }
 import ./derivation { has_no_spare_lines }
 import ./formula { Bindings, mentions }
 import ./listing
-import ./reader { read_arguments, read_replacements }
+import ./reader { WrongList, read_arguments, read_replacements }
 import ./replacement
 import ./translate { Library, Stage, Stages, Translation }
 
@@ -58,7 +58,10 @@ fn read_lists(lists: [Text]) -> Bindings {
   for at, list in lists {
     invariant has_read(lists[..at], bindings)
 
-    bindings = read_replacements(list, bindings)
+    // In an argument, each byte that isn't UTF-8 has been turned into a character.
+    typed = system.raw_name_bytes(list).into_text()
+      else fail WrongList { message: "it isn't UTF-8 text" }
+    bindings = read_replacements(typed, bindings)
   }
 
   bindings
@@ -67,7 +70,8 @@ fn read_lists(lists: [Text]) -> Bindings {
 spec fn has_read(lists: [Text], bindings: Bindings) -> Bool {
   every list in lists {
     any read_replacements(text, _) returned own {
-      text == list and every name, formula in own { bindings.get(name) == formula }
+      text == system.raw_name_bytes(list)
+        and every name, formula in own { bindings.get(name) == formula }
     }
   }
 }
