@@ -36,10 +36,12 @@ None.
   checked, and its label is still taken.
 - When the used steps prove a formula twice, the first derivation is kept, even if the second is
   shorter. That includes a line that was added for a lemma or a discharge.
-- `--explain` names a line for the first used step that proves it with no assumption, even if it was
-  added for an earlier one. In a stage, a step that rests on an assumption names its row too. The step
-  may come after that stage. A row that a later step derives again is named for that step, though it
-  keeps its first derivation.
+- `--explain` names a line for the first used step that proves it, even if it was added for an earlier
+  one. A step may name a line of the finished proof, whatever it cites, if that line needs no assumption.
+  One that rests on an assumption does so only if the line was derived without any by then.
+- In a stage, a step that rests on an assumption names its row too. A row that a later step derives again
+  is named for that step, though it keeps its first derivation, and the step may come after that stage.
+  But a row that rests on an assumption isn't named for a step after its stage that derives it afresh.
 - `--stages` prints a stage for each used `discharge` or `contradiction`, in order, and then one for the
   theorem. A heading lists every used assumption that's open, outermost first, even if the rows don't
   need it or another has the same formula.

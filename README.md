@@ -55,7 +55,8 @@ a file that can't be read, and 3 if the output couldn't be written.
 
 The heading has the used assumptions that are open, outermost first, and then the formula that the step
 puts under the innermost. A stage has only the rows that its last one rests on, and the first derivation
-of each formula. With `--explain`, a step that rests on an assumption names its row too.
+of each formula. With `--explain`, a step that rests on an assumption names its row too, but such a row
+isn't named for a step after its stage that derives it afresh.
 
 A lemma or a theorem isn't written out. The instance that a step needs is one row, marked `Lemma NAME`,
 and the premises are detached from it. A contradiction uses three laws in the same way:

@@ -91,6 +91,20 @@ test "a line is named for its step even in a stage that comes before that step" 
   expect staged(text).1[0].notes == ["step 1", "step 2", "step 5", "step 4", "step 3"]
 }
 
+test "but a row that rests on an assumption isn't, if that step derives it afresh" {
+  text = """
+    lemma l: CpCpCqp
+    1. CpCqp by A1
+    2. CpCpCqp by A1 1
+    theorem t: CpCqp
+    1. assume p
+    2. Cqp by l 1, 1
+    3. CpCqp by discharge 1, 2
+    """
+  stage = staged(text).1[0]
+  expect stage.lines[2].formula.polish() == "CpCqp" and stage.notes[2] == "for step 2, from l"
+}
+
 test "with no lemma and no contradiction, the last stage is the proof" (moves: List<Move>) {
   set_time_limit(120s)
   (translation, stages) = staged(Sample.of(moves.filter(move => move is not :refute)).text("t"))

@@ -116,6 +116,19 @@ fn translations(text: Str) -> List<(List<Line>, List<Text>)> {
   })
 }
 
+test "a step names a line that needs no assumption, whatever the step cites" {
+  text = """
+    theorem t: CpCqp
+    1. assume p
+    2. Cqp by A1 1
+    3. assume p
+    4. CpCqp by discharge 3, 2
+    5. Cqp by mp 4, 1
+    6. CpCqp by discharge 1, 5
+    """
+  expect translations(text)[0].1 == ["step 4"]
+}
+
 test "deleting unused steps changes neither a proof nor its notes" (
   first: List<Move>,
   second: List<Move>,

@@ -26,7 +26,8 @@ def is_made_for(argument, step, formula):
 
 
 def check_notes(argument):
-    # Only a used step that depends on no assumption can be a line. Of several, the first names it.
+    # No formula is derived both with an assumption and without here, so only a used step that
+    # depends on none can be a line. Of several, the first names it.
     used = argument.needed()
     owners = {step.formula: step for step in reversed(used) if not step.needs}
     output = run_program(["--explain"], argument.source).stdout
