@@ -128,7 +128,6 @@ pub fn check(take argument: Argument, statements: Map<Text, Formula>) -> Checked
   var checker = Checker { steps: argument.steps }
   for at, step in argument.steps {
     invariant checker.steps == argument.steps and checker.inferences.size == at
-    invariant every inference in checker.inferences { cites_from(inference, statements) }
 
     checker.take_step(step, statements) catch e {
       fail Mistake { line_number: step.line_number, message: "step {step.label}: {e.reason}" }

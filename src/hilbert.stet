@@ -162,13 +162,7 @@ pub proof fn instances_are_tautologies(statement: Formula, formula: Formula, tru
 
   prove every values: Values { is_true(with_values(statement, values), truths) } by {
     substitution_keeps_truth(statement, values, truths)
-    tautologies_are_true(statement, Valuation { truths: made_true(values, truths) })
   }
-}
-
-proof fn tautologies_are_true(statement: Formula, valuation: Valuation) {
-  require is_tautology(statement)
-  claim is_true(statement, valuation.truths)
 }
 
 // The variables that are replaced by true formulas, or are true and stay as they are.

@@ -201,8 +201,6 @@ fn Proofs.translate(self, checked: Checked) -> Translation {
   steps = checked.argument.steps
   var translator = Translator {}
   for at in 0..steps.size {
-    invariant translator.has_taken(steps, at) and translator.keeps_scopes(steps)
-
     translator.take_step(steps, at, checked.inferences[at], self)
   }
 
@@ -375,7 +373,6 @@ fn Translator.apply(
   }
 
   for at, premise in premises {
-    invariant @extends(old self)
     invariant @work.has(position, chained(formulas, at, goal))
     invariant @work.is_within_those_of(position, premises)
 
