@@ -143,10 +143,11 @@ pub fn Library.translate(self, argument: Argument) -> Translation {
   proved require @has(argument)
   claim result.is_of(argument)
 
-  // Its proof, and each lemma's, is made from the used steps that were kept.
-  claim before Proofs.translate(_, checked) {
-    any _, kept in @arguments { kept == checked }
-  }
+  // Its proof, and that of each lemma that it gets, is made from that one's own used steps.
+  claim last Proofs.translate(_, checked) returned own
+    and checked == @arguments[argument.name]
+    and result == own
+  claim before Proofs.translate(given, _) { @has_made(given) }
 
   // Any argument that has been accepted is translated, unless it's too large for the machine.
   claim never panics except [lacks_law, "deep recursion", "deep values"]
@@ -154,7 +155,7 @@ pub fn Library.translate(self, argument: Argument) -> Translation {
   // A chain of lemmas can be too long for recursion.
   var proofs = copy @basis, waiting = proofs.missing_for(@arguments[argument.name])
   while waiting.pop() is some(name) {
-    invariant proofs.agree_with(@statements)
+    invariant proofs.agree_with(@statements) and @has_made(proofs)
     invariant every cited, _ in @basis.lemmas { proofs.lemmas.has(cited) }
     invariant every cited in waiting { @statements.has(cited) }
     invariant every inference in @arguments[argument.name].inferences {
@@ -172,6 +173,16 @@ pub fn Library.translate(self, argument: Argument) -> Translation {
   }
 
   proofs.translate(@arguments[argument.name])
+}
+
+// Each proof but an axiom's is the translation of what was kept under its name.
+spec fn Library.has_made(self, proofs: Proofs) -> Bool {
+  every name, lemma in proofs.lemmas {
+    @basis.lemmas.get(name) == lemma
+      or any Proofs.translate(_, checked) returned made {
+        @arguments.get(name) == checked and made.checked == lemma
+      }
+  }
 }
 
 // The lemmas that the argument cites, and that haven't been translated yet.
