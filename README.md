@@ -179,8 +179,7 @@ Proved of each lemma and theorem that's accepted:
 - Every step, used or not, follows by its own rule from steps above it that it may cite, as the table
   says. No label is used twice, no assumption is left open, and the last step is the stated formula.
 - Its statement is a tautology, whether or not it's ever written out.
-- Checking it writes out no lemma and removes no assumption. With `--stages`, no proof of yours is
-  translated to the axioms at all.
+- Checking it writes out no lemma and removes no assumption.
 - Only its used steps are kept, so its proof and its notes are made from those alone, whether it's
   printed or cited.
 
@@ -214,11 +213,11 @@ Only tested:
 - Reading a list of `--subst`, and that making the replacements doesn't crash. Where rows become the
   same, which derivation and which note are kept. test/check_subst.py compares the whole output with a
   model that edits what's printed without `--subst`.
-- That only the lemmas that the printed proof's used steps lead to are written out
-  (test/check_library.py), and that they take little memory.
+- That only the lemmas that the printed proof's used steps lead to are written out, and none with
+  `--stages` (test/check_library.py), and that they take little memory.
 
-Checked at run time: a second checker goes over every finished proof before it's used or printed. It's proved
-to accept just the right ones, and never to refuse one of the translator's. It isn't run on the stages,
-whose rows are proved right as above.
+Checked at run time: a second checker goes over every finished proof before it's used or printed. It's
+proved to accept just the right ones, and never to refuse one of the translator's. It isn't run on the
+stages, whose rows are proved right as above.
 
 The scripts need python3, and read the printed text with a checker of their own, test/printed.py.

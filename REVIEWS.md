@@ -5,6 +5,7 @@
 I found no bug. I looked where the review below didn't, and used the release build.
 
 ### For the owner to decide
+This has since been decided, and NOTES.md has the rule.
 - **Should a lemma still be translated when none of its lines is printed?** This adds to the question
   below. The cost comes from long formulas as well as from many rows, so a tiny file can have it. With
   `l0` a proof of `Cpp`, and `l1` to `l24` each built on the one before as shown here, the file is 2 KB.
@@ -50,6 +51,7 @@ I found no bug. I looked where the review below didn't, and used the release bui
 I found no bug.
 
 ### For the owner to decide
+All four have since been decided, and NOTES.md has the rules.
 - **Should `--subst` say so when it drops rows?** This adds to the open question in NOTES.md. With
   examples/lemmas.proof, `--subst r/q --show syllogism` prints the one row `1. CCpqCCqqCpq  A1` in place
   of 15, and `q/Np` cuts `modus_tollens` from 97 rows to 33. Both are right, but the exit code is 0 and
