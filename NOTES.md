@@ -39,9 +39,9 @@ None.
 - `--explain` names a line for the first used step that proves it, even if it was added for an earlier
   one. A step may name a line of the finished proof, whatever it cites, if that line needs no assumption.
   One that rests on an assumption does so only if the line was derived without any by then.
-- In a stage, a step that rests on an assumption names its row too. A row that a later step derives again
-  is named for that step, though it keeps its first derivation, and the step may come after that stage.
-  But a row that rests on an assumption isn't named for a step after its stage that derives it afresh.
+- In a stage, a step that rests on an assumption names its row too. A step that derives a row again
+  names it only in a stage that rests on that step's derivation. A step that just reuses a row, as it does
+  any that needs no assumption, names it even in a stage before that step.
 - `--stages` prints a stage for each used `discharge` or `contradiction`, in order, and then one for the
   theorem. A heading lists every used assumption that's open, outermost first, even if the rows don't
   need it or another has the same formula.
@@ -50,6 +50,8 @@ None.
   an assumption counts as a derivation.
 - In the stages, an instance of a lemma, a theorem or a law is one row, and is shared as an axiom's is.
   No line from inside it is shown or reused.
+- A formula of more than 60 characters doesn't widen its column, and pushes only its own reason to the
+  right.
 - A reason that's longer than its column widens the column for that stage. It's measured as a terminal
   shows it, so a combining mark takes no room and a Chinese character takes two places.
 - `--stages` changes no message and no exit code, and after a mistake no stage is printed.
@@ -90,4 +92,4 @@ None.
 - When a line can't be read, and the character at the reported column is outside ASCII, the message
   also gives its code, as in U+200B. It gives none for a no-break space, since that counts as a space.
 - A formula that's typed nested more than 1,000 deep is refused, so that it can't overflow the stack.
-  Each operator is a level, and so is each pair of brackets.
+  Each `C`, negation and pair of brackets is a level. An arrow is a level only for its right side.
