@@ -1,5 +1,6 @@
 // These tests run the real main on a simulated machine.
 import server/scenarios { CommandResult, run_command, start_command, write_file }
+import ./fixtures { weakened }
 import ./samples { Small }
 
 const identity = """
@@ -177,6 +178,60 @@ test "--explain gives all of a contradiction's lines to its step" with scenarios
   })
 }
 
+test "a contradiction uses the law, and not a lemma of the same name" with scenarios {
+  input = """
+    lemma clavius: p -> q -> p
+      1. p -> q -> p by A1
+    theorem t: ~~p -> p
+      1. assume ~~p
+      2.   assume ~p
+      3.     ~p by clavius 2, 1
+      4.   p by contradiction 2, 1, 3
+      5. ~~p -> p by discharge 1, 4
+    """
+  stdout = """
+     1. CNNpCNpNNp                                      A1         # for step 4, to refute assumption 2
+     2. CCNpNNpCNpp                                     A3         # for step 4, to refute assumption 2
+     3. CCCNpNNpCNppCNNpCCNpNNpCNpp                     A1         # for step 4, to refute assumption 2
+     4. CNNpCCNpNNpCNpp                                 MP 3, 2    # for step 4, to refute assumption 2
+     5. CCNNpCCNpNNpCNppCCNNpCNpNNpCNNpCNpp             A2         # for step 4, to refute assumption 2
+     6. CCNNpCNpNNpCNNpCNpp                             MP 5, 4    # for step 4, to refute assumption 2
+     7. CNNpCNpp                                        MP 6, 1    # for step 4, to refute assumption 2
+     8. CNpCNNCNppNp                                    A1         # for step 4, to refute assumption 2
+     9. CCNNCNppNpCpNCNpp                               A3         # for step 4, to refute assumption 2
+    10. CCCNNCNppNpCpNCNppCNpCCNNCNppNpCpNCNpp          A1         # for step 4, to refute assumption 2
+    11. CNpCCNNCNppNpCpNCNpp                            MP 10, 9   # for step 4, to refute assumption 2
+    12. CCNpCCNNCNppNpCpNCNppCCNpCNNCNppNpCNpCpNCNpp    A2         # for step 4, to refute assumption 2
+    13. CCNpCNNCNppNpCNpCpNCNpp                         MP 12, 11  # for step 4, to refute assumption 2
+    14. CNpCpNCNpp                                      MP 13, 8   # for step 4, to refute assumption 2
+    15. CCNpCpNCNppCCNppCNpNCNpp                        A2         # for step 4, to refute assumption 2
+    16. CCNppCNpNCNpp                                   MP 15, 14  # for step 4, to refute assumption 2
+    17. CCNpNCNppCCNppp                                 A3         # for step 4, to refute assumption 2
+    18. CCCNpNCNppCCNpppCCNppCCNpNCNppCCNppp            A1         # for step 4, to refute assumption 2
+    19. CCNppCCNpNCNppCCNppp                            MP 18, 17  # for step 4, to refute assumption 2
+    20. CCCNppCCNpNCNppCCNpppCCCNppCNpNCNppCCNppCCNppp  A2         # for step 4, to refute assumption 2
+    21. CCCNppCNpNCNppCCNppCCNppp                       MP 20, 19  # for step 4, to refute assumption 2
+    22. CCNppCCNppp                                     MP 21, 16  # for step 4, to refute assumption 2
+    23. CCNppCCCNppCNppCNpp                             A1         # for step 4, to refute assumption 2
+    24. CCNppCCNppCNpp                                  A1         # for step 4, to refute assumption 2
+    25. CCCNppCCCNppCNppCNppCCCNppCCNppCNppCCNppCNpp    A2         # for step 4, to refute assumption 2
+    26. CCCNppCCNppCNppCCNppCNpp                        MP 25, 23  # for step 4, to refute assumption 2
+    27. CCNppCNpp                                       MP 26, 24  # for step 4, to refute assumption 2
+    28. CCCNppCCNpppCCCNppCNppCCNppp                    A2         # for step 4, to refute assumption 2
+    29. CCCNppCNppCCNppp                                MP 28, 22  # for step 4, to refute assumption 2
+    30. CCNppp                                          MP 29, 27  # for step 4, to refute assumption 2
+    31. CCCNpppCNNpCCNppp                               A1         # for step 5, to remove assumption 1
+    32. CNNpCCNppp                                      MP 31, 30  # for step 5, to remove assumption 1
+    33. CCNNpCCNpppCCNNpCNppCNNpp                       A2         # for step 5, to remove assumption 1
+    34. CCNNpCNppCNNpp                                  MP 33, 32  # for step 5, to remove assumption 1
+    35. CNNpp                                           MP 34, 7   # step 5
+
+    """
+  with_tool(() => {
+    expect run_command("--explain", input) == CommandResult { stdout }
+  })
+}
+
 const second_try = """
   theorem same: p -> p
     1. assume p
@@ -302,12 +357,43 @@ test "an invisible character that's refused is named" with scenarios {
   })
 }
 
+test "b and y are variables, even with a space on each side" with scenarios {
+  with_tool(() => {
+    expect run_command("", input: "theorem t: CCbyCqCby\n  1. CC by Cq C by by A1\n")
+      == CommandResult { stdout: "1. CCbyCqCby  A1\n" }
+  })
+}
+
+test "an arrow is a level of nesting only for its right side" with scenarios {
+  infix = "(".repeat(600) + "q" + " -> q)".repeat(600)
+  polish = "C".repeat(600) + "q".repeat(601)
+  with_tool(() => {
+    expect run_command("", input: "theorem deep: CpC{infix}p\n  1. CpC{polish}p by A1\n")
+      == CommandResult { stdout: "1. CpC{polish}p  A1\n" }
+  })
+}
+
 test "a reader that goes away ends the tool with 141" with scenarios {
   with_tool(() => {
     process = start_command("lemmas")
     process.close_output()
     expect process.wait_for_exit(1m) == 141
   })
+}
+
+test "a formula of more than 60 characters pushes only its own reason to the right" with scenarios {
+  input = """
+    theorem wide: CNNNNNNNNNNNNNNNNNNNNNNNNNNNNNNNNNNNNNNNNNNNNNNNNNNNNq1CpCqp
+      1. CpCqp by A1
+      2. CNNNNNNNNNNNNNNNNNNNNNNNNNNNNNNNNNNNNNNNNNNNNNNNNNNNNq1CpCqp by A1 1
+    """
+  stdout = """
+    1. CpCqp                                                         A1
+    2. CCpCqpCNNNNNNNNNNNNNNNNNNNNNNNNNNNNNNNNNNNNNNNNNNNNNNNNNNNNq1CpCqp  A1
+    3. CNNNNNNNNNNNNNNNNNNNNNNNNNNNNNNNNNNNNNNNNNNNNNNNNNNNNq1CpCqp  MP 2, 1
+
+    """
+  with_tool(() => { expect run_command("", input) == CommandResult { stdout } })
 }
 
 test "--stages prints the derivation before each discharge, and at the end" with scenarios {
@@ -500,6 +586,30 @@ test "a stage reuses no line from inside a lemma" with scenarios {
   })
 }
 
+test "a stage cites a lemma with a Polish name and numbered variables" with scenarios {
+  input = """
+    lemma osłabienie: p10 -> p1 -> p10
+      1. p10 -> p1 -> p10 by A1
+    theorem t: ~p1 -> p10 -> ~p1
+      1. assume ~p1
+      2.   p10 -> ~p1 by osłabienie 1
+      3. ~p1 -> p10 -> ~p1 by discharge 1, 2
+    """
+  stdout = """
+    Stage 1, before step 3: Np1 |- Cp10Np1
+    1. Np1          Hyp               # step 1
+    2. CNp1Cp10Np1  Lemma osłabienie  # step 3
+    3. Cp10Np1      MP 2, 1           # step 2
+
+    Stage 2, at the end: |- CNp1Cp10Np1
+    1. CNp1Cp10Np1  Lemma osłabienie  # step 3
+
+    """
+  with_tool(() => {
+    expect run_command("--stages --explain", input) == CommandResult { stdout }
+  })
+}
+
 test "after a mistake, no stage is printed" with scenarios {
   lecture_text = """
     theorem weak: p -> q -> p
@@ -550,6 +660,52 @@ test "--explain names the steps in each stage, and an unused discharge has none"
     7. CqCpp              MP 6, 5  # step 4
     8. CCqCppCrCqCpp      A1       # for step 5, to remove assumption 1
     9. CrCqCpp            MP 8, 7  # step 5
+
+    """
+  with_tool(() => {
+    expect run_command("--stages --explain", input) == CommandResult { stdout }
+  })
+}
+
+// Steps 3 and 4 both derive Cqp. Stage 2 rests only on step 3's derivation.
+test "a step that derives a row again names it only in a stage that rests on that step"
+    with scenarios {
+  input = """
+    theorem t: p -> q -> q -> p
+      1. assume p
+      2.   assume q
+      3.     p by A1 1, 2
+      4.     q -> p by A1 3
+      5.   q -> q -> p by discharge 2, 4
+      6. p -> q -> q -> p by discharge 1, 5
+    """
+  stdout = """
+    Stage 1, before step 5: p, q |- Cqp
+    1. p      Hyp      # step 1
+    2. CpCqp  A1       # for step 3, from A1
+    3. Cqp    MP 2, 1  # step 4
+
+    Stage 2, before step 6: p |- CqCqp
+    1. p                  Hyp      # step 1
+    2. CpCqp              A1       # for step 3, from A1
+    3. Cqp                MP 2, 1  # for step 3, from A1
+    4. CCpCqpCqCpCqp      A1       # for step 5, to remove assumption 2
+    5. CqCpCqp            MP 4, 2  # for step 5, to remove assumption 2
+    6. CCqCpCqpCCqpCqCqp  A2       # for step 5, to remove assumption 2
+    7. CCqpCqCqp          MP 6, 5  # for step 5, to remove assumption 2
+    8. CqCqp              MP 7, 3  # step 5
+
+    Stage 3, at the end: |- CpCqCqp
+     1. CpCqp                      A1         # for step 3, from A1
+     2. CCpCqpCqCpCqp              A1         # for step 5, to remove assumption 2
+     3. CqCpCqp                    MP 2, 1    # for step 5, to remove assumption 2
+     4. CCqCpCqpCCqpCqCqp          A2         # for step 5, to remove assumption 2
+     5. CCqpCqCqp                  MP 4, 3    # for step 5, to remove assumption 2
+     6. CCCqpCqCqpCpCCqpCqCqp      A1         # for step 6, to remove assumption 1
+     7. CpCCqpCqCqp                MP 6, 5    # for step 6, to remove assumption 1
+     8. CCpCCqpCqCqpCCpCqpCpCqCqp  A2         # for step 6, to remove assumption 1
+     9. CCpCqpCpCqCqp              MP 8, 7    # for step 6, to remove assumption 1
+    10. CpCqCqp                    MP 9, 1    # step 6
 
     """
   with_tool(() => {
@@ -916,5 +1072,39 @@ test "with --stages, the counts are totals without the headings" with scenarios 
     expect shortened.stdout.split_text("\n\n").map(stage => stage.lines().size - 1) == [3, 1, 3, 1]
     expect shortened.exit_code == 0 and shortened.stderr == warning("8 of 40")
     expect run_command("--stages --subst r/Nq", input: syllogism).stderr == ""
+  })
+}
+
+test "--subst keeps the first of two rows that become the same, with a step's note" with scenarios {
+  stdout = """
+    1. CpCCppp                A1       # for step 2, to remove assumption 1
+    2. CCpCCpppCCpCppCpp      A2       # for step 2, to remove assumption 1
+    3. CCpCppCpp              MP 2, 1  # step 3
+    4. CCCpCppCppCrCCpCppCpp  A1       # for step 4, from A1
+    5. CrCCpCppCpp            MP 4, 3  # step 4
+
+    """
+  with_tool(() => {
+    expect run_command("--explain --subst q/p", input: weakened)
+      == CommandResult { stdout, stderr: warning("5 of 9") }
+  })
+}
+
+test "the warning counts the stages before the first that loses a row" with scenarios {
+  stdout = """
+    Stage 1, before step 2: p |- p
+    1. p  Hyp
+
+    Stage 2, at the end: |- CNaCCpCppCpp
+    1. CpCCppp                 A1
+    2. CCpCCpppCCpCppCpp       A2
+    3. CCpCppCpp               MP 2, 1
+    4. CCCpCppCppCNaCCpCppCpp  A1
+    5. CNaCCpCppCpp            MP 4, 3
+
+    """
+  with_tool(() => {
+    expect run_command("--stages --subst q/p --subst r/Na", input: weakened)
+      == CommandResult { stdout, stderr: warning("6 of 10") }
   })
 }

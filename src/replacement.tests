@@ -1,3 +1,4 @@
+import ./fixtures { weakened }
 import ./formula { Variable }
 import ./listing
 import ./reader { read_arguments, read_replacements }
@@ -35,15 +36,6 @@ test "a variable that only a lemma's steps mention is replaced too" {
     """
   expect explained(text, "q/a").all(row => not row.contains("q"))
 }
-
-// Its proof has nine lines. With q/p, the seventh, which is step 3, is the same as the fourth.
-const weakened = """
-  theorem t: r -> (p -> q -> p) -> p -> p
-  1. assume p
-  2. p -> p by discharge 1, 1
-  3. (p -> q -> p) -> p -> p by A1 2
-  4. r -> (p -> q -> p) -> p -> p by A1 3
-  """
 
 test "of two lines that become the same, the first is kept and is named for the step" {
   expect explained(weakened, "q/p") == [
