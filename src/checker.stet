@@ -17,7 +17,10 @@ pub type Inference =
   | lemma(name: Text, statement: Formula, premises: List<Size>)
 
 // A correct argument, with an inference for each step.
-pub type Checked { pub readonly argument: Argument, pub readonly inferences: List<Inference> }
+pub type CheckedArgument {
+  pub readonly argument: Argument,
+  pub readonly inferences: List<Inference>,
+}
   claim @inferences.size == @argument.steps.size
     and every at, inference in @inferences { is_right(@argument.steps, at, inference) }
   claim @argument.steps.last() is some(last) and last.formula == @argument.statement
@@ -108,7 +111,7 @@ pub spec fn cites_from(inference: Inference, statements: Map<Text, Formula>) -> 
 }
 
 // Nothing false is accepted, so long as nothing false is cited.
-pub proof fn conclusion_is_a_tautology(checked: Checked, statements: Map<Text, Formula>) {
+pub proof fn conclusion_is_a_tautology(checked: CheckedArgument, statements: Map<Text, Formula>) {
   require every inference in checked.inferences { cites_from(inference, statements) }
   require every _, statement in statements { is_tautology(statement) }
   claim is_tautology(checked.argument.statement)
@@ -119,7 +122,7 @@ pub proof fn conclusion_is_a_tautology(checked: Checked, statements: Map<Text, F
 }
 
 // `statements` has the axioms and the lemmas that a step may cite.
-pub fn check(take argument: Argument, statements: Map<Text, Formula>) -> Checked {
+pub fn check(take argument: Argument, statements: Map<Text, Formula>) -> CheckedArgument {
   claim if succeeds {
     result.argument == old argument
       and every inference in result.inferences { cites_from(inference, statements) }
@@ -149,7 +152,7 @@ pub fn check(take argument: Argument, statements: Map<Text, Formula>) -> Checked
   }
 
   inferences = take checker.inferences
-  Checked { argument, inferences }
+  CheckedArgument { argument, inferences }
 }
 
 data WrongStep { reason: Text }

@@ -286,7 +286,7 @@ pub fn Derivation.proof_of(self, last: Size) -> Proof {
   claim has_no_repeats(result.lines) and has_no_spare_lines(result.lines)
   claim @are_lines_of(result.lines, marked(@needed_for(last), last + 1))
 
-  checked = Proof.check(@lines_for(last), @entries[last].formula)
-  prove checked is not none  // The checker never refuses it.
-  checked else never
+  proof = Proof.check(@lines_for(last), @entries[last].formula)
+  prove proof is not none  // The checker never refuses it.
+  proof else never
 }

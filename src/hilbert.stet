@@ -106,7 +106,7 @@ pub type Proof { pub readonly lines: List<Line>, pub readonly conclusion: Formul
 pub fn Proof.check(lines: [Line], conclusion: Formula) -> Proof? {
   // It accepts every proof of the conclusion, as it is, and nothing else.
   claim (result is not none) == proves(lines, conclusion)
-  claim if result is some(checked) { checked.lines == lines and checked.conclusion == conclusion }
+  claim if result is some(proof) { proof.lines == lines and proof.conclusion == conclusion }
 
   for at, line in lines {
     is_right = match line.reason {
@@ -143,16 +143,16 @@ pub spec fn is_tautology(formula: Formula) -> Bool {
 
 // No line of a proof is ever false, whatever its variables stand for. The proof is by induction on
 // the lines: each axiom instance is true, and modus ponens leads from truths only to truths.
-pub proof fn every_line_is_a_tautology(checked: Proof, truths: [Variable]) {
-  claim every line in checked.lines { is_true(line.formula, truths) }
-  claim is_true(checked.conclusion, truths)
+pub proof fn every_line_is_a_tautology(proof: Proof, truths: [Variable]) {
+  claim every line in proof.lines { is_true(line.formula, truths) }
+  claim is_true(proof.conclusion, truths)
 }
 
-pub proof fn only_tautologies_are_proved(checked: Proof) {
-  claim is_tautology(checked.conclusion)
+pub proof fn only_tautologies_are_proved(proof: Proof) {
+  claim is_tautology(proof.conclusion)
 
-  prove every valuation: Valuation { is_true(checked.conclusion, valuation.truths) } by {
-    every_line_is_a_tautology(checked, valuation.truths)
+  prove every valuation: Valuation { is_true(proof.conclusion, valuation.truths) } by {
+    every_line_is_a_tautology(proof, valuation.truths)
   }
 }
 

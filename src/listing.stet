@@ -162,16 +162,16 @@ spec fn citation(major: Int, minor: Int) -> [u8] {
 }
 
 // A student who checks a row by its letters alone finds that its reason is right.
-pub proof fn reasons_hold_on_paper(checked: Proof, at: Size) {
-  require at < checked.lines.size
+pub proof fn reasons_hold_on_paper(proof: Proof, at: Size) {
+  require at < proof.lines.size
   claim holds_on_paper(
-    checked.lines.map(line => polish_spelling(line.formula)),
+    proof.lines.map(line => polish_spelling(line.formula)),
     at + 1,
-    reason_spelling(checked.lines[at].reason),
+    reason_spelling(proof.lines[at].reason),
   )
 
-  if checked.lines[at].reason is :axiom(axiom) {
-    axioms_hold_on_paper(axiom, checked.lines[at].formula)
+  if proof.lines[at].reason is :axiom(axiom) {
+    axioms_hold_on_paper(axiom, proof.lines[at].formula)
   }
 }
 

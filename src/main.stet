@@ -217,38 +217,38 @@ spec fn shows_proof(
   if replacements is some(bindings) {
     any shown: Translation {
       replacement.is_proof_with(shown, translation, bindings)
-        and listing.is_listing(rows, shown.checked.lines, if explain { shown.notes } else { none })
+        and listing.is_listing(rows, shown.proof.lines, if explain { shown.notes } else { none })
     }
   } else {
     listing.is_listing(
       rows,
-      translation.checked.lines,
+      translation.proof.lines,
       if explain { translation.notes } else { none },
     )
   }
 }
 
 fn print_proof(take translation: Translation, replacements: Bindings?, explain: Bool) {
-  proved require translation.notes.size == translation.checked.lines.size
-  proved require has_no_spare_lines(translation.checked.lines)
+  proved require translation.notes.size == translation.proof.lines.size
+  proved require has_no_spare_lines(translation.proof.lines)
   claim if succeeds { has_printed_proof(old translation, replacements, explain) }
 
   // No row is dropped without a word.
   claim before print_rows(rows) {
-    rows.size >= (old translation).checked.lines.size
+    rows.size >= (old translation).proof.lines.size
       or any warn_of_fewer_rows(left, total) returned _ {
-        left == rows.size and total == (old translation).checked.lines.size
+        left == rows.size and total == (old translation).proof.lines.size
       }
   }
 
   if replacements is some(bindings) {
-    total = translation.checked.lines.size
+    total = translation.proof.lines.size
     translation = replacement.in_proof(translation, bindings)
-    left = translation.checked.lines.size
+    left = translation.proof.lines.size
     if left < total { warn_of_fewer_rows(left, total) }
   }
 
-  rows = listing.rows(translation.checked.lines, if explain { translation.notes } else { none })
+  rows = listing.rows(translation.proof.lines, if explain { translation.notes } else { none })
   prove shows_proof(rows, old translation, replacements, explain)
   print_rows(rows)
 }

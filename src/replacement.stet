@@ -7,21 +7,21 @@ import ./instance { Substitution }
 import ./translate { Heading, Stage, Translation }
 
 pub fn in_proof(translation: Translation, bindings: Bindings) -> Translation {
-  proved require translation.notes.size == translation.checked.lines.size
-  proved require has_no_spare_lines(translation.checked.lines)
+  proved require translation.notes.size == translation.proof.lines.size
+  proved require has_no_spare_lines(translation.proof.lines)
   claim is_proof_with(result, translation, bindings)
 
   var substitution = Substitution.new(bindings)
-  conclusion = substitution.apply(translation.checked.conclusion)
-  replaced = in_lines(translation.checked.lines, edit substitution)
+  conclusion = substitution.apply(translation.proof.conclusion)
+  replaced = in_lines(translation.proof.lines, edit substitution)
   prove every at in 0..replaced.size { is_justified(replaced, at) } by {
-    stays_justified(translation.checked.lines, replaced, bindings, at)
+    stays_justified(translation.proof.lines, replaced, bindings, at)
   }
 
   (lines, notes) = without_repeats(replaced, translation.notes)
-  checked = Proof.check(lines, conclusion)
-  prove checked is not none  // The checker never refuses it.
-  Translation { checked: checked else never, notes }
+  proof = Proof.check(lines, conclusion)
+  prove proof is not none  // The checker never refuses it.
+  Translation { proof: proof else never, notes }
 }
 
 pub fn in_stage(stage: Stage, bindings: Bindings) -> Stage {
@@ -64,11 +64,11 @@ pub fn in_stage(stage: Stage, bindings: Bindings) -> Stage {
 
 // The proof is of exactly the same theorem with the replacements made, and is made of its lines.
 pub spec fn is_proof_with(new: Translation, original: Translation, bindings: Bindings) -> Bool {
-  new.checked.conclusion == substituted(original.checked.conclusion, bindings)
+  new.proof.conclusion == substituted(original.proof.conclusion, bindings)
     and are_merged(
-      new.checked.lines,
+      new.proof.lines,
       new.notes,
-      row_for_row(original.checked.lines, bindings),
+      row_for_row(original.proof.lines, bindings),
       original.notes,
     )
 }

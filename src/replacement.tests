@@ -14,7 +14,7 @@ fn translated(text: Str) -> Translation {
 
 fn explained(text: Str, list: Str) -> List<Text> {
   replaced = in_proof(translated(text), read_replacements(list))
-  listing.rows(replaced.checked.lines, replaced.notes)
+  listing.rows(replaced.proof.lines, replaced.notes)
 }
 
 test "the replacements are made at once, and other variables stay" {
@@ -81,14 +81,13 @@ test "any proof keeps its lines, but for repeats and what only they need" (
   before = translated(Sample.of(moves).text("t"))
   after =
     in_proof(before, Map.of_pairs([(Variable("p"), p.formula()), (Variable("q"), q.formula())]))
-  wanted = before.checked.lines.map(line => respelled(line.formula, p.formula(), q.formula()))
-  found = after.checked.lines.map(line => line.formula.polish())
+  wanted = before.proof.lines.map(line => respelled(line.formula, p.formula(), q.formula()))
+  found = after.proof.lines.map(line => line.formula.polish())
   kept = Set.of(found)
   expect found == Set.of(wanted).keys().filter(formula => kept.has(formula))
   expect found.last() == wanted.last()
   if Set.of(wanted).size == wanted.size {
-    expect after.checked.lines.map(line => line.reason)
-      == before.checked.lines.map(line => line.reason)
+    expect after.proof.lines.map(line => line.reason) == before.proof.lines.map(line => line.reason)
     expect after.notes == before.notes
   }
 }

@@ -108,7 +108,7 @@ test "but a row that rests on an assumption isn't, if that step derives it afres
 test "with no lemma and no contradiction, the last stage is the proof" (moves: List<Move>) {
   set_time_limit(120s)
   (translation, stages) = staged(Sample.of(moves.filter(move => move is not :refute)).text("t"))
-  expect stages.last()?.lines == translation.checked.lines
+  expect stages.last()?.lines == translation.proof.lines
   expect stages.last()?.notes == translation.notes
 }
 

@@ -2,13 +2,12 @@
 // asked.
 import ./argument { Argument, Label, Mistake, Rule, Step, has_unused, used_steps, without_unused }
 import ./checker {
-  Checked, Inference, chained, check, cites_from, conclusion_is_a_tautology, formulas_at, is_right,
+  CheckedArgument, Inference, chained, check, cites_from, conclusion_is_a_tautology, is_right,
   open_positions,
 }
 import ./deduction
 import ./derivation {
-  Derivation, Entry, Statements, adds_at_most, has_no_repeats, has_no_spare_lines, is_rightly_cited,
-  marked,
+  Derivation, Entry, Statements, has_no_repeats, has_no_spare_lines, is_rightly_cited, marked,
 }
 import ./excerpt { detaches_rightly, excerpt, rests_on, support }
 import ./formula { Formula, Variable, implies, is_instance, negate }
@@ -26,32 +25,32 @@ const laws_source: [u8] = embed "laws.proof"
 pub type Library {
   // What a step can cite by name: the axioms, and the arguments that came before its own.
   statements: Map<Text, Formula>,
-  arguments: Map<Text, Checked> = Map(),  // Each has only its used steps.
-  basis: Proofs,                          // The axioms and the laws.
+  arguments: Map<Text, CheckedArgument> = Map(),  // Each has only its used steps.
+  basis: Stock,                                   // The axioms and the laws.
 }
   // Nothing false can be cited, though no lemma has been written out.
   claim every _, statement in @statements { is_tautology(statement) }
-  claim every name, _ in @statements { @arguments.has(name) or @basis.lemmas.has(name) }
+  claim every name, _ in @statements { @arguments.has(name) or @basis.by_name.has(name) }
   claim @basis.agree_with(@statements)
   claim every name, kept in @arguments {
     @statements.get(name) == kept.argument.statement
       and every inference in kept.inferences { cites_from(inference, @statements) }
   }
 
-// What a translation can write out.
-data Proofs {
-  lemmas: Map<Text, Proof>,
-  // These are kept apart, so that a lecturer can prove the same laws under the same names.
+// The finished proofs that a translation can write out, where a step needs one.
+data Stock {
+  by_name: Map<Text, Proof>,  // Those that a step cites by name, axioms included.
+  // Those that `contradiction` uses. They're kept apart, so that a lemma can have a law's name.
   laws: Map<Text, Proof> = Map(),
 }
 
 pub fn Library.new() -> Library {
   var axioms = Map<Text, Proof>()
   for axiom in Axiom.all { axioms[axiom.label] = axiom_proof(axiom) }
-  var laws = Proofs { lemmas: axioms }
+  var laws = Stock { by_name: axioms }
   {
     for law in read_arguments(laws_source.utf8_lossy()) {
-      laws.lemmas[law.name] = laws.translate(check(law, statements_of(laws.lemmas))).checked
+      laws.by_name[law.name] = laws.translate(check(law, statements_of(laws.by_name))).proof
     }
   } catch e {
     panic("line {e.line_number} of laws.proof is wrong")
@@ -61,7 +60,10 @@ pub fn Library.new() -> Library {
     only_tautologies_are_proved(axiom)
   }
 
-  Library { statements: statements_of(axioms), basis: Proofs { lemmas: axioms, laws: laws.lemmas } }
+  Library {
+    statements: statements_of(axioms),
+    basis: Stock { by_name: axioms, laws: laws.by_name },
+  }
 }
 
 fn statements_of(proofs: Map<Text, Proof>) -> Map<Text, Formula> {
@@ -80,7 +82,7 @@ fn axiom_proof(axiom: Axiom) -> Proof {
 }
 
 pub data Translation {
-  checked: Proof,
+  proof: Proof,
   notes: List<Text>,  // For each line of the proof, the step of the argument that it comes from.
 }
 
@@ -92,11 +94,11 @@ pub spec fn Translation.is_of(self, argument: Argument) -> Bool {
 // The proof is of the statement, has no formula twice, and uses every line. Each line has a note,
 // which names it as a step only if it's that step's formula.
 spec fn Translation.is_from(self, statement: Formula, steps: [Step]) -> Bool {
-  @checked.conclusion == statement
-    and has_no_repeats(@checked.lines)
-    and has_no_spare_lines(@checked.lines)
-    and @notes.size == @checked.lines.size
-    and every at, line in @checked.lines { is_note_for(@notes[at], line.formula, steps) }
+  @proof.conclusion == statement
+    and has_no_repeats(@proof.lines)
+    and has_no_spare_lines(@proof.lines)
+    and @notes.size == @proof.lines.size
+    and every at, line in @proof.lines { is_note_for(@notes[at], line.formula, steps) }
 }
 
 // The argument has been added, and its used steps are kept.
@@ -144,51 +146,51 @@ pub fn Library.translate(self, argument: Argument) -> Translation {
   claim result.is_of(argument)
 
   // Its proof, and that of each lemma that it gets, is made from that one's own used steps.
-  claim last Proofs.translate(_, checked) returned own
+  claim last Stock.translate(_, checked) returned own
     and checked == @arguments[argument.name]
     and result == own
-  claim before Proofs.translate(given, _) { @has_made(given) }
+  claim before Stock.translate(given, _) { @has_made(given) }
 
   // Any argument that has been accepted is translated, unless it's too large for the machine.
   claim never panics except [lacks_law, "deep recursion", "deep values"]
 
   // A chain of lemmas can be too long for recursion.
-  var proofs = copy @basis, waiting = proofs.missing_for(@arguments[argument.name])
+  var stock = copy @basis, waiting = stock.missing_for(@arguments[argument.name])
   while waiting.pop() is some(name) {
-    invariant proofs.agree_with(@statements) and @has_made(proofs)
-    invariant every cited, _ in @basis.lemmas { proofs.lemmas.has(cited) }
+    invariant stock.agree_with(@statements) and @has_made(stock)
+    invariant every cited, _ in @basis.by_name { stock.by_name.has(cited) }
     invariant every cited in waiting { @statements.has(cited) }
     invariant every inference in @arguments[argument.name].inferences {
-      if inference is :lemma(cited, _, _) { proofs.lemmas.has(cited) or waiting.has(cited) }
+      if inference is :lemma(cited, _, _) { stock.by_name.has(cited) or waiting.has(cited) }
     }
 
-    if proofs.lemmas.has(name) { continue }
-    missing = proofs.missing_for(@arguments[name])
+    if stock.by_name.has(name) { continue }
+    missing = stock.missing_for(@arguments[name])
     if missing.is_empty() {
-      proofs.lemmas[name] = proofs.translate(@arguments[name]).checked
+      stock.by_name[name] = stock.translate(@arguments[name]).proof
     } else {
       waiting.push(name)
       waiting.append(missing)
     }
   }
 
-  proofs.translate(@arguments[argument.name])
+  stock.translate(@arguments[argument.name])
 }
 
 // Each proof but an axiom's is the translation of what was kept under its name.
-spec fn Library.has_made(self, proofs: Proofs) -> Bool {
-  every name, lemma in proofs.lemmas {
-    @basis.lemmas.get(name) == lemma
-      or any Proofs.translate(_, checked) returned made {
-        @arguments.get(name) == checked and made.checked == lemma
+spec fn Library.has_made(self, stock: Stock) -> Bool {
+  every name, lemma in stock.by_name {
+    @basis.by_name.get(name) == lemma
+      or any Stock.translate(_, checked) returned made {
+        @arguments.get(name) == checked and made.proof == lemma
       }
   }
 }
 
 // The lemmas that the argument cites, and that haven't been translated yet.
-fn Proofs.missing_for(self, checked: Checked) -> List<Text> {
+fn Stock.missing_for(self, checked: CheckedArgument) -> List<Text> {
   claim every inference in checked.inferences {
-    if inference is :lemma(name, _, _) { @lemmas.has(name) or result.has(name) }
+    if inference is :lemma(name, _, _) { @by_name.has(name) or result.has(name) }
   }
 
   claim every name in result {
@@ -197,14 +199,14 @@ fn Proofs.missing_for(self, checked: Checked) -> List<Text> {
 
   var missing = List<Text>()
   for inference in checked.inferences {
-    if inference is :lemma(name, _, _) and not @lemmas.has(name) { missing.push(name) }
+    if inference is :lemma(name, _, _) and not @by_name.has(name) { missing.push(name) }
   }
 
   missing
 }
 
 // Builds the proof from the first derivation of each formula.
-fn Proofs.translate(self, checked: Checked) -> Translation {
+fn Stock.translate(self, checked: CheckedArgument) -> Translation {
   proved require every inference in checked.inferences { @can_supply(inference) }
   claim result.is_from(checked.argument.statement, checked.argument.steps)
   claim never panics except [lacks_law, "deep recursion", "deep values"]
@@ -217,7 +219,7 @@ fn Proofs.translate(self, checked: Checked) -> Translation {
 
   last = translator.taken[steps.size - 1].position
   notes = translator.notes(steps, translator.work.needed_for(last))
-  Translation { checked: translator.work.proof_of(last), notes }
+  Translation { proof: translator.work.proof_of(last), notes }
 }
 
 // A step that has been translated.
@@ -251,10 +253,10 @@ spec fn premises_of(inference: Inference) -> [Size] {
   }
 }
 
-fn Translator.take_step(edit self, steps: [Step], at: Size, inference: Inference, proofs: Proofs) {
+fn Translator.take_step(edit self, steps: [Step], at: Size, inference: Inference, stock: Stock) {
   proved require @has_taken(steps, at) and @keeps_scopes(steps) and is_right(steps, at, inference)
   proved require if inference is :lemma(name, statement, _) {
-    @can_cite(:lemma(name), proofs.lemmas, statement)
+    @can_cite(:lemma(name), stock.by_name, statement)
   }
 
   // A right step can't break what the derivation and the deduction theorem require.
@@ -282,11 +284,11 @@ fn Translator.take_step(edit self, steps: [Step], at: Size, inference: Inference
     :discharge(assumption, last) => @discharge(@position_of(assumption), @position_of(last))
     :contradiction(assumption, denial, fact) => {
       clash = [@position_of(denial), @position_of(fact)]
-      @contradiction(@position_of(assumption), clash, step.formula, proofs.laws)
+      @contradiction(@position_of(assumption), clash, step.formula, stock.laws)
     }
     :lemma(name, _, premises) => {
       positions = premises.map(premise => @position_of(premise))
-      @apply(:lemma(name), proofs.lemmas, positions, step.formula) else never
+      @apply(:lemma(name), stock.by_name, positions, step.formula) else never
     }
   }
 

@@ -9,7 +9,7 @@ fn outcome(text: Str) -> Text {
   var library = Library.new(), spelled = ""
   for argument in read_arguments(text) {
     library.add(argument) catch e { return "{e.line_number}: {e.message}" }
-    spelled = library.translate(argument).checked.lines.map(line => line.formula.polish()).join(" ")
+    spelled = library.translate(argument).proof.lines.map(line => line.formula.polish()).join(" ")
   }
 
   spelled
@@ -112,7 +112,7 @@ fn translations(text: Str) -> List<(List<Line>, List<Text>)> {
   read_arguments(text).map(argument => {
     library.add(argument)
     translation = library.translate(argument)
-    (translation.checked.lines, translation.notes)
+    (translation.proof.lines, translation.notes)
   })
 }
 

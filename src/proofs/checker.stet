@@ -11,7 +11,7 @@ spec fn are_true(steps: [Step], positions: [Int], truths: [Variable]) -> Bool {
 
 // A step is true wherever the assumptions that it's inside are.
 proof fn step_keeps_truth(
-  checked: Checked,
+  checked: CheckedArgument,
   statements: Map<Text, Formula>,
   at: Int,
   truths: [Variable],

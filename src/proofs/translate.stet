@@ -1,12 +1,12 @@
 // Terms that only the translator's own proofs use.
 part of translate
 
-spec fn Proofs.agree_with(self, statements: Map<Text, Formula>) -> Bool {
-  every name, lemma in @lemmas { statements.get(name) == lemma.conclusion }
+spec fn Stock.agree_with(self, statements: Map<Text, Formula>) -> Bool {
+  every name, lemma in @by_name { statements.get(name) == lemma.conclusion }
 }
 
-spec fn Proofs.can_supply(self, inference: Inference) -> Bool {
-  if inference is :lemma(name, statement, _) { @lemmas.get(name)?.conclusion == statement }
+spec fn Stock.can_supply(self, inference: Inference) -> Bool {
+  if inference is :lemma(name, statement, _) { @by_name.get(name)?.conclusion == statement }
 }
 
 spec fn Translator.can_cite(
