@@ -1,6 +1,7 @@
 // Keeps the arguments that have been checked, and builds the axiomatic proof of one when it's
 // asked.
 import ./argument { Argument, Label, Mistake, Rule, Step, has_unused, used_steps, without_unused }
+import ./basis { axioms_and_laws }
 import ./checker {
   CheckedArgument, Inference, chained, check, cites_from, conclusion_is_a_tautology, is_right,
   open_positions,
@@ -12,15 +13,12 @@ import ./derivation {
 import ./excerpt { detaches_rightly, excerpt, rests_on, support }
 import ./formula { Formula, Variable, implies, is_instance, negate }
 import ./hilbert {
-  Axiom, Line, Proof, Thesis, instances_are_tautologies, is_justified, is_tautology, is_true,
+  Line, Proof, Thesis, instances_are_tautologies, is_justified, is_tautology, is_true,
   only_tautologies_are_proved,
 }
 import ./instance { add_instance, cite_instance }
-import ./reader { read_arguments, read_formula }
 
 part stages, proofs/stages, proofs/translate
-
-const laws_source: [u8] = embed "laws.proof"
 
 pub type Library {
   // What a step can cite by name: the axioms, and the arguments that came before its own.
@@ -38,47 +36,31 @@ pub type Library {
   }
 
 // The finished proofs that a translation can write out, where a step needs one.
-data Stock {
+pub data Stock {
   by_name: Map<Text, Proof>,  // Those that a step cites by name, axioms included.
   // Those that `contradiction` uses. They're kept apart, so that a lemma can have a law's name.
   laws: Map<Text, Proof> = Map(),
 }
 
-pub fn Library.new() -> Library {
-  var axioms = Map<Text, Proof>()
-  for axiom in Axiom.all { axioms[axiom.label] = axiom_proof(axiom) }
-  var laws = Stock { by_name: axioms }
-  {
-    for law in read_arguments(laws_source.utf8_lossy()) {
-      laws.by_name[law.name] = laws.translate(check(law, statements_of(laws.by_name))).proof
-    }
-  } catch e {
-    panic("line {e.line_number} of laws.proof is wrong")
-  }
-
-  prove every _, axiom in axioms { is_tautology(axiom.conclusion) } by {
-    only_tautologies_are_proved(axiom)
-  }
-
-  Library {
-    statements: statements_of(axioms),
-    basis: Stock { by_name: axioms, laws: laws.by_name },
-  }
-}
-
-fn statements_of(proofs: Map<Text, Proof>) -> Map<Text, Formula> {
-  claim every name: Text { result.get(name) == proofs.get(name)?.conclusion }
+pub fn Stock.statements(self) -> Map<Text, Formula> {
+  claim every name: Text { result.get(name) == @by_name.get(name)?.conclusion }
 
   var statements = Map<Text, Formula>()
-  for name, lemma in proofs { statements[name] = lemma.conclusion }
+  for name, proof in @by_name { statements[name] = proof.conclusion }
   statements
 }
 
-fn axiom_proof(axiom: Axiom) -> Proof {
-  schema = read_formula(axiom.schema) catch _ { panic("an axiom's schema is a formula") }
-  var work = Derivation.new()
-  last = work.add_axiom(axiom, schema)
-  work.proof_of(last)
+pub spec fn Stock.can_supply(self, inference: Inference) -> Bool {
+  if inference is :lemma(name, statement, _) { @by_name.get(name)?.conclusion == statement }
+}
+
+pub fn Library.new() -> Library {
+  basis = axioms_and_laws()
+  prove every _, axiom in basis.by_name { is_tautology(axiom.conclusion) } by {
+    only_tautologies_are_proved(axiom)
+  }
+
+  Library { statements: basis.statements(), basis }
 }
 
 pub data Translation {
@@ -206,7 +188,7 @@ fn Stock.missing_for(self, checked: CheckedArgument) -> List<Text> {
 }
 
 // Builds the proof from the first derivation of each formula.
-fn Stock.translate(self, checked: CheckedArgument) -> Translation {
+pub fn Stock.translate(self, checked: CheckedArgument) -> Translation {
   proved require every inference in checked.inferences { @can_supply(inference) }
   claim result.is_from(checked.argument.statement, checked.argument.steps)
   claim never panics except [lacks_law, "deep recursion", "deep values"]

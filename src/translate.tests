@@ -1,7 +1,7 @@
 import sim
 import tasks
 import ./hilbert { Line }
-import ./reader { read_arguments }
+import ./reader { read_arguments, read_formula }
 import ./samples { Move, Sample }
 
 // The formulas of the last argument's proof, or else the first mistake.
@@ -279,11 +279,11 @@ fn assumptions_used(work: Derivation) -> List<Set<Int>> {
 test "each step is carried over unchanged, under no assumption but its own" (moves: List<Move>) {
   set_time_limit(120s)
   sample = Sample.of(moves)
-  library = Library.new()
+  stock = axioms_and_laws()
   var translator = Translator {}
-  checked = check(read_arguments(sample.text("sample"))[0], library.statements)
+  checked = check(read_arguments(sample.text("sample"))[0], stock.statements())
   for at, inference in checked.inferences {
-    translator.take_step(checked.argument.steps, at, inference, library.basis)
+    translator.take_step(checked.argument.steps, at, inference, stock)
   }
 
   used = assumptions_used(translator.work)
@@ -294,6 +294,8 @@ test "each step is carried over unchanged, under no assumption but its own" (mov
     expect allowed.has_all(used[position])
   }
 }
+
+const laws_source: [u8] = embed "laws.proof"
 
 test "damaged input is translated or refused" (position: u16, new_byte: u8?) {
   var bytes = copy laws_source

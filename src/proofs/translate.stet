@@ -5,10 +5,6 @@ spec fn Stock.agree_with(self, statements: Map<Text, Formula>) -> Bool {
   every name, lemma in @by_name { statements.get(name) == lemma.conclusion }
 }
 
-spec fn Stock.can_supply(self, inference: Inference) -> Bool {
-  if inference is :lemma(name, statement, _) { @by_name.get(name)?.conclusion == statement }
-}
-
 spec fn Translator.can_cite(
   self,
   thesis: Thesis,
