@@ -8,10 +8,11 @@ import system
 import ./argument { Argument, Mistake }
 import ./derivation { has_no_spare_lines }
 import ./formula { Bindings, mentions }
+import ./library { Library }
 import ./listing
 import ./reader { WrongList, read_arguments, read_replacements }
 import ./replacement
-import ./translate { Library, Stage, Stages, Translation }
+import ./translate { Stage, Stages, Translation }
 
 // Turns a proof with assumptions into one from axioms alone, in Polish notation.
 data Options {

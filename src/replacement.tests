@@ -1,9 +1,9 @@
 import ./fixtures { weakened }
 import ./formula { Variable }
+import ./library { Library }
 import ./listing
 import ./reader { read_arguments, read_replacements }
 import ./samples { Move, Sample, Small }
-import ./translate { Library }
 
 fn translated(text: Str) -> Translation {
   var library = Library.new()

@@ -40,12 +40,14 @@ pub spec fn Stages.headings(self) -> [Heading] { @cuts.map(cut => cut.heading) }
 
 // There's a stage for each used step that ends an assumption, in order, and then the theorem's.
 pub spec fn Stages.are_of(self, argument: Argument) -> Bool {
-  steps = without_unused(argument.steps, 0)
+  @are_from(argument.statement, without_unused(argument.steps, 0))
+}
+
+spec fn Stages.are_from(self, statement: Formula, steps: [Step]) -> Bool {
   ends = endings(steps, steps.size)
   @cuts.size == ends.size + 1
     and (every number, at in ends { is_heading_before(@cuts[number].heading, steps, at) })
-    and @cuts[ends.size].heading
-      == Heading { before: none, assumptions: [], formula: argument.statement }
+    and @cuts[ends.size].heading == Heading { before: none, assumptions: [], formula: statement }
 }
 
 // The positions of those of the first `count` steps that end an assumption.
@@ -85,15 +87,19 @@ spec fn is_put_under(formula: Formula, step: Step) -> Bool {
 // The stage's formula is derived by the line at `last`.
 data Cut { heading: Heading, last: Size }
 
-// Translates the used steps of an argument that has been added, citing each lemma and law by name.
-pub fn Library.stages(self, argument: Argument) -> Stages {
-  proved require @has(argument)
-  claim result.are_of(argument)
-  claim every thesis, statement in result.citable { @states(thesis, statement) }
+// Translates the argument, with one row for each instance of a thesis that's in `citable`.
+pub fn Stock.stages(self, checked: CheckedArgument, take citable: Statements) -> Stages {
+  proved require every inference in checked.inferences {
+    if inference is :lemma(name, statement, _) {
+      (citable.get(:lemma(name)) else @by_name.get(name)?.conclusion) == statement
+    }
+  }
 
-  used = @arguments[argument.name]
-  steps = used.argument.steps
-  var translator = Translator { work: Derivation.new(@citable()) }
+  claim result.are_from(checked.argument.statement, checked.argument.steps)
+  claim identical(result.citable, old citable)
+
+  steps = checked.argument.steps
+  var translator = Translator { work: Derivation.new(citable) }
   var cuts = List<Cut>(), assumptions = List<Formula>()
   for at, step in steps {
     invariant translator.has_taken(steps, at) and translator.keeps_scopes(steps)
@@ -104,7 +110,7 @@ pub fn Library.stages(self, argument: Argument) -> Stages {
 
     invariant every cut in cuts { is_cut_in(cut, translator.work.entries) }
 
-    translator.take_step(steps, at, used.inferences[at], @basis)
+    translator.take_step(steps, at, checked.inferences[at], self)
     if step.rule is :assumption { assumptions.push(step.formula) }
     if ends_assumption(step.rule) {
       formula = translator.formula_at(translator.put_under)
@@ -115,7 +121,7 @@ pub fn Library.stages(self, argument: Argument) -> Stages {
   }
 
   last = translator.position_of(steps.size - 1)
-  heading = Heading { before: none, assumptions: [], formula: argument.statement }
+  heading = Heading { before: none, assumptions: [], formula: checked.argument.statement }
   cuts.push(Cut { heading, last })
   lines =
     translator.work.entries.map(entry => Line { formula: entry.formula, reason: entry.reason })
@@ -126,24 +132,6 @@ pub fn Library.stages(self, argument: Argument) -> Stages {
 }
 
 fn ends_assumption(rule: Rule) -> Bool { rule is :discharge(_, _) | :contradiction(_, _, _) }
-
-pub spec fn Library.states(self, thesis: Thesis, statement: Formula) -> Bool {
-  match thesis {
-    :lemma(name) => @statements.get(name) == statement
-    :law(name) => @basis.laws.get(name) is some(law) and law.conclusion == statement
-  }
-}
-
-// The axioms are left out, so that they keep their own reasons.
-fn Library.citable(self) -> Statements {
-  claim every thesis, statement in result { @states(thesis, statement) }
-  claim every name, _ in @arguments { result.has(:lemma(name)) }
-
-  var statements = Statements()
-  for name, lemma in @arguments { statements[:lemma(name)] = lemma.argument.statement }
-  for name, law in @basis.laws { statements[:law(name)] = law.conclusion }
-  statements
-}
 
 pub fn Stages.count(self) -> Size {
   claim result == @headings().size
@@ -172,26 +160,4 @@ fn Stages.notes_for(self, lines: [Line], last: Size) -> List<Text> {
   }
 
   lines.map(line => @notes[sources[line.formula]])
-}
-
-// A stage never shows something false: wherever its assumptions are true, so is each of its lines.
-pub proof fn stages_keep_truth(
-  library: Library,
-  citable: Statements,
-  stage: Stage,
-  truths: [Variable],
-) {
-  require every thesis, statement in citable { library.states(thesis, statement) }
-  require stage.is_right(citable)
-  require every assumption in stage.heading.assumptions { is_true(assumption, truths) }
-  claim every line in stage.lines { is_true(line.formula, truths) }
-
-  prove every line in stage.lines {
-    if line.reason is :thesis(_) { is_true(line.formula, truths) }
-  } by {
-    if line.reason is :thesis(thesis) {
-      if thesis.value is :law(name) { only_tautologies_are_proved(library.basis.laws[name]) }
-      instances_are_tautologies(citable[thesis.value], line.formula, truths)
-    }
-  }
 }

@@ -1,3 +1,4 @@
+import ./library { Library }
 import ./reader { read_arguments }
 import ./samples { Move, Sample }
 

@@ -1,39 +1,16 @@
-// Keeps the arguments that have been checked, and builds the axiomatic proof of one when it's
-// asked.
-import ./argument { Argument, Label, Mistake, Rule, Step, has_unused, used_steps, without_unused }
-import ./basis { axioms_and_laws }
-import ./checker {
-  CheckedArgument, Inference, chained, check, cites_from, conclusion_is_a_tautology, is_right,
-  open_positions,
-}
+// Turns a checked argument into an axiomatic proof, one step at a time.
+import ./argument { Argument, Label, Rule, Step, without_unused }
+import ./checker { CheckedArgument, Inference, chained, is_right, open_positions }
 import ./deduction
 import ./derivation {
   Derivation, Entry, Statements, has_no_repeats, has_no_spare_lines, is_rightly_cited, marked,
 }
 import ./excerpt { detaches_rightly, excerpt, rests_on, support }
-import ./formula { Formula, Variable, implies, is_instance, negate }
-import ./hilbert {
-  Line, Proof, Thesis, instances_are_tautologies, is_justified, is_tautology, is_true,
-  only_tautologies_are_proved,
-}
+import ./formula { Formula, implies, is_instance, negate }
+import ./hilbert { Line, Proof, Thesis, is_justified }
 import ./instance { add_instance, cite_instance }
 
 part stages, proofs/stages, proofs/translate
-
-pub type Library {
-  // What a step can cite by name: the axioms, and the arguments that came before its own.
-  statements: Map<Text, Formula>,
-  arguments: Map<Text, CheckedArgument> = Map(),  // Each has only its used steps.
-  basis: Stock,                                   // The axioms and the laws.
-}
-  // Nothing false can be cited, though no lemma has been written out.
-  claim every _, statement in @statements { is_tautology(statement) }
-  claim every name, _ in @statements { @arguments.has(name) or @basis.by_name.has(name) }
-  claim @basis.agree_with(@statements)
-  claim every name, kept in @arguments {
-    @statements.get(name) == kept.argument.statement
-      and every inference in kept.inferences { cites_from(inference, @statements) }
-  }
 
 // The finished proofs that a translation can write out, where a step needs one.
 pub data Stock {
@@ -50,17 +27,30 @@ pub fn Stock.statements(self) -> Map<Text, Formula> {
   statements
 }
 
+// The lemmas that the argument cites, and that haven't been translated yet.
+pub fn Stock.missing_for(self, checked: CheckedArgument) -> List<Text> {
+  claim every inference in checked.inferences {
+    if inference is :lemma(name, _, _) { @by_name.has(name) or result.has(name) }
+  }
+
+  claim every name in result {
+    any inference in checked.inferences { inference is :lemma(cited, _, _) and cited == name }
+  }
+
+  var missing = List<Text>()
+  for inference in checked.inferences {
+    if inference is :lemma(name, _, _) and not @by_name.has(name) { missing.push(name) }
+  }
+
+  missing
+}
+
 pub spec fn Stock.can_supply(self, inference: Inference) -> Bool {
   if inference is :lemma(name, statement, _) { @by_name.get(name)?.conclusion == statement }
 }
 
-pub fn Library.new() -> Library {
-  basis = axioms_and_laws()
-  prove every _, axiom in basis.by_name { is_tautology(axiom.conclusion) } by {
-    only_tautologies_are_proved(axiom)
-  }
-
-  Library { statements: basis.statements(), basis }
+pub spec fn Stock.agrees_with(self, statements: Map<Text, Formula>) -> Bool {
+  every name, lemma in @by_name { statements.get(name) == lemma.conclusion }
 }
 
 pub data Translation {
@@ -81,110 +71,6 @@ spec fn Translation.is_from(self, statement: Formula, steps: [Step]) -> Bool {
     and has_no_spare_lines(@proof.lines)
     and @notes.size == @proof.lines.size
     and every at, line in @proof.lines { is_note_for(@notes[at], line.formula, steps) }
-}
-
-// The argument has been added, and its used steps are kept.
-pub spec fn Library.has(self, argument: Argument) -> Bool {
-  @arguments.get(argument.name) is some(kept)
-    and kept.argument.statement == argument.statement
-    and kept.argument.steps == without_unused(argument.steps, 0)
-}
-
-// Checks the argument, and keeps the steps that it uses for it to be translated or cited.
-pub fn Library.add(edit self, argument: Argument) {
-  // Every step is checked, against the statements that came before, which stay as they were.
-  claim if succeeds {
-    check(argument, old @statements) returns _ and @has(argument)
-  }
-
-  claim every name, statement in old @statements { @statements.get(name) == statement }
-  claim every name, kept in old @arguments { @arguments.get(name) == kept }
-
-  // No lemma is written out, and no assumption is removed, just to check an argument.
-  claim add_instance never called and deduction.discharge never called
-
-  // Any argument is either accepted or refused, unless it's too large for the machine.
-  claim never panics except ["deep recursion", "deep values"]
-
-  if @statements.has(argument.name) {
-    fail Mistake { line_number: argument.line_number, message: "the name {argument.name} is taken" }
-  }
-
-  // An unused step is checked with the rest, but mustn't lend its lines or its label to the proof.
-  // So if there's one, the argument is checked again without it.
-  var checked = check(argument, @statements)
-  if has_unused(argument.steps) {
-    checked = check(Argument { ..argument, steps: used_steps(argument.steps) }, @statements)
-  }
-
-  proof conclusion_is_a_tautology(checked, @statements)
-  @statements[argument.name] = argument.statement
-  @arguments[argument.name] = checked
-}
-
-// Translates an argument, after just those lemmas that its used steps lead to.
-pub fn Library.translate(self, argument: Argument) -> Translation {
-  proved require @has(argument)
-  claim result.is_of(argument)
-
-  // Its proof, and that of each lemma that it gets, is made from that one's own used steps.
-  claim last Stock.translate(_, checked) returned own
-    and checked == @arguments[argument.name]
-    and result == own
-  claim before Stock.translate(given, _) { @has_made(given) }
-
-  // Any argument that has been accepted is translated, unless it's too large for the machine.
-  claim never panics except [lacks_law, "deep recursion", "deep values"]
-
-  // A chain of lemmas can be too long for recursion.
-  var stock = copy @basis, waiting = stock.missing_for(@arguments[argument.name])
-  while waiting.pop() is some(name) {
-    invariant stock.agree_with(@statements) and @has_made(stock)
-    invariant every cited, _ in @basis.by_name { stock.by_name.has(cited) }
-    invariant every cited in waiting { @statements.has(cited) }
-    invariant every inference in @arguments[argument.name].inferences {
-      if inference is :lemma(cited, _, _) { stock.by_name.has(cited) or waiting.has(cited) }
-    }
-
-    if stock.by_name.has(name) { continue }
-    missing = stock.missing_for(@arguments[name])
-    if missing.is_empty() {
-      stock.by_name[name] = stock.translate(@arguments[name]).proof
-    } else {
-      waiting.push(name)
-      waiting.append(missing)
-    }
-  }
-
-  stock.translate(@arguments[argument.name])
-}
-
-// Each proof but an axiom's is the translation of what was kept under its name.
-spec fn Library.has_made(self, stock: Stock) -> Bool {
-  every name, lemma in stock.by_name {
-    @basis.by_name.get(name) == lemma
-      or any Stock.translate(_, checked) returned made {
-        @arguments.get(name) == checked and made.proof == lemma
-      }
-  }
-}
-
-// The lemmas that the argument cites, and that haven't been translated yet.
-fn Stock.missing_for(self, checked: CheckedArgument) -> List<Text> {
-  claim every inference in checked.inferences {
-    if inference is :lemma(name, _, _) { @by_name.has(name) or result.has(name) }
-  }
-
-  claim every name in result {
-    any inference in checked.inferences { inference is :lemma(cited, _, _) and cited == name }
-  }
-
-  var missing = List<Text>()
-  for inference in checked.inferences {
-    if inference is :lemma(name, _, _) and not @by_name.has(name) { missing.push(name) }
-  }
-
-  missing
 }
 
 // Builds the proof from the first derivation of each formula.
@@ -330,7 +216,7 @@ fn Translator.contradiction(
   refuted
 }
 
-fn lacks_law(name: Str) -> never { panic("laws.proof proves {name}") }
+pub fn lacks_law(name: Str) -> never { panic("laws.proof proves {name}") }
 
 // Derives the goal from premises A and B, if A -> B -> goal is an instance of the thesis.
 fn Translator.apply(

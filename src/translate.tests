@@ -1,6 +1,9 @@
 import sim
 import tasks
-import ./hilbert { Line }
+import ./argument { Mistake }
+import ./basis { axioms_and_laws }
+import ./checker { check }
+import ./library { Library }
 import ./reader { read_arguments, read_formula }
 import ./samples { Move, Sample }
 

@@ -1,10 +1,6 @@
 // Terms that only the translator's own proofs use.
 part of translate
 
-spec fn Stock.agree_with(self, statements: Map<Text, Formula>) -> Bool {
-  every name, lemma in @by_name { statements.get(name) == lemma.conclusion }
-}
-
 spec fn Translator.can_cite(
   self,
   thesis: Thesis,
