@@ -53,9 +53,10 @@ spec fn Stages.are_from(self, statement: Formula, steps: [Step]) -> Bool {
 // The positions of those of the first `count` steps that end an assumption.
 spec fn endings(steps: [Step], count: Int) -> [Int] {
   step = steps.get(count - 1) else return []
-  is_ending = step.rule is :discharge(_, _) | :contradiction(_, _, _)
-  endings(steps, count - 1) + if is_ending { [count - 1] } else { [] }
+  endings(steps, count - 1) + if ends_assumption(step.rule) { [count - 1] } else { [] }
 }
+
+spec fn ends_assumption(rule: Rule) -> Bool { rule is :discharge(_, _) | :contradiction(_, _, _) }
 
 spec fn is_heading_before(heading: Heading, steps: [Step], at: Int) -> Bool {
   steps.get(at) is some(step)
@@ -110,12 +111,11 @@ pub fn Stock.stages(self, checked: CheckedArgument, take citable: Statements) ->
 
     invariant every cut in cuts { is_cut_in(cut, translator.work.entries) }
 
-    translator.take_step(steps, at, checked.inferences[at], self)
+    put_under = translator.take_step(steps, at, checked.inferences[at], self)
     if step.rule is :assumption { assumptions.push(step.formula) }
-    if ends_assumption(step.rule) {
-      formula = translator.formula_at(translator.put_under)
-      heading = Heading { before: step.label, assumptions, formula }
-      cuts.push(Cut { heading, last: translator.put_under })
+    if put_under is some(last) {
+      heading = Heading { before: step.label, assumptions, formula: translator.formula_at(last) }
+      cuts.push(Cut { heading, last })
       _ = assumptions.pop()
     }
   }
@@ -130,8 +130,6 @@ pub fn Stock.stages(self, checked: CheckedArgument, take citable: Statements) ->
   step_lines = Set.of(translator.taken.map(taken => taken.position))
   Stages { lines, notes, step_lines, cuts, citable: translator.work.citable }
 }
-
-fn ends_assumption(rule: Rule) -> Bool { rule is :discharge(_, _) | :contradiction(_, _, _) }
 
 pub fn Stages.count(self) -> Size {
   claim result == @headings().size

@@ -82,7 +82,7 @@ pub fn Stock.translate(self, checked: CheckedArgument) -> Translation {
   steps = checked.argument.steps
   var translator = Translator {}
   for at in 0..steps.size {
-    translator.take_step(steps, at, checked.inferences[at], self)
+    _ = translator.take_step(steps, at, checked.inferences[at], self)
   }
 
   last = translator.taken[steps.size - 1].position
@@ -96,11 +96,9 @@ data Taken {
   end: Size,       // The size of the derivation after this step.
 }
 
-type Translator {
-  work: Derivation = Derivation.new(),
-  taken: List<Taken> = [],
-  put_under: Size = 0,  // Where the formula is that was last put under an assumption, to remove it.
-}
+// A proof and its stages come from the same steps. Only `work.citable` differs. It's empty for a
+// proof, and for the stages it has each lemma and law, which `apply` then cites in one row.
+type Translator { work: Derivation = Derivation.new(), taken: List<Taken> = [] }
 
 // The entry depends on no assumption but those that these steps depend on.
 spec fn Translator.is_within_cited(self, position: Int, premises: [Size]) -> Bool {
@@ -121,7 +119,14 @@ spec fn premises_of(inference: Inference) -> [Size] {
   }
 }
 
-fn Translator.take_step(edit self, steps: [Step], at: Size, inference: Inference, stock: Stock) {
+// If the step ends an assumption, this returns the position of the formula that it puts under it.
+fn Translator.take_step(
+  edit self,
+  steps: [Step],
+  at: Size,
+  inference: Inference,
+  stock: Stock,
+) -> Size? {
   proved require @has_taken(steps, at) and @keeps_scopes(steps) and is_right(steps, at, inference)
   proved require if inference is :lemma(name, statement, _) {
     @can_cite(:lemma(name), stock.by_name, statement)
@@ -139,20 +144,26 @@ fn Translator.take_step(edit self, steps: [Step], at: Size, inference: Inference
 
   // The conclusion, the notes and the stages rely on these.
   claim @has_taken(steps, at + 1) and @keeps_scopes(steps)
-  claim if ends_assumption(steps[at].rule) {
-    @is_inside(@put_under, open_positions(steps, at))
-      and is_put_under(@formula_at(@put_under), steps[at])
+  claim (result is not none) == ends_assumption(steps[at].rule)
+  claim if result is some(last) {
+    @is_inside(last, open_positions(steps, at)) and is_put_under(@formula_at(last), steps[at])
   }
 
   step = steps[at]
+  var put_under: Size? = none
   position = match inference {
     :assumption => @work.assume(step.formula)
     :repeat(cited) => @position_of(cited)
     :modus_ponens(major, minor) => @work.detach(@position_of(major), @position_of(minor))
-    :discharge(assumption, last) => @discharge(@position_of(assumption), @position_of(last))
+    :discharge(assumption, last) => {
+      put_under = @position_of(last)
+      @discharge(@position_of(assumption), @position_of(last))
+    }
     :contradiction(assumption, denial, fact) => {
       clash = [@position_of(denial), @position_of(fact)]
-      @contradiction(@position_of(assumption), clash, step.formula, stock.laws)
+      refutation = @contradiction(@position_of(assumption), clash, step.formula, stock.laws)
+      put_under = refutation.inside
+      refutation.outside
     }
     :lemma(name, _, premises) => {
       positions = premises.map(premise => @position_of(premise))
@@ -166,7 +177,7 @@ fn Translator.take_step(edit self, steps: [Step], at: Size, inference: Inference
   }
 
   prove inference is :assumption or @is_inside(position, open)
-  prove if ends_assumption(step.rule) { @is_inside(@put_under, open) }
+  prove if put_under is some(last) { @is_inside(last, open) }
   prove inference is :assumption or @is_inside(position, open_positions(steps, at + 1))
   @taken.push(Taken { position, end: @work.entries.size })
   prove every done in 0..at {
@@ -176,6 +187,7 @@ fn Translator.take_step(edit self, steps: [Step], at: Size, inference: Inference
   }
 
   prove @is_inside(position, open_positions(steps, at + 1))
+  put_under
 }
 
 fn Translator.position_of(self, step: Size) -> Size { @taken[step].position }
@@ -184,14 +196,16 @@ fn Translator.formula_at(self, position: Size) -> Formula { @work.entries[positi
 
 fn Translator.discharge(edit self, assumption: Size, last: Size) -> Size {
   proved require @work.is_assumption(assumption) and @needs_none_after(last, assumption)
-  claim @extends(old self) and @put_under == last
+  claim @extends(old self)
   claim @work.has(result, implies(@formula_at(assumption), @formula_at(last)))
   claim @work.is_within(result, @work.assumptions(last))
   claim not @work.assumptions(result).has(assumption)
 
-  @put_under = last
   deduction.discharge(edit @work, assumption, last)
 }
+
+// Where a contradiction's goal is derived: first with its assumption, and then without.
+data Refutation { inside: Size, outside: Size }
 
 // Anything follows from a contradiction, so the assumption implies the goal, which is its opposite.
 // And what its own opposite implies is true.
@@ -201,19 +215,20 @@ fn Translator.contradiction(
   clash: [Size],
   goal: Formula,
   laws: Map<Text, Proof>,
-) -> Size {
+) -> Refutation {
   proved require @work.is_assumption(assumption)
   proved require every premise in clash { @needs_none_after(premise, assumption) }
-  claim @extends(old self) and @work.has(result, goal) and @work.has(@put_under, goal)
-  claim @work.is_within_those_of(result, clash) and @work.is_within_those_of(@put_under, clash)
-  claim not @work.assumptions(result).has(assumption)
+  claim @extends(old self) and @work.has(result.outside, goal) and @work.has(result.inside, goal)
+  claim @work.is_within_those_of(result.outside, clash)
+  claim @work.is_within_those_of(result.inside, clash)
+  claim not @work.assumptions(result.outside).has(assumption)
 
   law = if goal == negate(@formula_at(assumption)) { "self_refutation" } else { "clavius" }
   inside = @apply(:law("explosion"), laws, clash, goal) else lacks_law("explosion")
-  outside = @discharge(assumption, inside)
-  refuted = @apply(:law(law), laws, [outside], goal) else lacks_law(law)
-  prove @work.is_within(refuted, @work.assumptions(outside))
-  refuted
+  implication = @discharge(assumption, inside)
+  outside = @apply(:law(law), laws, [implication], goal) else lacks_law(law)
+  prove @work.is_within(outside, @work.assumptions(implication))
+  Refutation { inside, outside }
 }
 
 pub fn lacks_law(name: Str) -> never { panic("laws.proof proves {name}") }
@@ -247,6 +262,7 @@ fn Translator.apply(
     wanted = implies(@formula_at(premise), wanted)
   }
 
+  // The stages cite the instance in one row, and a proof writes it out.
   var position = if @work.citable.has(thesis) {
     try cite_instance(edit @work, thesis, wanted)
   } else {

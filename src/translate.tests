@@ -286,7 +286,7 @@ test "each step is carried over unchanged, under no assumption but its own" (mov
   var translator = Translator {}
   checked = check(read_arguments(sample.text("sample"))[0], stock.statements())
   for at, inference in checked.inferences {
-    translator.take_step(checked.argument.steps, at, inference, stock)
+    _ = translator.take_step(checked.argument.steps, at, inference, stock)
   }
 
   used = assumptions_used(translator.work)
