@@ -2,6 +2,7 @@
 import unicode
 import ./formula { Formula, polish_spelling }
 import ./hilbert { Axiom, Line, Proof, Reason, is_justified }
+import ./note { Note }
 import ./translate { Heading, Stage }
 
 // A longer formula pushes its own reason to the right, and not everyone else's.
@@ -10,14 +11,14 @@ const max_column_width = 60
 pub data Widths { number: Int, formula: Int, reason: Int }
 
 // A row for each line: its number, its formula in Polish notation, its reason and any note.
-pub fn rows(lines: [Line], notes: [Text]?) -> List<Text> {
+pub fn rows(lines: [Line], notes: [Note]?) -> List<Text> {
   proved require if notes is some(each_line) { each_line.size == lines.size }
   claim is_listing(result, lines, notes)
 
   formulas = lines.map(line => line.formula.polish())
   widths = Widths.of(formulas, lines)
   List.filled_by(formulas.size, at => {
-    note: Str? = if notes is some(each_line) { each_line[at] } else { none }
+    note: Str? = if notes is some(each_line) { each_line[at].text } else { none }
     row(widths, at, formulas[at], lines[at].reason, note)
   })
 }
@@ -90,7 +91,7 @@ fn describe(reason: Reason) -> Text {
 }
 
 // The rows are the proof's lines in order, numbered from 1, with spaces to line them up.
-pub spec fn is_listing(listed: [Text], lines: [Line], notes: [Text]?) -> Bool {
+pub spec fn is_listing(listed: [Text], lines: [Line], notes: [Note]?) -> Bool {
   any widths: Widths { is_laid_out(listed, lines, notes, widths) }
 }
 
@@ -126,9 +127,14 @@ spec fn assumptions_spelling(assumptions: [Formula], count: Int) -> [u8] {
   assumptions_spelling(assumptions, count - 1) + polish_spelling(formula) + after
 }
 
-spec fn is_laid_out(listed: [Text], lines: [Line], notes: [Text]?, widths: Widths) -> Bool {
+spec fn is_laid_out(listed: [Text], lines: [Line], notes: [Note]?, widths: Widths) -> Bool {
   listed.size == lines.size and every at, line in lines {
-    note: Str? = if notes is some(each_line) and at < each_line.size { each_line[at] } else { none }
+    note: Str? = if notes is some(each_line) and at < each_line.size {
+      each_line[at].text
+    } else {
+      none
+    }
+
     listed[at] == row_spelling(widths, at, polish_spelling(line.formula), line.reason, note)
   }
 }

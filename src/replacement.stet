@@ -4,6 +4,7 @@ import ./excerpt { detaches_rightly, excerpt }
 import ./formula { Bindings, Formula, is_instance, stays_an_instance, substituted }
 import ./hilbert { Line, Proof, is_justified, proves }
 import ./instance { Substitution }
+import ./note { Note }
 import ./translate { Heading, Stage, Translation }
 
 pub fn in_proof(translation: Translation, bindings: Bindings) -> Translation {
@@ -87,7 +88,7 @@ spec fn row_for_row(lines: [Line], bindings: Bindings) -> [Line] {
 
 // Nothing has changed, unless a formula was there twice. Even then, each line is one of the old
 // ones, and has the note of one with its formula.
-spec fn are_merged(lines: [Line], notes: [Text], old_lines: [Line], old_notes: [Text]) -> Bool {
+spec fn are_merged(lines: [Line], notes: [Note], old_lines: [Line], old_notes: [Note]) -> Bool {
   (if has_no_repeats(old_lines) { lines == old_lines and notes == old_notes })
     and has_no_repeats(lines)
     and has_no_spare_lines(lines)
@@ -107,7 +108,7 @@ fn in_lines(lines: [Line], edit substitution: Substitution) -> List<Line> {
 
 // Replacements can make different lines the same. The first of those is kept, with the note of the
 // first that's a step's own, or else its own.
-fn without_repeats(lines: [Line], notes: [Text]) -> (List<Line>, List<Text>) {
+fn without_repeats(lines: [Line], notes: [Note]) -> (List<Line>, List<Note>) {
   proved require 0 < lines.size == notes.size
   proved require detaches_rightly(lines) and has_no_spare_lines(lines)
   claim are_merged(result.0, result.1, lines, notes) and detaches_rightly(result.0)
@@ -121,15 +122,13 @@ fn without_repeats(lines: [Line], notes: [Text]) -> (List<Line>, List<Text>) {
     invariant sources.size <= at and (sources.size == at) == has_no_repeats(lines[..at])
 
     edit source = sources.get_or_insert(line.formula, at)
-    if names_a_step(notes[at]) and not names_a_step(notes[source]) { source = at }
+    if notes[at].is_own and not notes[source].is_own { source = at }
   }
 
   if sources.size == lines.size { return (lines, notes) }
   kept = excerpt(lines, lines.size - 1)
   (kept, kept.map(line => notes[sources[line.formula]]))
 }
-
-fn names_a_step(note: Str) -> Bool { note.starts_with("step ") }
 
 // An instance of an axiom's instance is one too, and a detachment's three lines change alike.
 proof fn stays_justified(lines: [Line], replaced: [Line], bindings: Bindings, at: Int) {

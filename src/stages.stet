@@ -7,7 +7,7 @@ pub data Heading {
   formula: Formula,
 }
 
-pub data Stage { heading: Heading, lines: List<Line>, notes: List<Text> }
+pub data Stage { heading: Heading, lines: List<Line>, notes: List<Note> }
   where notes.size == lines.size
 
 // The stage can be checked by itself, given the statements of the lemmas and the laws.
@@ -28,8 +28,7 @@ pub spec fn Stage.is_right(self, citable: Statements) -> Bool {
 // Together the stages can be far longer than the translation, so each is cut out when it's needed.
 pub type Stages {
   lines: List<Line>,
-  notes: List<Text>,
-  step_lines: Set<Size>,  // The positions of the lines that are steps' own.
+  notes: List<Note>,
   cuts: List<Cut>,
   pub readonly citable: Statements,
 }
@@ -127,8 +126,7 @@ pub fn Stock.stages(self, checked: CheckedArgument, take citable: Statements) ->
     translator.work.entries.map(entry => Line { formula: entry.formula, reason: entry.reason })
   prove every cut in cuts { is_cut_of(cut, lines) } by { cut_holds(translator.work, lines, cut) }
   notes = translator.notes(steps, List.filled(lines.size, true))
-  step_lines = Set.of(translator.taken.map(taken => taken.position))
-  Stages { lines, notes, step_lines, cuts, citable: translator.work.citable }
+  Stages { lines, notes, cuts, citable: translator.work.citable }
 }
 
 pub fn Stages.count(self) -> Size {
@@ -148,12 +146,12 @@ pub fn Stages.stage(self, at: Size) -> Stage {
 
 // A line stands for every derivation of its formula that `last` rests on. It has the note of the
 // first that's a step's own, or else of the first.
-fn Stages.notes_for(self, lines: [Line], last: Size) -> List<Text> {
+fn Stages.notes_for(self, lines: [Line], last: Size) -> List<Note> {
   proved require last < @lines.size
 
   positions = support(@lines, last)
   var sources = Map<Formula, Size>()
-  for at in positions.filter(own => @step_lines.has(own)) + positions {
+  for at in positions.filter(own => @notes[own].is_own) + positions {
     _ = sources.get_or_insert(@lines[at].formula, at)
   }
 

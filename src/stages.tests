@@ -72,7 +72,8 @@ test "a line that was added for one step is named for a later one that derives i
     8.   q -> q -> p by discharge 2, 7
     9. p -> q -> q -> p by discharge 1, 8
     """
-  expect staged(text).1[0].notes == ["step 1", "for step 3, from A1", "step 4"]
+  expect staged(text).1[0].notes.map(note => note.text)
+    == ["step 1", "for step 3, from A1", "step 4"]
 }
 
 test "a line is named for its step even in a stage that comes before that step" {
@@ -89,7 +90,8 @@ test "a line is named for its step even in a stage that comes before that step" 
     4.   q -> r -> p by discharge 2, 3
     5. p -> q -> r -> p by discharge 1, 4
     """
-  expect staged(text).1[0].notes == ["step 1", "step 2", "step 5", "step 4", "step 3"]
+  expect staged(text).1[0].notes.map(note => note.text)
+    == ["step 1", "step 2", "step 5", "step 4", "step 3"]
 }
 
 test "but a row that rests on an assumption isn't, if that step derives it afresh" {
@@ -103,7 +105,7 @@ test "but a row that rests on an assumption isn't, if that step derives it afres
     3. CpCqp by discharge 1, 2
     """
   stage = staged(text).1[0]
-  expect stage.lines[2].formula.polish() == "CpCqp" and stage.notes[2] == "for step 2, from l"
+  expect stage.lines[2].formula.polish() == "CpCqp" and stage.notes[2].text == "for step 2, from l"
 }
 
 test "with no lemma and no contradiction, the last stage is the proof" (moves: List<Move>) {

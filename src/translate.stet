@@ -9,6 +9,7 @@ import ./excerpt { detaches_rightly, excerpt, rests_on, support }
 import ./formula { Formula, implies, is_instance, negate }
 import ./hilbert { Line, Proof, Thesis, is_justified }
 import ./instance { add_instance, cite_instance }
+import ./note { Note, has_purpose }
 
 part stages, proofs/stages, proofs/translate
 
@@ -55,7 +56,7 @@ pub spec fn Stock.agrees_with(self, statements: Map<Text, Formula>) -> Bool {
 
 pub data Translation {
   proof: Proof,
-  notes: List<Text>,  // For each line of the proof, the step of the argument that it comes from.
+  notes: List<Note>,  // For each line of the proof, the step of the argument that it comes from.
 }
 
 // The proof is of exactly what the heading states, and its notes name only steps that are used.
@@ -70,7 +71,7 @@ spec fn Translation.is_from(self, statement: Formula, steps: [Step]) -> Bool {
     and has_no_repeats(@proof.lines)
     and has_no_spare_lines(@proof.lines)
     and @notes.size == @proof.lines.size
-    and every at, line in @proof.lines { is_note_for(@notes[at], line.formula, steps) }
+    and every at, line in @proof.lines { @notes[at].is_for(line.formula, steps) }
 }
 
 // Builds the proof from the first derivation of each formula.
@@ -281,7 +282,7 @@ fn Translator.apply(
 
 // A note for each entry that's needed, which is a step's own formula or was added on the way to
 // one.
-fn Translator.notes(self, steps: [Step], needed: [Bool]) -> List<Text> {
+fn Translator.notes(self, steps: [Step], needed: [Bool]) -> List<Note> {
   proved require @has_taken(steps, steps.size)
   proved require 0 < needed.size <= @work.entries.size
   claim @are_notes_for(result, marked(needed, needed.size), steps)
@@ -295,7 +296,7 @@ fn Translator.notes(self, steps: [Step], needed: [Bool]) -> List<Text> {
     _ = owners.get_or_insert(taken.position, at)
   }
 
-  var notes = List<Text>(), current = 0
+  var notes = List<Note>(), current = 0
   for position, is_needed in needed {
     invariant 0 <= current < steps.size and @size_after(current) <= position
     invariant @are_notes_for(notes, marked(needed, position), steps)
@@ -309,35 +310,12 @@ fn Translator.notes(self, steps: [Step], needed: [Bool]) -> List<Text> {
 
     notes.push(
       if owners.get(position) is some(at) {
-        "step {steps[at].label}"
+        Note.own(steps[at])
       } else {
-        purpose(steps[current])
+        Note.added_for(steps[current])
       }
     )
   }
 
   notes
-}
-
-spec fn is_note_for(note: [u8], formula: Formula, steps: [Step]) -> Bool {
-  any step in steps {
-    (note == "step ".bytes + step.label.bytes and formula == step.formula)
-      or (has_purpose(step.rule)
-        and ("for step ".bytes + step.label.bytes + ", ".bytes).is_prefix_of(note))
-  }
-}
-
-// Whether a step by this rule may add more than its own line.
-spec fn has_purpose(rule: Rule) -> Bool {
-  rule is :discharge(_, _) | :contradiction(_, _, _) | :lemma(_, _)
-}
-
-fn purpose(step: Step) -> Text {
-  match step.rule {
-    :discharge(assumption, _) => "for step {step.label}, to remove assumption {assumption}"
-    :contradiction(assumption, _, _) => "for step {step.label}, to refute assumption {assumption}"
-    :lemma(name, _) => "for step {step.label}, from {name}"
-    :assumption | :repeat(_) | :modus_ponens(_, _) =>
-      panic("this rule adds only the step's own line")
-  }
 }

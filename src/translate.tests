@@ -110,7 +110,7 @@ test "an unused step is passed over, even if it would make the proof shorter" {
 }
 
 // The lines and the notes of each argument's proof.
-fn translations(text: Str) -> List<(List<Line>, List<Text>)> {
+fn translations(text: Str) -> List<(List<Line>, List<Note>)> {
   var library = Library.new()
   read_arguments(text).map(argument => {
     library.add(argument)
@@ -129,7 +129,7 @@ test "a step names a line that needs no assumption, whatever the step cites" {
     5. Cqp by mp 4, 1
     6. CpCqp by discharge 1, 5
     """
-  expect translations(text)[0].1 == ["step 4"]
+  expect translations(text)[0].1.map(note => note.text) == ["step 4"]
 }
 
 test "deleting unused steps changes neither a proof nor its notes" (

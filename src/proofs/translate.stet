@@ -69,8 +69,8 @@ spec fn Translator.has_taken(self, steps: [Step], count: Int) -> Bool {
     }
 }
 
-spec fn Translator.are_notes_for(self, notes: [Text], positions: [Int], steps: [Step]) -> Bool {
+spec fn Translator.are_notes_for(self, notes: [Note], positions: [Int], steps: [Step]) -> Bool {
   notes.size == positions.size and every at, note in notes {
-    @work.entries.get(positions[at]) is some(entry) and is_note_for(note, entry.formula, steps)
+    @work.entries.get(positions[at]) is some(entry) and note.is_for(entry.formula, steps)
   }
 }
