@@ -37,3 +37,10 @@ pub spec fn Note.is_for(self, formula: Formula, steps: [Step]) -> Bool {
 pub spec fn has_purpose(rule: Rule) -> Bool {
   rule is :discharge(_, _) | :contradiction(_, _, _) | :lemma(_, _)
 }
+
+// Lines with the same formula are printed as one row. It has the note of the first that's a step's
+// own, or else of the first. Call this for each line in turn, and `sources` says whose that is.
+pub fn offer_note(edit sources: Map<Formula, Size>, formula: Formula, notes: [Note], at: Size) {
+  edit source = sources.get_or_insert(formula, at)
+  if notes[at].is_own and not notes[source].is_own { source = at }
+}

@@ -4,7 +4,7 @@ import ./excerpt { detaches_rightly, excerpt }
 import ./formula { Bindings, Formula, is_instance, stays_an_instance, substituted }
 import ./hilbert { Line, Proof, is_justified, proves }
 import ./instance { Substitution }
-import ./note { Note }
+import ./note { Note, offer_note }
 import ./translate { Heading, Stage, Translation }
 
 pub fn in_proof(translation: Translation, bindings: Bindings) -> Translation {
@@ -106,8 +106,7 @@ fn in_lines(lines: [Line], edit substitution: Substitution) -> List<Line> {
   lines.map(line => Line { formula: substitution.apply(line.formula), reason: line.reason })
 }
 
-// Replacements can make different lines the same. The first of those is kept, with the note of the
-// first that's a step's own, or else its own.
+// Replacements can make different lines the same. The first of those is kept, and stands for all.
 fn without_repeats(lines: [Line], notes: [Note]) -> (List<Line>, List<Note>) {
   proved require 0 < lines.size == notes.size
   proved require detaches_rightly(lines) and has_no_spare_lines(lines)
@@ -121,8 +120,7 @@ fn without_repeats(lines: [Line], notes: [Note]) -> (List<Line>, List<Note>) {
     invariant every done in 0..at { sources.has(lines[done].formula) }
     invariant sources.size <= at and (sources.size == at) == has_no_repeats(lines[..at])
 
-    edit source = sources.get_or_insert(line.formula, at)
-    if notes[at].is_own and not notes[source].is_own { source = at }
+    offer_note(edit sources, line.formula, notes, at)
   }
 
   if sources.size == lines.size { return (lines, notes) }

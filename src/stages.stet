@@ -144,16 +144,11 @@ pub fn Stages.stage(self, at: Size) -> Stage {
   Stage { heading: cut.heading, lines, notes: @notes_for(lines, cut.last) }
 }
 
-// A line stands for every derivation of its formula that `last` rests on. It has the note of the
-// first that's a step's own, or else of the first.
+// A line stands for every derivation of its formula that `last` rests on.
 fn Stages.notes_for(self, lines: [Line], last: Size) -> List<Note> {
   proved require last < @lines.size
 
-  positions = support(@lines, last)
   var sources = Map<Formula, Size>()
-  for at in positions.filter(own => @notes[own].is_own) + positions {
-    _ = sources.get_or_insert(@lines[at].formula, at)
-  }
-
+  for at in support(@lines, last) { offer_note(edit sources, @lines[at].formula, @notes, at) }
   lines.map(line => @notes[sources[line.formula]])
 }

@@ -9,7 +9,7 @@ import ./excerpt { detaches_rightly, excerpt, rests_on, support }
 import ./formula { Formula, implies, is_instance, negate }
 import ./hilbert { Line, Proof, Thesis, is_justified }
 import ./instance { add_instance, cite_instance }
-import ./note { Note, has_purpose }
+import ./note { Note, has_purpose, offer_note }
 
 part stages, proofs/stages, proofs/translate
 
