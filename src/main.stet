@@ -5,13 +5,15 @@
 import cli
 import io
 import system
-import ./argument { Argument, Mistake }
+import ./argument { Argument }
 import ./derivation { has_no_spare_lines }
+import ./failure { Failure }
 import ./formula { Bindings, mentions }
 import ./library { Library }
 import ./listing
-import ./reader { WrongList, read_arguments, read_replacements }
+import ./reader { WrongList, read_replacements }
 import ./replacement
+import ./source { choose_argument, read_source }
 import ./translate { Stage, Stages, Translation }
 
 // Turns a proof with assumptions into one from axioms alone, in Polish notation.
@@ -30,8 +32,6 @@ Options is cli.Cli {
   stages as "--stages",
   subst as "--subst LIST"
 }
-
-data Failure { exit_code: u8, message: Text }
 
 fn read_subst(lists: [Text]) -> Bindings? {
   claim if succeeds { is_read_from(result, lists) }
@@ -94,89 +94,6 @@ fn check_variables(argument: Argument, replacements: Bindings?) {
 spec fn fits(replacements: Bindings?, argument: Argument) -> Bool {
   bindings = replacements else return true
   every name, _ in bindings { mentions(argument.statement, name) }
-}
-
-data Source { name: Text, text: Text }
-
-fn read_source(file: cli.File?) -> Source {
-  name: Text = file?.text() else "<stdin>"
-  bytes = io.reader_or_stdin(file?.path()).read_all() catch e {
-    fail Failure { exit_code: 2, message: "{e.unquoted()}" }
-  }
-
-  text = bytes.into_text()
-    else fail Failure { exit_code: 2, message: "{name}: it isn't UTF-8 text" }
-  Source { name, text }
-}
-
-data Choice { argument: Argument, library: Library }
-
-// Checks every argument, and returns the one that's asked for, or else the last one in the last
-// source.
-fn choose_proof(sources: [Source], wanted: Text?) -> Choice {
-  proved require sources.size > 0
-  claim if succeeds {
-    last_wanted(sources, wanted, sources.size) == result.argument
-      and result.library.has(result.argument)
-  }
-
-  // An earlier file's lemma is never passed off as the last file's theorem.
-  claim if succeeds and wanted is none {
-    read_arguments(sources[sources.size - 1].text) returns arguments
-      and arguments.last() == result.argument
-  }
-
-  // No mistake is passed over, even in an argument that isn't printed.
-  claim if succeeds { read_arguments never failed and Library.add never failed }
-
-  var library = Library.new(), chosen: Argument? = none
-  for at, source in sources {
-    invariant chosen == last_wanted(sources, wanted, at)
-    invariant if chosen is some(own) { library.has(own) }
-
-    if wanted is none { chosen = none }
-    {
-      arguments = read_arguments(source.text)
-      spec in_source = arguments
-      for done, argument in take arguments {
-        invariant chosen
-          == (in_source[..done].last_where(each_one => is_wanted(each_one, wanted))
-            else if wanted is none { none } else { last_wanted(sources, wanted, at) })
-        invariant if chosen is some(own) { library.has(own) }
-
-        library.add(argument)
-        if wanted is none or wanted == argument.name { chosen = argument }
-      }
-    } catch Mistake(e) {
-      fail Failure { exit_code: 1, message: "{source.name}:{e.line_number}: {e.message}" }
-    }
-  }
-
-  argument = take chosen
-    else fail if wanted is some(name) {
-      Failure { exit_code: 2, message: "no lemma or theorem is named {name}" }
-    } else {
-      last = sources[sources.size - 1]
-      Failure { exit_code: 1, message: "{last.name}: there's no lemma or theorem to translate" }
-    }
-
-  Choice { argument, library }
-}
-
-spec fn is_wanted(argument: Argument, wanted: Text?) -> Bool {
-  if wanted is some(name) { argument.name == name } else { true }
-}
-
-// The last argument that's wanted, in the first `count` sources. With no name, only the last of
-// those sources counts.
-spec fn last_wanted(sources: [Source], wanted: Text?, count: Int) -> Argument? {
-  source = sources.get(count - 1) else return none
-  if read_arguments(source.text) returns arguments {
-    arguments.last_where(each_one => is_wanted(each_one, wanted))
-      else if wanted is none { none } else { last_wanted(sources, wanted, count - 1) }
-  } else {
-    none
-  }
 }
 
 spec fn as_printed(rows: [Text]) -> [u8] { rows.flat_map(row => "{row}\n".bytes) }
@@ -335,7 +252,7 @@ fn count_rows(stages: Stages, bindings: Bindings) -> (Int, Int) {
 fn run(options: Options) {
   // It prints the listing of the chosen proof, and nothing else.
   claim if succeeds and not options.stages {
-    any choose_proof(_, wanted) returned chosen {
+    any choose_argument(_, wanted) returned chosen {
       any Library.translate(library, _) returned translation {
         any read_subst(_) returned replacements {
           wanted == options.show
@@ -351,7 +268,7 @@ fn run(options: Options) {
 
   // With --stages, it prints the chosen argument's stages, and nothing else.
   claim if succeeds and options.stages {
-    any choose_proof(_, wanted) returned chosen {
+    any choose_argument(_, wanted) returned chosen {
       any Library.stages(library, _) returned stages {
         any read_subst(_) returned replacements {
           wanted == options.show
@@ -372,13 +289,13 @@ fn run(options: Options) {
   claim before read_source(_) { read_subst returned _ }
 
   // After a mistake, it prints nothing.
-  claim if not choose_proof returned _ { io.printed() == [] }
+  claim if not choose_argument returned _ { io.printed() == [] }
   claim if not read_subst returned _ or not check_variables returned _ { io.printed() == [] }
 
   replacements = read_subst(options.subst)
   var sources = options.files.map(file => read_source(file.file()))
   if sources.is_empty() { sources.push(read_source(none)) }
-  chosen = choose_proof(sources, options.show)
+  chosen = choose_argument(sources, options.show)
   check_variables(chosen.argument, replacements)
   if options.stages {
     stages = chosen.library.stages(chosen.argument)
