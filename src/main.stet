@@ -5,15 +5,14 @@
 import cli
 import io
 import system
-import ./argument { Argument }
 import ./derivation { has_no_spare_lines }
 import ./failure { Failure }
-import ./formula { Bindings, mentions }
+import ./formula { Bindings }
 import ./library { Library }
 import ./listing
-import ./reader { WrongList, read_replacements }
 import ./replacement
 import ./source { choose_argument, read_source }
+import ./subst_lists { check_variables, fits, is_read_from, read_subst }
 import ./translate { Stage, Stages, Translation }
 
 // Turns a proof with assumptions into one from axioms alone, in Polish notation.
@@ -31,69 +30,6 @@ Options is cli.Cli {
   explain as "-e --explain",
   stages as "--stages",
   subst as "--subst LIST"
-}
-
-fn read_subst(lists: [Text]) -> Bindings? {
-  claim if succeeds { is_read_from(result, lists) }
-
-  if lists.is_empty() { return none }
-  read_lists(lists) catch e {
-    fail Failure { exit_code: 2, message: "--subst: {e.message}" }
-  }
-}
-
-spec fn is_read_from(replacements: Bindings?, lists: [Text]) -> Bool {
-  opaque
-
-  if lists.size == 0 { return replacements is none }
-  replacements is some(bindings)
-    and read_lists(lists) returns written
-    and identical(bindings, written)
-}
-
-fn read_lists(lists: [Text]) -> Bindings {
-  // Each list is read, and none of its replacements is lost to a later one.
-  claim if succeeds { has_read(lists, result) }
-
-  var bindings = Bindings()
-  for at, list in lists {
-    invariant has_read(lists[..at], bindings)
-
-    // In an argument, each byte that isn't UTF-8 has been turned into a character.
-    typed = system.raw_name_bytes(list).into_text()
-      else fail WrongList { message: "it isn't UTF-8 text" }
-    bindings = read_replacements(typed, bindings)
-  }
-
-  bindings
-}
-
-spec fn has_read(lists: [Text], bindings: Bindings) -> Bool {
-  every list in lists {
-    any read_replacements(text, _) returned own {
-      text == system.raw_name_bytes(list)
-        and every name, formula in own { bindings.get(name) == formula }
-    }
-  }
-}
-
-fn check_variables(argument: Argument, replacements: Bindings?) {
-  claim succeeds == fits(replacements, argument)
-
-  bindings = replacements else return
-  stated = argument.statement.variables()
-  for name, _ in bindings {
-    if not stated.has(name) {
-      message = "--subst: {name} isn't in {argument.name}, `{argument.statement.infix()}`"
-      fail Failure { exit_code: 2, message }
-    }
-  }
-}
-
-// Each variable that's replaced is in the stated formula.
-spec fn fits(replacements: Bindings?, argument: Argument) -> Bool {
-  bindings = replacements else return true
-  every name, _ in bindings { mentions(argument.statement, name) }
 }
 
 spec fn as_printed(rows: [Text]) -> [u8] { rows.flat_map(row => "{row}\n".bytes) }
