@@ -5,6 +5,7 @@ import ./failure { Failure }
 import ./formula { Bindings }
 import ./listing
 import ./replacement
+import ./replacer { Replacer }
 import ./translate { Stage, Stages, Translation }
 
 pub fn print_proof(take translation: Translation, replacements: Bindings?, explain: Bool) {
@@ -15,19 +16,14 @@ pub fn print_proof(take translation: Translation, replacements: Bindings?, expla
   // No row is dropped without a word.
   claim before print_rows(rows) {
     rows.size >= (old translation).proof.lines.size
-      or any warn_of_fewer_rows(left, total) returned _ {
+      or any Replacer.warn(_, left, total) returned _ {
         left == rows.size and total == (old translation).proof.lines.size
       }
   }
 
-  if replacements is some(bindings) {
-    total = translation.proof.lines.size
-    translation = replacement.in_proof(translation, bindings)
-    left = translation.proof.lines.size
-    if left < total { warn_of_fewer_rows(left, total) }
-  }
-
-  rows = listing.rows(translation.proof.lines, if explain { translation.notes } else { none })
+  var replacer = Replacer.new(replacements)
+  shown = replacer.in_proof(translation)
+  rows = listing.rows(shown.proof.lines, if explain { shown.notes } else { none })
   prove shows_proof(rows, old translation, replacements, explain)
   print_rows(rows)
 }
@@ -39,27 +35,17 @@ pub fn print_stages(stages: Stages, replacements: Bindings?, explain: Bool) {
 
   // No row is dropped without a word.
   claim before print_rows(_) {
-    warn_of_fewer_rows called or every replacement.in_stage(stage, _) returned shown {
+    Replacer.warn called or every replacement.in_stage(stage, _) returned shown {
       shown.lines.size >= stage.lines.size
     }
   }
 
-  var has_warned = false
+  var replacer = Replacer.new(replacements)
   for at in 0..stages.count() {
     invariant has_printed_stages(stages, replacements, at, explain)
-    invariant if has_warned { warn_of_fewer_rows called }
+    invariant if replacer.has_warned { Replacer.warn called }
 
-    var stage = stages.stage(at)
-    if replacements is some(bindings) {
-      size = stage.lines.size
-      stage = replacement.in_stage(stage, bindings)
-      if stage.lines.size < size and not has_warned {
-        (left, total) = count_rows(stages, bindings)
-        warn_of_fewer_rows(left, total)
-        has_warned = true
-      }
-    }
-
+    stage = replacer.in_stage(stages, at)
     print_rows(listing.stage_rows(at, stage, explain))
   }
 }
@@ -70,26 +56,6 @@ fn print_rows(rows: [Text]) {
   io.with_stdout(add => for row in rows { add("{row}\n") }) catch e {
     fail Failure { exit_code: 3, message: "the output is incomplete: {e.text()}" }
   }
-}
-
-// This comes before the rows that it's about, since a reader such as `head` may end the run there.
-fn warn_of_fewer_rows(left: Int, total: Int) {
-  claim Log.line called
-
-  Log.line("unassume: --subst makes some rows the same, which leaves {left} of {total} rows")
-}
-
-// The rows of all the stages, with the replacements and without. The stages are too long to keep,
-// so they're made just to be counted.
-fn count_rows(stages: Stages, bindings: Bindings) -> (Int, Int) {
-  var left = 0, total = 0
-  for at in 0..stages.count() {
-    stage = stages.stage(at)
-    left += replacement.in_stage(stage, bindings).lines.size
-    total += stage.lines.size
-  }
-
-  (left, total)
 }
 
 // Just the proof's listing has been printed, with any replacements made.
