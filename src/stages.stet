@@ -60,19 +60,8 @@ spec fn ends_assumption(rule: Rule) -> Bool { rule is :discharge(_, _) | :contra
 spec fn is_heading_before(heading: Heading, steps: [Step], at: Int) -> Bool {
   steps.get(at) is some(step)
     and heading.before == step.label
-    and heading.assumptions == open_after(steps, at)
+    and heading.assumptions == formulas_at(steps, open_positions(steps, at))
     and is_put_under(heading.formula, step)
-}
-
-// The assumptions that are open after the first `count` steps, outermost first.
-spec fn open_after(steps: [Step], count: Int) -> [Formula] {
-  step = steps.get(count - 1) else return []
-  open = open_after(steps, count - 1)
-  match step.rule {
-    :assumption => open + [step.formula]
-    :discharge(_, _) | :contradiction(_, _, _) => open[..max(open.size - 1, 0)]
-    :repeat(_) | :modus_ponens(_, _) | :lemma(_, _) => open
-  }
 }
 
 // A discharge that gives A -> B puts B under the assumption, and a contradiction its own formula.
@@ -103,7 +92,7 @@ pub fn Stock.stages(self, checked: CheckedArgument, take citable: Statements) ->
   var cuts = List<Cut>(), assumptions = List<Formula>()
   for at, step in steps {
     invariant translator.has_taken(steps, at) and translator.keeps_scopes(steps)
-    invariant are_open(assumptions, steps, at) and assumptions == open_after(steps, at)
+    invariant assumptions == formulas_at(steps, open_positions(steps, at))
     invariant cuts.size == endings(steps, at).size and every number, end in endings(steps, at) {
       is_heading_before(cuts[number].heading, steps, end)
     }

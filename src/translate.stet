@@ -1,6 +1,6 @@
 // Turns a checked argument into an axiomatic proof, one step at a time.
 import ./argument { Argument, Label, Rule, Step, without_unused }
-import ./checker { CheckedArgument, Inference, chained, is_right, open_positions }
+import ./checker { CheckedArgument, Inference, chained, formulas_at, is_right, open_positions }
 import ./deduction
 import ./derivation {
   Derivation, Entry, Statements, has_no_repeats, has_no_spare_lines, is_rightly_cited, marked,

@@ -1,12 +1,6 @@
 // Terms and lemmas that only the proofs about stages use.
 part of translate
 
-spec fn are_open(assumptions: [Formula], steps: [Step], count: Int) -> Bool {
-  open = open_positions(steps, count)
-  assumptions.size == open.size
-    and every depth, at in open { assumptions[depth] == steps[at].formula }
-}
-
 spec fn is_rightly_named(line: Line, citable: Statements) -> Bool {
   is_rightly_cited(line.formula, line.reason, citable)
     and if line.reason is :axiom(axiom) { axiom.has_instance(line.formula) }
