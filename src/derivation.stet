@@ -162,7 +162,8 @@ fn Derivation.add(edit self, take entry: Entry) -> Size {
   at
 }
 
-// Says, of each entry up to `last`, whether that one is derived from it.
+// Says, of each entry up to `last`, whether that one is derived from it. The top of excerpt.stet
+// says why this and `lines_for` aren't shared with the stages.
 pub fn Derivation.needed_for(self, last: Size) -> List<Bool> {
   require last < @entries.size and @entries[last].depends_on is none
   claim result.size == last + 1 and result[last]

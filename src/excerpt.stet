@@ -1,4 +1,9 @@
 // Takes the derivation of one line out of a longer list, as a stage shows it.
+//
+// `support` and `first_derivations` pick out and renumber lines, as Derivation's `needed_for` and
+// `lines_for` do for a whole proof. Speed needs both pairs. Those sweep every earlier entry, which
+// made 20,000 short stages take ten times as long. These hash each formula to find repeats, of
+// which a whole proof has none, and that made a long proof take 1.45 times as long.
 import ./derivation { cites, has_no_repeats, has_no_spare_lines }
 import ./formula { Formula }
 import ./hilbert { Line, Reason, is_justified }
