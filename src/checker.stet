@@ -93,7 +93,7 @@ pub spec fn is_right(steps: [Step], at: Int, inference: Inference) -> Bool {
   }
 }
 
-pub spec fn formulas_at(steps: [Step], positions: [Int]) -> [Formula] {
+pub spec fn formulas_at(steps: [Step], positions: [Size]) -> [Formula] {
   positions.map(at => steps.get(at)?.formula else :variable("p"))
 }
 

@@ -28,10 +28,6 @@ pub type Library {
 
 pub fn Library.new() -> Library {
   basis = axioms_and_laws()
-  prove every _, axiom in basis.by_name { is_tautology(axiom.conclusion) } by {
-    only_tautologies_are_proved(axiom)
-  }
-
   Library { statements: basis.statements(), basis }
 }
 

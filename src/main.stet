@@ -30,34 +30,28 @@ Options is cli.Cli {
 fn run(options: Options) {
   // It prints the listing of the chosen proof, and nothing else.
   claim if succeeds and not options.stages {
-    any choose_argument(_, wanted) returned chosen {
-      any Library.translate(library, _) returned translation {
-        any read_subst(_) returned replacements {
-          wanted == options.show
-            and is_read_from(replacements, options.subst)
-            and fits(replacements, chosen.argument)
-            and identical(library, chosen.library)
-            and translation.is_of(chosen.argument)
-            and has_printed_proof(translation, replacements, options.explain)
-        }
-      }
-    }
+    last choose_argument(_, wanted) returned chosen
+      and last Library.translate(given, _) returned translation
+      and last read_subst(_) returned replacements
+      and wanted == options.show
+      and is_read_from(replacements, options.subst)
+      and fits(replacements, chosen.argument)
+      and identical(given, chosen.library)
+      and translation.is_of(chosen.argument)
+      and has_printed_proof(translation, replacements, options.explain)
   }
 
   // With --stages, it prints the chosen argument's stages, and nothing else.
   claim if succeeds and options.stages {
-    any choose_argument(_, wanted) returned chosen {
-      any Library.stages(library, _) returned stages {
-        any read_subst(_) returned replacements {
-          wanted == options.show
-            and is_read_from(replacements, options.subst)
-            and fits(replacements, chosen.argument)
-            and identical(library, chosen.library)
-            and stages.are_of(chosen.argument)
-            and has_printed_stages(stages, replacements, stages.count(), options.explain)
-        }
-      }
-    }
+    last choose_argument(_, wanted) returned chosen
+      and last Library.stages(given, _) returned stages
+      and last read_subst(_) returned replacements
+      and wanted == options.show
+      and is_read_from(replacements, options.subst)
+      and fits(replacements, chosen.argument)
+      and identical(given, chosen.library)
+      and stages.are_of(chosen.argument)
+      and has_printed_stages(stages, replacements, stages.count(), options.explain)
   }
 
   // The stages don't wait for any lemma to be written out.
@@ -78,14 +72,9 @@ fn run(options: Options) {
   if options.stages {
     stages = chosen.library.stages(chosen.argument)
     print_stages(stages, replacements, options.explain)
-
-    // Without this step, the search for the claims above gives up.
-    prove has_printed_stages(stages, replacements, stages.count(), options.explain)
   } else {
     translation = chosen.library.translate(chosen.argument)
-    spec original = translation
     print_proof(translation, replacements, options.explain)
-    prove has_printed_proof(original, replacements, options.explain)  // As above.
   }
 }
 

@@ -5,7 +5,7 @@ import ./failure { Failure }
 import ./formula { Bindings }
 import ./listing
 import ./replacement
-import ./replacer { Replacer }
+import ./replacer { Replacer, is_stage_of }
 import ./translate { Stage, Stages, Translation }
 
 pub fn print_proof(take translation: Translation, replacements: Bindings?, explain: Bool) {
@@ -46,7 +46,9 @@ pub fn print_stages(stages: Stages, replacements: Bindings?, explain: Bool) {
     invariant if replacer.has_warned { Replacer.warn called }
 
     stage = replacer.in_stage(stages, at)
-    print_rows(listing.stage_rows(at, stage, explain))
+    rows = listing.stage_rows(at, stage, explain)
+    prove shows_stage(rows, stages, replacements, at, explain)
+    print_rows(rows)
   }
 }
 
@@ -116,18 +118,9 @@ spec fn shows_stage(
 ) -> Bool {
   opaque
 
-  any stage: Stage {
-    stages.headings().get(at) == stage.heading
-      and stage.is_right(stages.citable)
-      and if replacements is some(bindings) {
-        any shown: Stage {
-          replacement.is_stage_with(shown, stage, bindings)
-            and shown.is_right(stages.citable)
-            and listing.is_stage_listing(rows, at, shown, explain)
-        }
-      } else {
-        listing.is_stage_listing(rows, at, stage, explain)
-      }
+  any shown: Stage {
+    is_stage_of(shown, stages, replacements, at)
+      and listing.is_stage_listing(rows, at, shown, explain)
   }
 }
 

@@ -22,6 +22,7 @@ pub fn Replacer.in_proof(edit self, take translation: Translation) -> Translatio
 
 pub fn Replacer.in_stage(edit self, stages: Stages, at: Size) -> Stage {
   require at < stages.count()
+  claim is_stage_of(result, stages, @replacements, at)
 
   stage = stages.stage(at)
   bindings = @replacements else return stage
@@ -55,4 +56,20 @@ fn count_rows(stages: Stages, bindings: Bindings) -> (Int, Int) {
   }
 
   (left, total)
+}
+
+// It's a right stage under the heading at `at`, with any replacements made, and is still right.
+pub spec fn is_stage_of(shown: Stage, stages: Stages, replacements: Bindings?, at: Int) -> Bool {
+  opaque
+
+  shown.is_right(stages.citable)
+    and if replacements is some(bindings) {
+      any stage: Stage {
+        stages.headings().get(at) == stage.heading
+          and stage.is_right(stages.citable)
+          and replacement.is_stage_with(shown, stage, bindings)
+      }
+    } else {
+      stages.headings().get(at) == shown.heading
+    }
 }

@@ -60,8 +60,13 @@ spec fn ends_assumption(rule: Rule) -> Bool { rule is :discharge(_, _) | :contra
 spec fn is_heading_before(heading: Heading, steps: [Step], at: Int) -> Bool {
   steps.get(at) is some(step)
     and heading.before == step.label
-    and heading.assumptions == formulas_at(steps, open_positions(steps, at))
+    and are_formulas_at(heading.assumptions, steps, open_positions(steps, at))
     and is_put_under(heading.formula, step)
+}
+
+spec fn are_formulas_at(formulas: [Formula], steps: [Step], positions: [Int]) -> Bool {
+  formulas.size == positions.size
+    and every number, at in positions { steps.get(at)?.formula == formulas[number] }
 }
 
 // A discharge that gives A -> B puts B under the assumption, and a contradiction its own formula.
@@ -92,7 +97,7 @@ pub fn Stock.stages(self, checked: CheckedArgument, take citable: Statements) ->
   var cuts = List<Cut>(), assumptions = List<Formula>()
   for at, step in steps {
     invariant translator.has_taken(steps, at) and translator.keeps_scopes(steps)
-    invariant assumptions == formulas_at(steps, open_positions(steps, at))
+    invariant are_formulas_at(assumptions, steps, open_positions(steps, at))
     invariant cuts.size == endings(steps, at).size and every number, end in endings(steps, at) {
       is_heading_before(cuts[number].heading, steps, end)
     }

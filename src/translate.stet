@@ -1,13 +1,13 @@
 // Turns a checked argument into an axiomatic proof, one step at a time.
 import ./argument { Argument, Label, Rule, Step, without_unused }
-import ./checker { CheckedArgument, Inference, chained, formulas_at, is_right, open_positions }
+import ./checker { CheckedArgument, Inference, chained, is_right, open_positions }
 import ./deduction
 import ./derivation {
   Derivation, Entry, Statements, has_no_repeats, has_no_spare_lines, is_rightly_cited, marked,
 }
 import ./excerpt { detaches_rightly, excerpt, rests_on, support }
 import ./formula { Formula, implies, is_instance, negate }
-import ./hilbert { Line, Proof, Thesis, is_justified }
+import ./hilbert { Line, Proof, Thesis, is_justified, is_tautology, only_tautologies_are_proved }
 import ./instance { add_instance, cite_instance }
 import ./note { Note, has_purpose, offer_note }
 
@@ -22,6 +22,11 @@ pub data Stock {
 
 pub fn Stock.statements(self) -> Map<Text, Formula> {
   claim every name: Text { result.get(name) == @by_name.get(name)?.conclusion }
+  claim every _, statement in result { is_tautology(statement) }
+
+  prove every _, proof in @by_name { is_tautology(proof.conclusion) } by {
+    only_tautologies_are_proved(proof)
+  }
 
   var statements = Map<Text, Formula>()
   for name, proof in @by_name { statements[name] = proof.conclusion }
@@ -150,6 +155,15 @@ fn Translator.take_step(
     @is_inside(last, open_positions(steps, at)) and is_put_under(@formula_at(last), steps[at])
   }
 
+  spec open = open_positions(steps, at)
+  prove every premise in premises_of(inference) {
+    premise < at and every outer in open_positions(steps, premise + 1) { open.has(outer) }
+  }
+
+  prove every premise in premises_of(inference) {
+    premise < at and @is_inside(@taken[premise].position, open)
+  }
+
   step = steps[at]
   var put_under: Size? = none
   position = match inference {
@@ -170,11 +184,6 @@ fn Translator.take_step(
       positions = premises.map(premise => @position_of(premise))
       @apply(:lemma(name), stock.by_name, positions, step.formula) else never
     }
-  }
-
-  spec open = open_positions(steps, at)
-  prove every premise in premises_of(inference) {
-    premise < at and (old self).is_inside(@taken[premise].position, open)
   }
 
   prove inference is :assumption or @is_inside(position, open)
