@@ -1,22 +1,7 @@
 // These tests run the real main on a simulated machine.
 import server/scenarios { CommandResult, run_command, start_command, write_file }
-import ./fixtures { weakened }
+import ./fixtures { identity, identity_listing, idle_assumption, syllogism, theses, weak, weakened }
 import ./samples { Small }
-
-const identity = """
-  lemma identity: p -> p
-  1. assume p
-  2. p -> p by discharge 1, 1
-  """
-
-const identity_listing = """
-  1. CpCCppp            A1
-  2. CpCpp              A1
-  3. CCpCCpppCCpCppCpp  A2
-  4. CCpCppCpp          MP 3, 1
-  5. Cpp                MP 4, 2
-
-  """
 
 const lecture = """
   theorem lecture: q -> p -> p
@@ -397,17 +382,6 @@ test "a formula of more than 60 characters pushes only its own reason to the rig
 }
 
 test "--stages prints the derivation before each discharge, and at the end" with scenarios {
-  input = """
-    theorem syllogism: (p -> q) -> (q -> r) -> p -> r
-      1. assume p -> q
-      2.   assume q -> r
-      3.     assume p
-      4.       q by mp 1, 3
-      5.       r by mp 2, 4
-      6.     p -> r by discharge 3, 5
-      7.   (q -> r) -> p -> r by discharge 2, 6
-      8. (p -> q) -> (q -> r) -> p -> r by discharge 1, 7
-    """
   stdout = """
     Stage 1, before step 6: Cpq, Cqr, p |- r
     1. Cpq  Hyp
@@ -459,7 +433,7 @@ test "--stages prints the derivation before each discharge, and at the end" with
 
     """
   with_tool(() => {
-    expect run_command("--stages", input) == CommandResult { stdout }
+    expect run_command("--stages", input: syllogism) == CommandResult { stdout }
   })
 }
 
@@ -793,16 +767,6 @@ test "--show chooses the argument whose stages are printed" with scenarios {
   })
 }
 
-const weak = "theorem weak: p -> p1 -> p\n  1. p -> p1 -> p by A1\n"
-
-const carried = """
-  theorem carried: r -> p -> q -> p
-    1. assume r
-    2.   p -> q -> p      by A1
-    3. r -> p -> q -> p   by discharge 1, 2
-
-  """
-
 test "--subst replaces a variable once, and leaves the others" with scenarios {
   with_tool(() => {
     expect run_command("--subst p/Np", input: weak) == CommandResult { stdout: "1. CNpCp1Np  A1\n" }
@@ -810,7 +774,7 @@ test "--subst replaces a variable once, and leaves the others" with scenarios {
 }
 
 test "--subst makes all its replacements at once, and keeps the notes" with scenarios {
-  input = carried
+  input = idle_assumption
   stdout = """
     1. CqCpq             A1       # step 2
     2. CCqCpqCCNabCqCpq  A1       # for step 3, to remove assumption 1
@@ -848,7 +812,8 @@ test "--subst reaches the lines from a lemma" with scenarios {
 }
 
 test "--subst works with --show and --stages" with scenarios {
-  input = carried + weak
+  command = "--stages --explain --show idle_assumption --subst 'r/Cab, p/¬c'"
+  input = idle_assumption + weak
   stdout = """
     Stage 1, before step 3: Cab |- CNcCqNc
     1. CNcCqNc  A1       # step 2
@@ -860,8 +825,7 @@ test "--subst works with --show and --stages" with scenarios {
 
     """
   with_tool(() => {
-    expect run_command("--stages --explain --show carried --subst 'r/Cab, p/¬c'", input)
-      == CommandResult { stdout }
+    expect run_command(command, input) == CommandResult { stdout }
   })
 }
 
@@ -965,7 +929,6 @@ test "a lemma that isn't written out is still checked" with scenarios {
   })
 }
 
-const theses: [u8] = embed "../test/theses.proof"
 const more_theses: [u8] = embed "../test/more_theses.proof"
 
 test "250 theses are checked without being written out" with scenarios {
@@ -1030,7 +993,8 @@ test "however replacements are shared out among lists, they count as one" (
 
   mode = if stages { "--stages" } else { "" }
   with_tool(() => {
-    expect run_command(mode + apart, input: carried) == run_command(mode + together, input: carried)
+    expect run_command(mode + apart, input: idle_assumption)
+      == run_command(mode + together, input: idle_assumption)
   })
 }
 
@@ -1040,18 +1004,6 @@ test "of two --show, the last counts" with scenarios {
       == CommandResult { stdout: identity_listing }
   })
 }
-
-const syllogism = """
-  lemma syllogism: (p -> q) -> (q -> r) -> p -> r
-    1. assume p -> q
-    2.   assume q -> r
-    3.     assume p
-    4.       q                           by mp 1, 3
-    5.       r                           by mp 2, 4
-    6.     p -> r                        by discharge 3, 5
-    7.   (q -> r) -> p -> r              by discharge 2, 6
-    8. (p -> q) -> (q -> r) -> p -> r    by discharge 1, 7
-  """
 
 fn warning(counts: Str) -> Text {
   "unassume: --subst makes some rows the same, which leaves {counts} rows\n"

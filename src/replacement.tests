@@ -1,20 +1,29 @@
-import ./fixtures { weakened }
+import ./fixtures { Course, syllogism, weakened }
 import ./formula { Variable }
-import ./library { Library }
 import ./listing
-import ./reader { read_arguments, read_replacements }
+import ./reader { read_replacements }
 import ./samples { Move, Sample, Small }
 
-fn translated(text: Str) -> Translation {
-  var library = Library.new()
-  arguments = read_arguments(text)
-  for argument in arguments { library.add(argument) }
-  library.translate(arguments[arguments.size - 1])
+fn explained(text: Str, list: Str) -> List<Text> {
+  replaced = in_proof(Course.of(text).translate_last(), read_replacements(list))
+  listing.rows(replaced.proof.lines, replaced.notes)
 }
 
-fn explained(text: Str, list: Str) -> List<Text> {
-  replaced = in_proof(translated(text), read_replacements(list))
-  listing.rows(replaced.proof.lines, replaced.notes)
+// The rows of the last argument's first stage.
+fn first_stage(text: Str, list: Str) -> List<Text> {
+  stage = Course.of(text).stages_of_last()[0]
+  listing.stage_rows(0, in_stage(stage, read_replacements(list)), true)
+}
+
+fn respelled(formula: Formula, p: Formula, q: Formula) -> Text {
+  formula.polish()
+    .char_list()
+    .map(c => match c {
+      'p' => p.polish()
+      'q' => q.polish()
+      else => "{c}"
+    })
+    .join("")
 }
 
 test "the replacements are made at once, and other variables stay" {
@@ -61,24 +70,13 @@ test "the proof ends at an earlier line that becomes the conclusion" {
   ]
 }
 
-fn respelled(formula: Formula, p: Formula, q: Formula) -> Text {
-  formula.polish()
-    .char_list()
-    .map(c => match c {
-      'p' => p.polish()
-      'q' => q.polish()
-      else => "{c}"
-    })
-    .join("")
-}
-
 test "any proof keeps its lines, but for repeats and what only they need" (
   moves: List<Move>,
   p: Small,
   q: Small,
 ) {
   set_time_limit(120s)
-  before = translated(Sample.of(moves).text("t"))
+  before = Course.of(Sample.of(moves).text("t")).translate_last()
   after =
     in_proof(before, Map.of_pairs([(Variable("p"), p.formula()), (Variable("q"), q.formula())]))
   wanted = before.proof.lines.map(line => respelled(line.formula, p.formula(), q.formula()))
@@ -91,27 +89,6 @@ test "any proof keeps its lines, but for repeats and what only they need" (
     expect after.notes == before.notes
   }
 }
-
-// The rows of the last argument's first stage.
-fn first_stage(text: Str, list: Str) -> List<Text> {
-  var library = Library.new()
-  arguments = read_arguments(text)
-  for argument in arguments { library.add(argument) }
-  stage = library.stages(arguments[arguments.size - 1]).stage(0)
-  listing.stage_rows(0, in_stage(stage, read_replacements(list)), true)
-}
-
-const syllogism = """
-  theorem syllogism: (p -> q) -> (q -> r) -> p -> r
-  1. assume p -> q
-  2.   assume q -> r
-  3.     assume p
-  4.       q by mp 1, 3
-  5.       r by mp 2, 4
-  6.     p -> r by discharge 3, 5
-  7.   (q -> r) -> p -> r by discharge 2, 6
-  8. (p -> q) -> (q -> r) -> p -> r by discharge 1, 7
-  """
 
 test "a stage's heading gets the replacements too" {
   expect first_stage(syllogism, "p/Na, r/b -> c") == [

@@ -1,15 +1,10 @@
-import ./library { Library }
-import ./reader { read_arguments }
+import ./fixtures { Course }
 import ./samples { Move, Sample }
 
 // The proof of the last argument, and its stages.
 fn staged(text: Str) -> (Translation, List<Stage>) {
-  var library = Library.new()
-  arguments = read_arguments(text)
-  for argument in arguments { library.add(argument) }
-  last = arguments[arguments.size - 1]
-  stages = library.stages(last)
-  (library.translate(last), List.filled_by(stages.count(), at => stages.stage(at)))
+  course = Course.of(text)
+  (course.translate_last(), course.stages_of_last())
 }
 
 // Each stage's assumptions and formula, and then the formulas of its lines.

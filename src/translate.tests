@@ -1,21 +1,23 @@
 import sim
 import tasks
-import ./argument { Mistake }
 import ./basis { axioms_and_laws }
 import ./checker { check }
+import ./fixtures { Course, theses }
 import ./library { Library }
 import ./reader { read_arguments, read_formula }
 import ./samples { Move, Sample }
 
-// The formulas of the last argument's proof, or else the first mistake.
+// Translates every argument, and gives the formulas of the last one's proof, or else the first
+// mistake.
 fn outcome(text: Str) -> Text {
-  var library = Library.new(), spelled = ""
-  for argument in read_arguments(text) {
-    library.add(argument) catch e { return "{e.line_number}: {e.message}" }
-    spelled = library.translate(argument).proof.lines.map(line => line.formula.polish()).join(" ")
+  var course = Course {}, mistake: Text? = none, spelled = ""
+  course.add(text) catch e { mistake = "{e.line_number}: {e.message}" }
+  for argument in course.arguments {
+    spelled =
+      course.library.translate(argument).proof.lines.map(line => line.formula.polish()).join(" ")
   }
 
-  spelled
+  mistake else spelled
 }
 
 test "nested assumptions are removed" {
@@ -111,10 +113,9 @@ test "an unused step is passed over, even if it would make the proof shorter" {
 
 // The lines and the notes of each argument's proof.
 fn translations(text: Str) -> List<(List<Line>, List<Note>)> {
-  var library = Library.new()
-  read_arguments(text).map(argument => {
-    library.add(argument)
-    translation = library.translate(argument)
+  course = Course.of(text)
+  course.arguments.map(argument => {
+    translation = course.library.translate(argument)
     (translation.proof.lines, translation.notes)
   })
 }
@@ -304,10 +305,8 @@ test "damaged input is translated or refused" (position: u16, new_byte: u8?) {
   var bytes = copy laws_source
   at = position % bytes.size
   if new_byte is some(byte) { bytes[at] = byte } else { bytes.truncate(at) }
-  _ = outcome(bytes.utf8_lossy()) catch Mistake(_) { "" }
+  _ = outcome(bytes.utf8_lossy())
 }
-
-const theses: [u8] = embed "../test/theses.proof"
 
 test "a textbook's lemmas fit in a little memory" {
   set_time_limit(120s)
