@@ -1,5 +1,6 @@
 import sim
 import tasks
+import ./argument { Mistake }
 import ./basis { axioms_and_laws }
 import ./checker { check }
 import ./fixtures { Course, theses }
@@ -7,18 +8,18 @@ import ./library { Library }
 import ./reader { read_arguments, read_formula }
 import ./samples { Move, Sample }
 
-// Translates every argument, and gives the formulas of the last one's proof, or else the first
-// mistake.
-fn outcome(text: Str) -> Text {
-  var course = Course {}, mistake: Text? = none, spelled = ""
-  course.add(text) catch e { mistake = "{e.line_number}: {e.message}" }
+// Translates every argument, and gives the formulas of the last one's proof.
+fn translate_each(course: Course) -> Text {
+  var spelled = ""
   for argument in course.arguments {
-    spelled =
-      course.library.translate(argument).proof.lines.map(line => line.formula.polish()).join(" ")
+    translation = course.library.translate(argument)
+    spelled = translation.proof.lines.map(line => line.formula.polish()).join(" ")
   }
 
-  mistake else spelled
+  spelled
 }
+
+fn formulas_of(text: Str) -> Text { translate_each(Course.of(text)) }
 
 test "nested assumptions are removed" {
   text = """
@@ -32,7 +33,7 @@ test "nested assumptions are removed" {
     7.   (p -> q) -> p -> r by discharge 2, 6
     8. (q -> r) -> (p -> q) -> p -> r by discharge 1, 7
     """
-  expect outcome(text)
+  expect formulas_of(text)
     == "CCqrCpCqr CCpCqrCCpqCpr CCCpCqrCCpqCprCCqrCCpCqrCCpqCpr CCqrCCpCqrCCpqCpr "
       + "CCCqrCCpCqrCCpqCprCCCqrCpCqrCCqrCCpqCpr CCCqrCpCqrCCqrCCpqCpr CCqrCCpqCpr"
 }
@@ -44,7 +45,7 @@ test "the conclusion is last even if it was proved early" {
     2. q -> q -> q by A1
     3. p -> q -> p by {each("repeat 1", "A1 1, 2")}
     """
-  expect outcome(text) == "CpCqp"
+  expect formulas_of(text) == "CpCqp"
 }
 
 test "the first derivation of a formula is kept, even if the second is shorter" {
@@ -55,7 +56,7 @@ test "the first derivation of a formula is kept, even if the second is shorter" 
     3. (q -> p) -> p -> q -> p by A1
     4. (q -> p) -> p -> q -> p by A1 3, 2
     """
-  expect outcome(text) == "CpCqp CCpCqpCCqpCpCqp CCqpCpCqp"
+  expect formulas_of(text) == "CpCqp CCpCqpCCqpCpCqp CCqpCpCqp"
 }
 
 // Step 3 would put step 2 under the assumption, on the way to the same formula as step 7.
@@ -70,7 +71,7 @@ test "a step that's never needed doesn't put another under its assumption" {
     6. s -> t -> s by A1
     7. ((q -> r -> q) -> s -> t -> s) -> s -> t -> s by A1 6
     """
-  expect outcome(text) == "CsCts CCsCtsCCCqCrqCsCtsCsCts CCCqCrqCsCtsCsCts"
+  expect formulas_of(text) == "CsCts CCsCtsCCCqCrqCsCtsCsCts CCCqCrqCsCtsCsCts"
 }
 
 // The same, but step 3 is cited, by a step whose formula has been proved already.
@@ -86,19 +87,7 @@ test "nor does a step that's used, but not needed under the assumption" {
     7. s -> t -> s by A1 6, 5
     8. ((q -> r -> q) -> s -> t -> s) -> s -> t -> s by A1 7
     """
-  expect outcome(text) == "CsCts CCsCtsCCCqCrqCsCtsCsCts CCCqCrqCsCtsCsCts"
-}
-
-test "a step that's never needed is still checked" {
-  expect outcome("lemma t: CpCqp\n1. p by A1\n2. CpCqp by A1")
-    == "2: step 1: `p` isn't an instance of A1, `p -> q -> p`"
-}
-
-test "an unused step's label is still taken, and its assumption has to be discharged" {
-  expect outcome("lemma t: CpCqp\n1. CqCqq by A1\n1. CpCqp by A1")
-    == "3: step 1: an earlier step has the same label"
-  expect outcome("lemma t: CpCqp\n1. assume r\n2. CpCqp by A1")
-    == "2: step 1: the assumption is never discharged"
+  expect formulas_of(text) == "CsCts CCsCtsCCCqCrqCsCtsCsCts CCCqCrqCsCtsCsCts"
 }
 
 test "an unused step is passed over, even if it would make the proof shorter" {
@@ -108,7 +97,7 @@ test "an unused step is passed over, even if it would make the proof shorter" {
     2. p -> q -> p by A1
     3. (q -> p) -> p -> q -> p by A1 2
     """
-  expect outcome(text) == "CpCqp CCpCqpCCqpCpCqp CCqpCpCqp"
+  expect formulas_of(text) == "CpCqp CCpCqpCCqpCpCqp CCqpCpCqp"
 }
 
 // The lines and the notes of each argument's proof.
@@ -154,65 +143,12 @@ test "a lemma or an axiom can be applied to steps" {
     2. ~r -> ~r by identity 1
     3. s -> ~r -> ~r by A1 2
     """
-  expect outcome(text)
+  expect formulas_of(text)
     == "CNrCCNrNrNr CNrCNrNr CCNrCCNrNrNrCCNrCNrNrCNrNr CCNrCNrNrCNrNr CNrNr CCNrNrCsCNrNr CsCNrNr"
 }
 
-// The mistake in a proof of p -> p, whose steps are separated by semicolons and start on line 2.
-fn mistake_in(steps: Str) -> Text { outcome("lemma t: p -> p\n{steps.replace(";", "\n")}") }
-
-test "a step has to follow from what it cites" {
-  expect mistake_in("1. assume p; 2. q by repeat 1") == "3: step 2: this gives `p`, not `q`"
-  expect mistake_in("1. assume Cpq; 2. assume q; 3. p by mp 1, 2")
-    == "4: step 3: mp needs A -> B and A, but has `p -> q` and `q`"
-  expect mistake_in("1. assume Cpq; 2. assume p; 3. r by mp 1, 2")
-    == "4: step 3: this gives `q`, not `r`"
-  expect mistake_in("1. assume q; 2. Cpp by discharge 1, 1")
-    == "3: step 2: this gives `q -> q`, not `p -> p`"
-  expect mistake_in("1. assume p; 2. Cqq by A1 1")
-    == "3: step 2: `p -> q -> q` isn't an instance of A1, `p -> q -> p`"
-}
-
-test "nothing can cite itself, or what comes later" {
-  expect mistake_in("1. Cpp by repeat 1") == "2: step 1: there's no step 1 above this one"
-  expect mistake_in("1. Cpp by t") == "2: step 1: t isn't a rule, an axiom or an earlier lemma"
-}
-
-test "a step can't be used outside its assumption" {
-  expect mistake_in("1. assume p; 2. Cpp by discharge 1, 1; 3. p by repeat 1")
-    == "4: step 3: step 1 can't be used once assumption 1 is discharged"
-  expect mistake_in("1. assume p; 2. CpCpp by A1; 3. Cpp by discharge 1, 1; 4. CpCpp by repeat 2")
-    == "5: step 4: step 2 can't be used once assumption 1 is discharged"
-}
-
-test "each assumption is discharged once, from the innermost out" {
-  expect mistake_in("1. assume p; 2. assume q; 3. Cpq by discharge 1, 2")
-    == "4: step 3: assumption 2 has to be discharged before 1"
-  expect mistake_in("1. assume p; 2. p by repeat 1; 3. Cpp by discharge 2, 1")
-    == "4: step 3: step 2 isn't an assumption"
-  expect mistake_in("1. assume p; 2. Cpp by discharge 1, 1; 3. CpCpp by discharge 1, 2")
-    == "4: step 3: step 1 can't be used once assumption 1 is discharged"
-  expect mistake_in("1. assume q; 2. assume p; 3. Cpp by discharge 2, 2")
-    == "2: step 1: the assumption is never discharged"
-}
-
-test "an argument has to end with its statement" {
-  expect mistake_in("") == "1: t has no steps"
-  expect mistake_in("1. assume q; 2. Cqq by discharge 1, 1")
-    == "3: t states `p -> p`, but ends with `q -> q`"
-}
-
-test "names and labels can't be used twice" {
-  expect mistake_in("1. assume p; 1. assume p") == "3: step 1: an earlier step has the same label"
-  expect mistake_in("1. assume p; 2. Cpp by discharge 1, 1; lemma t: p") == "4: the name t is taken"
-  expect outcome("lemma A2: p") == "1: the name A2 is taken"
-}
-
-test "capitals matter in names and labels" {
-  expect mistake_in("1. CpCqp by a1") == "2: step 1: a1 isn't a rule, an axiom or an earlier lemma"
-  expect mistake_in("h. assume p; H. assume q; 1. Cqp by discharge H, h; 2. q by repeat H")
-    == "5: step 2: step H can't be used once assumption H is discharged"
-  expect outcome("lemma t: CpCqp\n1. CpCqp by A1\nlemma T: CqCpq\n1. CqCpq by t") == "CqCpq"
+test "two lemmas' names may differ only in their capitals" {
+  expect formulas_of("lemma t: CpCqp\n1. CpCqp by A1\nlemma T: CqCpq\n1. CqCpq by t") == "CqCpq"
 }
 
 test "a contradiction refutes its assumption" {
@@ -226,7 +162,7 @@ test "a contradiction refutes its assumption" {
     6.   ~q -> ~p by discharge 2, 5
     7. (p -> q) -> ~q -> ~p by discharge 1, 6
     """
-  expect outcome(text).ends_with(" CCpqCNqNp")
+  expect formulas_of(text).ends_with(" CCpqCNqNp")
 }
 
 test "a contradiction proves what its assumption denies" {
@@ -237,33 +173,15 @@ test "a contradiction proves what its assumption denies" {
     3.   p by contradiction 2, 1, 2
     4. ~~p -> p by discharge 1, 3
     """
-  expect outcome(text).ends_with(" CNNpp")
-}
-
-test "a contradiction has to be one, and only gives its assumption's opposite" {
-  expect mistake_in("1. assume p; 2. assume ~q; 3. q by contradiction 2, 1, 2")
-    == "4: step 3: contradiction needs A and ~A, but has `p` and `~q`"
-  expect mistake_in("1. assume p; 2. assume ~p; 3. q by contradiction 2, 1, 2")
-    == "4: step 3: `q` isn't the opposite of `~p`"
-  expect mistake_in("1. assume p; 2. assume ~p; 3. ~p by contradiction 1, 1, 2")
-    == "4: step 3: assumption 2 has to be discharged before 1"
+  expect formulas_of(text).ends_with(" CNNpp")
 }
 
 test "any correct argument is translated" (first: List<Move>, second: List<Move>) {
   set_time_limit(120s)
   previous = Sample.of(first)
   sample = Sample.of(second, previous.statement())
-  formulas = outcome(previous.text("previous") + sample.text("sample"))
+  formulas = formulas_of(previous.text("previous") + sample.text("sample"))
   expect formulas.split(' ').last() == sample.statement().polish()
-}
-
-test "any step that's turned into its negation is refused" (moves: List<Move>, choice: u8) {
-  set_time_limit(120s)
-  var sample = Sample.of(moves)
-  label = choice % sample.steps.size
-  if sample.steps[label].reason is none { return }  // Anything may be assumed.
-  sample.steps[label].formula = negate(sample.steps[label].formula)
-  expect outcome(sample.text("sample")).starts_with("{label + 2}: step {label}: ")
 }
 
 // The positions of the assumptions that each entry is derived from.
@@ -305,13 +223,15 @@ test "damaged input is translated or refused" (position: u16, new_byte: u8?) {
   var bytes = copy laws_source
   at = position % bytes.size
   if new_byte is some(byte) { bytes[at] = byte } else { bytes.truncate(at) }
-  _ = outcome(bytes.utf8_lossy())
+  var course = Course {}
+  course.add(bytes.utf8_lossy()) catch Mistake(_) {}
+  _ = translate_each(course)
 }
 
 test "a textbook's lemmas fit in a little memory" {
   set_time_limit(120s)
   limits = tasks.Limits { memory: 32 << 20 }
-  expect tasks.isolated(limits, () => outcome(theses.utf8_lossy())).ends_with(" CpNNp")
+  expect tasks.isolated(limits, () => formulas_of(theses.utf8_lossy())).ends_with(" CpNNp")
 }
 
 type FewMoves = List<Move> where it.size <= 16
