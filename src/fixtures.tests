@@ -19,6 +19,13 @@ pub const identity_listing = """
 
   """
 
+// It cites `identity`.
+pub const lecture = """
+  theorem lecture: q -> p -> p
+  1. p -> p by identity
+  2. q -> p -> p by A1 1
+  """
+
 pub const syllogism = """
   lemma syllogism: (p -> q) -> (q -> r) -> p -> r
     1. assume p -> q
