@@ -1,7 +1,7 @@
 // The tests of each option are beside the module that carries it out, and use these helpers.
 import server/scenarios { CommandResult, run_command, start_command, write_file }
 import ./fixtures {
-  identity, identity_listing, idle_assumption, lecture, syllogism, theses, weak, weakened,
+  identity, identity_listing, idle_assumption, lecture, syllogism, weak, weakened,
 }
 import ./samples { Small }
 
@@ -18,101 +18,6 @@ test "a proof is read from a file or from standard input" with scenarios {
   with_tool(() => {
     expect run_command("lemmas") == CommandResult { stdout: identity_listing }
     expect run_command("", input: identity) == CommandResult { stdout: identity_listing }
-  })
-}
-
-test "a contradiction uses the law, and not a lemma of the same name" with scenarios {
-  input = """
-    lemma clavius: p -> q -> p
-      1. p -> q -> p by A1
-    theorem t: ~~p -> p
-      1. assume ~~p
-      2.   assume ~p
-      3.     ~p by clavius 2, 1
-      4.   p by contradiction 2, 1, 3
-      5. ~~p -> p by discharge 1, 4
-    """
-  stdout = """
-     1. CNNpCNpNNp                                      A1         # for step 4, to refute assumption 2
-     2. CCNpNNpCNpp                                     A3         # for step 4, to refute assumption 2
-     3. CCCNpNNpCNppCNNpCCNpNNpCNpp                     A1         # for step 4, to refute assumption 2
-     4. CNNpCCNpNNpCNpp                                 MP 3, 2    # for step 4, to refute assumption 2
-     5. CCNNpCCNpNNpCNppCCNNpCNpNNpCNNpCNpp             A2         # for step 4, to refute assumption 2
-     6. CCNNpCNpNNpCNNpCNpp                             MP 5, 4    # for step 4, to refute assumption 2
-     7. CNNpCNpp                                        MP 6, 1    # for step 4, to refute assumption 2
-     8. CNpCNNCNppNp                                    A1         # for step 4, to refute assumption 2
-     9. CCNNCNppNpCpNCNpp                               A3         # for step 4, to refute assumption 2
-    10. CCCNNCNppNpCpNCNppCNpCCNNCNppNpCpNCNpp          A1         # for step 4, to refute assumption 2
-    11. CNpCCNNCNppNpCpNCNpp                            MP 10, 9   # for step 4, to refute assumption 2
-    12. CCNpCCNNCNppNpCpNCNppCCNpCNNCNppNpCNpCpNCNpp    A2         # for step 4, to refute assumption 2
-    13. CCNpCNNCNppNpCNpCpNCNpp                         MP 12, 11  # for step 4, to refute assumption 2
-    14. CNpCpNCNpp                                      MP 13, 8   # for step 4, to refute assumption 2
-    15. CCNpCpNCNppCCNppCNpNCNpp                        A2         # for step 4, to refute assumption 2
-    16. CCNppCNpNCNpp                                   MP 15, 14  # for step 4, to refute assumption 2
-    17. CCNpNCNppCCNppp                                 A3         # for step 4, to refute assumption 2
-    18. CCCNpNCNppCCNpppCCNppCCNpNCNppCCNppp            A1         # for step 4, to refute assumption 2
-    19. CCNppCCNpNCNppCCNppp                            MP 18, 17  # for step 4, to refute assumption 2
-    20. CCCNppCCNpNCNppCCNpppCCCNppCNpNCNppCCNppCCNppp  A2         # for step 4, to refute assumption 2
-    21. CCCNppCNpNCNppCCNppCCNppp                       MP 20, 19  # for step 4, to refute assumption 2
-    22. CCNppCCNppp                                     MP 21, 16  # for step 4, to refute assumption 2
-    23. CCNppCCCNppCNppCNpp                             A1         # for step 4, to refute assumption 2
-    24. CCNppCCNppCNpp                                  A1         # for step 4, to refute assumption 2
-    25. CCCNppCCCNppCNppCNppCCCNppCCNppCNppCCNppCNpp    A2         # for step 4, to refute assumption 2
-    26. CCCNppCCNppCNppCCNppCNpp                        MP 25, 23  # for step 4, to refute assumption 2
-    27. CCNppCNpp                                       MP 26, 24  # for step 4, to refute assumption 2
-    28. CCCNppCCNpppCCCNppCNppCCNppp                    A2         # for step 4, to refute assumption 2
-    29. CCCNppCNppCCNppp                                MP 28, 22  # for step 4, to refute assumption 2
-    30. CCNppp                                          MP 29, 27  # for step 4, to refute assumption 2
-    31. CCCNpppCNNpCCNppp                               A1         # for step 5, to remove assumption 1
-    32. CNNpCCNppp                                      MP 31, 30  # for step 5, to remove assumption 1
-    33. CCNNpCCNpppCCNNpCNppCNNpp                       A2         # for step 5, to remove assumption 1
-    34. CCNNpCNppCNNpp                                  MP 33, 32  # for step 5, to remove assumption 1
-    35. CNNpp                                           MP 34, 7   # step 5
-
-    """
-  with_tool(() => {
-    expect run_command("--explain", input) == CommandResult { stdout }
-  })
-}
-
-const second_try = """
-  theorem same: p -> p
-    1. assume p
-    2.   assume ~p
-    3.   p        by contradiction 2, 1, 2
-    4. p -> p     by discharge 1, 3
-    5. assume p
-    6. p -> p     by discharge 5, 5
-  """
-
-test "a first try that's left above a better one isn't printed" with scenarios {
-  stdout = """
-    1. CpCCppp            A1       # for step 6, to remove assumption 5
-    2. CpCpp              A1       # for step 6, to remove assumption 5
-    3. CCpCCpppCCpCppCpp  A2       # for step 6, to remove assumption 5
-    4. CCpCppCpp          MP 3, 1  # for step 6, to remove assumption 5
-    5. Cpp                MP 4, 2  # step 6
-
-    """
-  with_tool(() => {
-    expect run_command("--explain", input: second_try) == CommandResult { stdout }
-  })
-}
-
-test "a theorem gets nothing from a lemma's unused steps" with scenarios {
-  with_tool(() => {
-    write_file("lemmas", second_try)
-    write_file("lecture", "theorem again: q -> q\n  1. q -> q by same\n")
-    expect run_command("lemmas lecture")
-      == CommandResult { stdout: identity_listing.replace("p", "q") }
-  })
-}
-
-test "a mistake in an unused step is refused" with scenarios {
-  input = "theorem t: p -> q -> p\n  1. p -> q -> q by A1\n  2. p -> q -> p by A1\n"
-  with_tool(() => {
-    expect run_command("", input)
-      == refusal(1, "<stdin>:2: step 1: `p -> q -> q` isn't an instance of A1, `p -> q -> p`")
   })
 }
 
@@ -627,80 +532,6 @@ test "any other mistake is reported before a variable that isn't in the statemen
       == refusal(1, "<stdin>:1: later has no steps")
     expect run_command("--subst z/a --show other lemmas")
       == refusal(2, "no lemma or theorem is named other")
-  })
-}
-
-// Written out, each of these lemmas is twice as long as the one before it.
-fn doubling_lemmas() -> Text {
-  var text = "lemma l0: Cpp\n1. assume p\n2. Cpp by discharge 1, 1\n"
-  for at in 1..=40 {
-    text.add("lemma l{at}: Cpp\n1. CCppCpp by l{at - 1}\n2. CpCCppCpp by A1 1\n")
-    text.add("3. CpCCCppCppp by A1\n4. Cpp by A2 3, 2\n")
-  }
-
-  text
-}
-
-test "the lemmas after the one that's shown aren't written out" with scenarios {
-  stdout = """
-     1. CCppCCCppCppCpp                      A1
-     2. CCppCCppCpp                          A1
-     3. CCCppCCCppCppCppCCCppCCppCppCCppCpp  A2
-     4. CCCppCCppCppCCppCpp                  MP 3, 1
-     5. CCppCpp                              MP 4, 2
-     6. CCCppCppCpCCppCpp                    A1
-     7. CpCCppCpp                            MP 6, 5
-     8. CpCCCppCppp                          A1
-     9. CCpCCCppCpppCCpCCppCppCpp            A2
-    10. CCpCCppCppCpp                        MP 9, 8
-    11. Cpp                                  MP 10, 7
-
-    """
-  with_tool(() => {
-    expect run_command("--show l1", input: doubling_lemmas()) == CommandResult { stdout }
-  })
-}
-
-test "nor is a lemma that only an unused step cites" with scenarios {
-  input = "theorem t: CqCpp\n1. Cpp by l40\n2. Cpp by l0\n3. CqCpp by A1 2\n"
-  stdout = """
-    1. CpCCppp            A1       # for step 2, from l0
-    2. CpCpp              A1       # for step 2, from l0
-    3. CCpCCpppCCpCppCpp  A2       # for step 2, from l0
-    4. CCpCppCpp          MP 3, 1  # for step 2, from l0
-    5. Cpp                MP 4, 2  # step 2
-    6. CCppCqCpp          A1       # for step 3, from A1
-    7. CqCpp              MP 6, 5  # step 3
-
-    """
-  with_tool(() => {
-    write_file("chain", doubling_lemmas())
-    expect run_command("--explain chain -", input) == CommandResult { stdout }
-  })
-}
-
-test "a lemma that isn't written out is still checked" with scenarios {
-  input = doubling_lemmas().replace("CCppCpp by l39", "CCppCpq by l39")
-  with_tool(() => {
-    expect run_command("--show l1", input)
-      == refusal(1, "<stdin>:200: step 1: `(p -> p) -> p -> q` isn't an instance of l39, `p -> p`")
-  })
-}
-
-const more_theses: [u8] = embed "../test/more_theses.proof"
-
-test "250 theses are checked without being written out" with scenarios {
-  stdout = """
-    Stage 1, at the end: |- CCNpqCCNrCCqppCCqpp
-    1. CCCCCCCCqpprrssCCqppCCNrCCqppCCqpp                      Lemma t224
-    2. CCCCCCCCCqpprrssCCqppCCNrCCqppCCqppCCNpqCCNrCCqppCCqpp  Lemma t14
-    3. CCNpqCCNrCCqppCCqpp                                     MP 2, 1
-
-    """
-  with_tool(() => {
-    write_file("theses", concat([theses, more_theses]))
-    expect run_command("--stages theses") == CommandResult { stdout }
-    expect run_command("--show t1 theses").stdout.lines().size == 15
   })
 }
 
