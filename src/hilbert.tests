@@ -19,7 +19,7 @@ test "a proof is accepted only for its last line" {
   expect Proof.check([], read_formula("Cpp")) is none
 }
 
-test "a line with any other reason is refused" {
+test "a line with any reason but its right one is refused" {
   var lines = identity()
   at = each(0..5)
   other: Reason = if each(true, false) {

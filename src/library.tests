@@ -76,7 +76,7 @@ test "the lemmas after the one that's shown aren't written out" with scenarios {
   })
 }
 
-test "nor is a lemma that only an unused step cites" with scenarios {
+test "a lemma that only an unused step cites isn't written out" with scenarios {
   input = "theorem t: CqCpp\n1. Cpp by l40\n2. Cpp by l0\n3. CqCpp by A1 2\n"
   stdout = """
     1. CpCCppp            A1       # for step 2, from l0

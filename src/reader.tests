@@ -1,3 +1,16 @@
+table LineEnd | typed: Str {
+  lf          | "\n"
+  cr_lf       | "\r\n"
+  cr          | "\r"
+}
+
+data Layout { is_step: Bool, comment: Text?, end: LineEnd }
+
+fn complaint(text: Str) -> Text {
+  _ = read_arguments(text) catch e { return "{e.line_number}: {e.message}" }
+  "none"
+}
+
 test "the arrow groups to the right, and negation binds tighter" {
   expect read_formula("p -> q -> r").polish() == "CpCqr"
   expect read_formula("(p -> q) -> r").polish() == "CCpqr"
@@ -48,14 +61,6 @@ test "a file has headings, steps, comments and blank lines" {
     == [:lemma("tożsamość", []), :lemma("A3", ["1", "h"]), :modus_ponens("1", "2"), :repeat("3")]
 }
 
-table LineEnd | typed: Str {
-  lf          | "\n"
-  cr_lf       | "\r\n"
-  cr          | "\r"
-}
-
-data Layout { is_step: Bool, comment: Text?, end: LineEnd }
-
 test "every step is read, on the line that an editor shows it on" (lines: List<Layout>) {
   var text = "lemma a: p\n", written = List<Step>()
   for at, line in lines {
@@ -69,11 +74,6 @@ test "every step is read, on the line that an editor shows it on" (lines: List<L
   }
 
   expect read_arguments(text).map(argument => argument.steps) == [written]
-}
-
-fn complaint(text: Str) -> Text {
-  _ = read_arguments(text) catch e { return "{e.line_number}: {e.message}" }
-  "none"
 }
 
 test "a line that can't be read is reported with its place" {
@@ -122,7 +122,7 @@ test "a whole formula is read, even if ` by ` is part of it" (before: Formula, a
   expect argument.steps[0].formula == implies(before, implies(read_formula("Cby"), after))
 }
 
-test "any other mistake in a step with `by` keeps its own message" {
+test "a mistake that isn't a missing operand keeps its own message, in a step with `by`" {
   (step, message) = each(
     ("(p by A1", "column 7: expected `)`"),
     ("C? by A1", "column 5: expected a formula"),
@@ -134,7 +134,7 @@ test "any other mistake in a step with `by` keeps its own message" {
   expect complaint("lemma a: C by A1").starts_with("1: column 15: ")
 }
 
-test "b and y are still variables" {
+test "b and y are variables in a step that can be read" {
   step = each("C by by A1", "C b y by A1", "assume C by ")
   expect read_arguments("lemma a: p\n1. {step}")[0].steps[0].formula.polish() == "Cby"
 }
@@ -175,7 +175,7 @@ test "a byte-order mark is refused later in the line, except in a comment" {
   expect complaint("lemma a: p #{line}") == "none"
 }
 
-test "no other invisible character is allowed" {
+test "an invisible character other than a no-break space is refused in a heading" {
   c = each("\u{85}", "\u{ad}", "\u{2003}", "\u{2007}", "\u{200b}", "\u{2028}", "\u{202f}")
   expect complaint("{c}lemma a: p").starts_with("1: column 1: ")
   expect complaint("lemma a:{c}p").starts_with("1: column 9: ")

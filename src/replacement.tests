@@ -112,7 +112,7 @@ test "a heading keeps every assumption, though the rows that become the same are
     == ["Stage 1, before step 6: Cpp, Cpp, p |- p", "1. p  Hyp      # step 3"]
 }
 
-test "an instance of a law is still one row" {
+test "an instance of a law is one row after the replacements too" {
   text = """
     theorem twice: p -> ~~p
     h. assume p

@@ -100,7 +100,7 @@ test "--subst says so if it leaves fewer rows, and otherwise says nothing" with 
 }
 
 // Without --subst, the stages have 5, 7, 13 and 15 rows.
-test "with --stages, the counts are totals without the headings" with scenarios {
+test "with --stages, the warning of lost rows gives totals without the headings" with scenarios {
   with_tool(() => {
     shortened = run_command("--stages --subst r/q", input: syllogism)
     expect shortened.stdout.split_text("\n\n").map(stage => stage.lines().size - 1) == [3, 1, 3, 1]

@@ -89,7 +89,7 @@ test "a line is named for its step even in a stage that comes before that step" 
     == ["step 1", "step 2", "step 5", "step 4", "step 3"]
 }
 
-test "but a row that rests on an assumption isn't, if that step derives it afresh" {
+test "a row that rests on an assumption isn't named for a later stage's step that derives it again" {
   text = """
     lemma l: CpCpCqp
     1. CpCqp by A1
