@@ -8,10 +8,7 @@ import ./translate { Stock }
 const laws_source: [u8] = embed "laws.proof"
 
 pub fn axioms_and_laws() -> Stock {
-  // Keep this a loop. With `Map.of` and a closure, `stet prove` failed on the whole program, at
-  // add_axiom's call of Derivation.add.
-  var axioms = Map<Text, Proof>()
-  for axiom in Axiom.all { axioms[axiom.label] = axiom_proof(axiom) }
+  axioms = Map.of(Axiom.all, axiom => (Text(axiom.label), axiom_proof(axiom)))
   Stock { laws: law_proofs(axioms), by_name: axioms }
 }
 
