@@ -3,7 +3,7 @@
 import re
 
 from arguments import check_each
-from printed import ROW, check, run_program
+from printed import check, check_rows, read_rows, run_program
 
 
 def purpose(step):
@@ -31,13 +31,13 @@ def check_notes(argument):
     used = argument.needed()
     owners = {step.formula: step for step in reversed(used) if not step.needs}
     output = run_program(["--explain"], argument.source).stdout
-    rows = [ROW.fullmatch(row).groups() for row in output.splitlines()]
-    assert [row[1] for row in rows] == check(argument.statement, source=argument.source)
+    rows = read_rows(output.splitlines(), explained=True)
+    assert check_rows(rows, argument.statement) == check(argument.statement, source=argument.source)
 
     made_by = []  # for each line, the latest step that it or one of its premises was added for
     previous = 0
-    for number, formula, _, major, minor, note in rows:
-        latest = max((made_by[int(cited) - 1] for cited in (major, minor) if cited), default=0)
+    for number, formula, _, premises, note in rows:
+        latest = max((made_by[cited] for cited in premises), default=0)
         if formula in owners:
             assert note == f"step {owners[formula].label}", number
             assert latest <= owners[formula].label, number

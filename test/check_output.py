@@ -2,7 +2,7 @@
 """Checks the printed proofs of the examples, and of very large arguments."""
 from pathlib import Path
 
-from printed import check, check_stages
+from printed import check, check_stages, is_instance
 
 EXAMPLES = Path(__file__).resolve().parent.parent / "examples"
 
@@ -35,6 +35,21 @@ def examples():
     assert check("CCCpqpp", peirce) == check("CCCpqpp", [*peirce, "--explain"])
     assert check_stages("CCCpqpp", peirce, lemmas={"duns_scotus": "CpCNpq"}) == [5, 9, 17, 27]
     assert len(check_stages("CCpqCNqNp", [lemmas])) == 4
+
+
+def numbered_variables():
+    """In a lemma's statement, p10 is one variable, and isn't p1 or p."""
+    source = """
+        lemma osłabienie: p10 -> p1 -> p10
+          1. p10 -> p1 -> p10 by A1
+        theorem t: ~p1 -> p10 -> ~p1
+          1. assume ~p1
+          2.   p10 -> ~p1 by osłabienie 1
+          3. ~p1 -> p10 -> ~p1 by discharge 1, 2
+    """
+    lemmas = {"osłabienie": "Cp10Cp1p10"}
+    assert check_stages("CNp1Cp10Np1", ["--explain"], source, lemmas) == [3, 1]
+    assert not is_instance("Cp10Cp1p10", "CpCqq")
 
 
 def deep_nesting(depth):
@@ -124,6 +139,7 @@ def long_stage(count):
 
 
 examples()
+numbered_variables()
 deep_nesting(60)
 independent_steps(200, 50)
 long_chain(5_000)

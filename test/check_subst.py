@@ -8,10 +8,9 @@ from collections import Counter
 from pathlib import Path
 
 from arguments import check_each
-from printed import check, check_stages, run_program
+from printed import check, check_stages, read_rows, run_program
 
 VARIABLE = re.compile(r"[a-z]\d*")
-ROW = re.compile(r" *\d+\. (\w+) +(.+?) +# (.+)")
 seen = Counter()
 
 
@@ -23,12 +22,8 @@ def option(values):
     return ["--subst", ", ".join(f"{name}/{formula}" for name, formula in values.items())]
 
 
-def premises(reason):
-    return [int(number) - 1 for number in re.findall(r"\d+", reason)] if reason[:2] == "MP" else []
-
-
 def model_rows(plain_rows, values):
-    formulas, reasons, notes = zip(*(ROW.fullmatch(row).groups() for row in plain_rows))
+    _, formulas, reasons, premises, notes = zip(*read_rows(plain_rows, explained=True))
     formulas = [replaced(formula, values) for formula in formulas]
     same = {}
     for at, formula in enumerate(formulas):
@@ -37,7 +32,7 @@ def model_rows(plain_rows, values):
     needed = {first[-1]}
     for at in reversed(range(len(formulas))):
         if at in needed:
-            needed.update(first[cited] for cited in premises(reasons[at]))
+            needed.update(first[cited] for cited in premises[at])
     numbers = {at: number for number, at in enumerate(sorted(needed), 1)}
     seen["merged" if len(same) < len(formulas) else "row for row"] += 1
     seen["left out"] += len(needed) < len(same)
@@ -45,10 +40,10 @@ def model_rows(plain_rows, values):
 
     digits = len(str(len(needed)))
     width = max((len(formulas[at]) for at in needed if len(formulas[at]) <= 60), default=0)
-    named = [len(reasons[at]) for at in needed if not premises(reasons[at])]
+    named = [len(reasons[at]) for at in needed if not premises[at]]
     reason_width = max(5 + 2 * digits, *named)
     for at, number in numbers.items():
-        cited = ", ".join(str(numbers[first[each]]) for each in premises(reasons[at]))
+        cited = ", ".join(str(numbers[first[each]]) for each in premises[at])
         reason = f"MP {cited}" if cited else reasons[at]
         steps = [notes[each] for each in same[formulas[at]] if notes[each].startswith("step")]
         note = steps[0] if steps else notes[at]

@@ -2,13 +2,36 @@
 import os
 import re
 import subprocess
+from typing import NamedTuple
 
 AXIOMS = {"A1": "CpCqp", "A2": "CCpCqrCCpqCpr", "A3": "CCNpNqCqp"}
-ROW = re.compile(r" *(\d+)\. ((?:[CN]|[a-z]\d*)+) +(?:(A[123])|MP (\d+), (\d+))(?: +# (.+))?")
 LAWS = {"explosion": "CNpCpq", "clavius": "CCNppp", "self_refutation": "CCpNpNp"}
 HEADING = re.compile(r"Stage (\d+), (before step \w+|at the end): (?:(.+) )?\|- (\w+)")
-STAGE_ROW = re.compile(r" *(\d+)\. (\w+)  +(.+)")
+ROW = re.compile(
+    r" *(\d+)\. ((?:[CN]|[a-z]\d*)+)"
+    r"  +(A[123]|Hyp|(?:Lemma|Law) \S+|MP (\d+), (\d+))(?:  +# (.+))?"
+)
+SYMBOL = re.compile(r"[CN]|[a-z]\d*")
 OPERAND = re.compile(r"([CN]*)[a-z]\d*")
+
+
+class Row(NamedTuple):
+    number: int
+    formula: str
+    reason: str
+    premises: tuple  # the positions of the rows that MP cites, counted from 0
+    note: str
+
+
+def read_rows(lines, explained):
+    """Every row has to have a note if `explained` is true, and otherwise none may."""
+    rows = []
+    for line in lines:
+        number, formula, reason, major, minor, note = ROW.fullmatch(line).groups()
+        assert int(number) == len(rows) + 1 and (note is not None) == explained, line
+        premises = (int(major) - 1, int(minor) - 1) if major else ()
+        rows.append(Row(int(number), formula, reason, premises, note))
+    return rows
 
 
 def formula_end(text, at):
@@ -22,7 +45,7 @@ def formula_end(text, at):
 
 def is_instance(schema, formula):
     values, at = {}, 0
-    for symbol in schema:
+    for symbol in SYMBOL.findall(schema):
         is_operator = symbol in "CN"
         end = at + 1 if is_operator else formula_end(formula, at)
         part = formula[at:end]
@@ -41,23 +64,7 @@ def check(conclusion, arguments=(), source="", stderr=""):
     """Runs the program, checks its proof, and returns that proof's formulas."""
     run = run_program(arguments, source)
     assert run.returncode == 0 and run.stderr == stderr, run.stderr
-    formulas, unused = [], set()
-    for number, row in enumerate(run.stdout.splitlines(), 1):
-        printed_number, formula, axiom, major, minor, _ = ROW.fullmatch(row).groups()
-        assert int(printed_number) == number, row
-        if axiom:
-            assert is_instance(AXIOMS[axiom], formula), row
-        else:
-            major, minor = int(major), int(minor)
-            assert 0 < major < number and 0 < minor < number, row
-            assert formulas[major - 1] == "C" + formulas[minor - 1] + formula, row
-            unused -= {major, minor}
-        formulas.append(formula)
-        unused.add(number)
-    assert formulas[-1] == conclusion
-    assert len(set(formulas)) == len(formulas), "a formula is repeated"
-    assert unused == {len(formulas)}, "a line isn't needed"
-    return formulas
+    return check_rows(read_rows(run.stdout.splitlines(), "--explain" in arguments), conclusion)
 
 
 def check_stages(conclusion, arguments=(), source="", lemmas={}, stderr=""):
@@ -68,31 +75,32 @@ def check_stages(conclusion, arguments=(), source="", lemmas={}, stderr=""):
     schemas.update({f"Law {name}": law for name, law in LAWS.items()})
     schemas.update({f"Lemma {name}": lemma for name, lemma in lemmas.items()})
     stages = [stage.splitlines() for stage in run.stdout.split("\n\n")]
-    for number, (heading, *rows) in enumerate(stages, 1):
+    for number, (heading, *lines) in enumerate(stages, 1):
         printed_number, place, assumptions, formula = HEADING.fullmatch(heading).groups()
         assert int(printed_number) == number, heading
         assert (place == "at the end") == (assumptions is None) == (number == len(stages)), heading
-        check_stage(rows, assumptions.split(", ") if assumptions else [], formula, schemas)
+        rows = read_rows(lines, "--explain" in arguments)
+        check_rows(rows, formula, schemas, assumptions.split(", ") if assumptions else [])
     assert formula == conclusion
     return [len(stage) - 1 for stage in stages]
 
 
-def check_stage(rows, assumptions, conclusion, schemas):
+def check_rows(rows, conclusion, schemas=AXIOMS, assumptions=()):
+    """Checks a proof or a stage, and returns its formulas."""
     formulas, unused = [], set()
-    for number, row in enumerate(rows, 1):
-        printed_number, formula, reason = STAGE_ROW.fullmatch(row).groups()
-        assert int(printed_number) == number, row
-        if reason == "Hyp":
-            assert formula in assumptions, row
-        elif reason in schemas:
-            assert is_instance(schemas[reason], formula), row
-        else:
-            major, minor = map(int, re.fullmatch(r"MP (\d+), (\d+)", reason).groups())
-            assert 0 < major < number and 0 < minor < number, row
-            assert formulas[major - 1] == "C" + formulas[minor - 1] + formula, row
+    for at, row in enumerate(rows):
+        if row.premises:
+            major, minor = row.premises
+            assert 0 <= major < at and 0 <= minor < at, row
+            assert formulas[major] == "C" + formulas[minor] + row.formula, row
             unused -= {major, minor}
-        formulas.append(formula)
-        unused.add(number)
+        elif row.reason == "Hyp":
+            assert row.formula in assumptions, row
+        else:
+            assert row.reason in schemas and is_instance(schemas[row.reason], row.formula), row
+        formulas.append(row.formula)
+        unused.add(at)
     assert formulas[-1] == conclusion
     assert len(set(formulas)) == len(formulas), "a formula is repeated"
-    assert unused == {len(formulas)}, "a row isn't needed"
+    assert unused == {len(formulas) - 1}, "a row isn't needed"
+    return formulas
