@@ -1,9 +1,12 @@
-"""Draws correct arguments, whose steps depend on some of the assumptions around them."""
+"""Builds correct arguments. The drawn ones' steps depend on some of the assumptions around them."""
 import random
 from dataclasses import dataclass
 
+# The statements that a drawn argument may cite, besides the axioms.
+LEMMAS = {"both": "CpCqCCpCqrr"}
+
 # It joins two steps, so that the result depends on the assumptions of both.
-BOTH = """lemma both: p -> q -> (p -> q -> r) -> r
+BOTH = f"""lemma both: {LEMMAS["both"]}
 1. assume p
 2.   assume q
 3.     assume p -> q -> r
@@ -33,6 +36,25 @@ class Step:
 
 def source_of(statement, steps):
     return "\n".join([BOTH + f"theorem t: {statement}", *(step.text() for step in steps)])
+
+
+def under_assumptions(assumptions, steps, last, formula):
+    """Makes the assumptions before the steps, and discharges them from step `last`, which has this
+    formula. Returns what that proves and all the lines, of which the last is labeled d0."""
+    lines = [f"h{at}. assume {assumed}" for at, assumed in enumerate(assumptions)] + steps
+    for at in reversed(range(len(assumptions))):
+        formula = "C" + assumptions[at] + formula
+        lines.append(f"d{at}. {formula} by discharge h{at}, {last}")
+        last = f"d{at}"
+    return formula, lines
+
+
+def nested(depth):
+    """The statement and the lines of a chain of detachments, each from an assumption of its own."""
+    assumptions = ["p0"] + [f"Cp{at}p{at + 1}" for at in range(depth)]
+    steps = ["s0. p0 by repeat h0"]
+    steps += [f"s{at}. p{at} by mp h{at}, s{at - 1}" for at in range(1, depth + 1)]
+    return under_assumptions(assumptions, steps, f"s{depth}", f"p{depth}")
 
 
 class Argument:

@@ -5,6 +5,7 @@ import random
 from collections import Counter
 from dataclasses import dataclass
 
+from arguments import nested
 from printed import run_program
 
 SECONDS = 20  # A run takes a fraction of one, unless it writes out a lemma that's too long.
@@ -35,20 +36,6 @@ def doubling(count):
         steps = [f"1. CCppCpp by d{at - 1}", "2. CpCCppCpp by A1 1", "3. CpCCCppCppp by A1"]
         lemmas.append(Lemma(f"d{at}", [*steps, "4. Cpp by A2 3, 2"], is_long=True))
     return lemmas
-
-
-def nested(depth):
-    """These steps are long because of their own assumptions. The last is labeled x0."""
-    assumptions = ["p0"] + [f"Cp{at}p{at + 1}" for at in range(depth)]
-    steps = [f"s{at}. assume {formula}" for at, formula in enumerate(assumptions)]
-    steps += ["m0. p0 by repeat s0"]
-    steps += [f"m{at}. p{at} by mp s{at}, m{at - 1}" for at in range(1, depth + 1)]
-    formula, last = f"p{depth}", f"m{depth}"
-    for at in reversed(range(depth + 1)):
-        formula = f"C{assumptions[at]}{formula}"
-        steps.append(f"x{at}. {formula} by discharge s{at}, {last}")
-        last = f"x{at}"
-    return steps
 
 
 def citing(draw, name, earlier):
@@ -101,8 +88,9 @@ def check_library(draw, long_ones):
 
 def deep_nesting(depth):
     """Removing these assumptions would take gigabytes, whether the steps are used or not."""
-    steps, short = nested(depth), Lemma("short", IDENTITY)
-    used = Lemma("used", [*steps, "a. Cpp by short", "z. Cpp by A1 a, x0"])
+    _, steps = nested(depth)
+    short = Lemma("short", IDENTITY)
+    used = Lemma("used", [*steps, "a. Cpp by short", "z. Cpp by A1 a, d0"])
     unused = Lemma("short", IDENTITY, unused=steps)
     for mode in [], ["--stages"]:
         assert printed([*mode, "--show", "short"], [short, used]) == printed(mode, [short])

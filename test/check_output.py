@@ -2,26 +2,15 @@
 """Checks the printed proofs of the examples, and of very large arguments."""
 from pathlib import Path
 
+from arguments import nested, under_assumptions
 from printed import check, check_stages, is_instance
 
 EXAMPLES = Path(__file__).resolve().parent.parent / "examples"
 
 
-def discharge_all(assumptions, last, formula):
-    """Finishes a theorem whose assumptions are labeled h0, h1 and so on."""
-    steps = []
-    for at in reversed(range(len(assumptions))):
-        formula = "C" + assumptions[at] + formula
-        steps.append(f"d{at}. {formula} by discharge h{at}, {last}")
-        last = f"d{at}"
-    return formula, steps
-
-
-def check_theorem(assumptions, steps, last, formula, lemmas=""):
-    statement, ending = discharge_all(assumptions, last, formula)
-    opening = [f"h{at}. assume {assumed}" for at, assumed in enumerate(assumptions)]
-    lines = [lemmas, f"theorem t: {statement}", *opening, *steps, *ending]
-    return check(statement, source="\n".join(lines))
+def check_theorem(theorem, lemmas=""):
+    statement, lines = theorem
+    return check(statement, source="\n".join([lemmas, f"theorem t: {statement}", *lines]))
 
 
 def examples():
@@ -54,10 +43,7 @@ def numbered_variables():
 
 def deep_nesting(depth):
     """The textbook construction triples the proof for each assumption, which is far too slow."""
-    assumptions = ["p0"] + [f"Cp{at}p{at + 1}" for at in range(depth)]
-    steps = ["s0. p0 by repeat h0"]
-    steps += [f"s{at}. p{at} by mp h{at}, s{at - 1}" for at in range(1, depth + 1)]
-    assert len(check_theorem(assumptions, steps, f"s{depth}", f"p{depth}")) < 5 * depth**2
+    assert len(check_theorem(nested(depth))) < 5 * depth**2
 
 
 def independent_steps(count, depth):
@@ -68,7 +54,8 @@ def independent_steps(count, depth):
         derived = f"Cq{at}{formulas[-1]}"
         formulas += ["C" + formulas[-1] + derived, derived]
         steps += [f"a{at}. {formulas[-2]} by A1", f"s{at}. {derived} by mp a{at}, s{at - 1}"]
-    printed = check_theorem([f"r{at}" for at in range(depth)], steps, f"s{count}", formulas[-1])
+    assumptions = [f"r{at}" for at in range(depth)]
+    printed = check_theorem(under_assumptions(assumptions, steps, f"s{count}", formulas[-1]))
     assert printed[: len(formulas)] == formulas and len(printed) == len(formulas) + 2 * depth
 
 
@@ -89,8 +76,8 @@ def long_chain(count):
             f"a{at}. Cq{at - 1}Cpq{at - 1} by A1",
             f"s{at}. CCq{at}Cpq{at}p by advance a{at}, s{at - 1}",
         ]
-    printed = check_theorem(["CCq0Cpq0p"], steps, f"s{count}", f"CCq{count}Cpq{count}p", lemmas)
-    assert len(printed) > count
+    theorem = under_assumptions(["CCq0Cpq0p"], steps, f"s{count}", f"CCq{count}Cpq{count}p")
+    assert len(check_theorem(theorem, lemmas)) > count
 
 
 def lemma_tower(height):

@@ -5,7 +5,7 @@ import re
 from collections import Counter
 from dataclasses import replace
 
-from arguments import check_each, source_of
+from arguments import LEMMAS, check_each, source_of
 from printed import check_stages, run_program
 from stages_model import Model
 
@@ -32,7 +32,7 @@ def with_coincidences(steps):
 
 def check_steps(steps):
     source = source_of(steps[-1].formula, steps)
-    check_stages(steps[-1].formula, source=source, lemmas={"both": "CpCqCCpCqrr"})
+    check_stages(steps[-1].formula, source=source, lemmas=LEMMAS)
 
     model = Model(used(steps))
     explained = run_program(["--stages", "--explain"], source).stdout

@@ -7,7 +7,7 @@ import subprocess
 from collections import Counter
 from pathlib import Path
 
-from arguments import check_each
+from arguments import LEMMAS, check_each
 from printed import check, check_stages, read_rows, run_program
 
 VARIABLE = re.compile(r"[a-z]\d*")
@@ -78,7 +78,7 @@ def check_values(argument, values):
         assert run_program([*mode, *subst], source).stdout == re.sub(" +# .*", "", explained), subst
         stderr = warning(plain, explained)
         if mode:
-            check_stages(conclusion, subst, source, {"both": "CpCqCCpCqrr"}, stderr)
+            check_stages(conclusion, subst, source, LEMMAS, stderr)
         else:
             check(conclusion, subst, source, stderr)
 

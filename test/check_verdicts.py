@@ -5,10 +5,10 @@ import re
 from collections import Counter
 from dataclasses import replace
 
-from arguments import BOTH, check_each, source_of
+from arguments import BOTH, LEMMAS, check_each, source_of
 from printed import AXIOMS, check, check_stages, is_instance, run_program
 
-LEMMAS = {**AXIOMS, "both": "CpCqCCpCqrr"}
+CITABLE = {**AXIOMS, **LEMMAS}
 HEADING_LINE = BOTH.count("\n") + 1
 
 
@@ -25,7 +25,7 @@ def follows(step, cited, supposed):
         is_opposite = step.formula == f"N{supposed}" or supposed == f"N{step.formula}"
         return is_opposite and any(no == f"N{yes}" for yes, no in (cited, cited[::-1]))
     instance = "".join(f"C{premise}" for premise in cited) + step.formula
-    return is_instance(LEMMAS[step.rule], instance)
+    return is_instance(CITABLE[step.rule], instance)
 
 
 def first_mistake(statement, steps):
