@@ -4,7 +4,7 @@ import ./formula {
   Bindings, Formula, Values, Variable, implies, is_instance, mentions, negate, substituted,
   with_values,
 }
-import ./hilbert { Axiom, Proof, Thesis, is_justified }
+import ./hilbert { Proof, Thesis, is_justified }
 
 // Adds a proof of `wanted`, if that's an instance of the lemma, and returns its position.
 pub fn add_instance(edit work: Derivation, lemma: Proof, wanted: Formula) -> Size? {

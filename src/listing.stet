@@ -1,7 +1,7 @@
 // Lays a checked proof, or a stage of one, out for printing.
 import unicode
 import ./formula { Formula, polish_spelling }
-import ./hilbert { Axiom, Line, Proof, Reason, is_justified }
+import ./hilbert { Axiom, Line, Proof, Reason }
 import ./note { Note }
 import ./translate { Heading, Stage }
 

@@ -2,7 +2,7 @@
 import ./derivation { Statements, has_no_repeats, has_no_spare_lines }
 import ./excerpt { detaches_rightly, excerpt }
 import ./formula { Bindings, Formula, is_instance, stays_an_instance, substituted }
-import ./hilbert { Line, Proof, is_justified, proves }
+import ./hilbert { Line, Proof, is_justified }
 import ./instance { Substitution }
 import ./note { Note, offer_note }
 import ./translate { Heading, Stage, Translation }

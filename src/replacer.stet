@@ -58,7 +58,7 @@ fn count_rows(stages: Stages, bindings: Bindings) -> (Int, Int) {
   (left, total)
 }
 
-// It's a right stage under the heading at `at`, with any replacements made, and is still right.
+// `shown` is a right stage with the heading at `at`. With replacements, it's made from one that is.
 pub spec fn is_stage_of(shown: Stage, stages: Stages, replacements: Bindings?, at: Int) -> Bool {
   opaque
 
